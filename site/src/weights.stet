@@ -1,0 +1,148 @@
+// The weights, and how the others make room when one of them moves.
+
+pub type Percent = Int where 0 <= it <= 100
+pub data Weight { percent: Percent, is_locked: Bool = false }
+
+// The weight that was moved last, and all the weights as they were before it began to move. Further
+// moves of that weight start from there again. Otherwise rounding would pile up along a drag, and
+// the slider would arrive at a different result from the one that its track was painted with.
+data Slide { at: Size, from: List<Weight> }
+
+pub type Weights { pub readonly all: List<Weight>, slide: Slide? = none }
+  claim @all.sum(weight => weight.percent) == 100
+  claim if @slide is some(slide) {
+    slide.from.sum(weight => weight.percent) == 100 and keeps_locks(slide.from, @all)
+  }
+
+// Whether the same weights are locked in both lists, and none of those has moved.
+pub fn keeps_locks(before: [Weight], after: [Weight]) -> Bool {
+  before.size == after.size and every i in 0..before.size {
+    before[i].is_locked == after[i].is_locked
+      and (not before[i].is_locked or before[i].percent == after[i].percent)
+  }
+}
+
+// Returns none unless they total 100.
+pub fn Weights.from_list(take all: List<Weight>) -> Weights? {
+  if all.sum(weight => weight.percent) != 100 { return none }
+  Weights { all }
+}
+
+// How much of the hundred the unlocked weights have between them.
+pub fn Weights.unlocked_total(self) -> Int { @all.sum(unlocked_part) }
+
+fn unlocked_part(weight: Weight) -> Int {
+  if weight.is_locked { 0 } else { weight.percent }
+}
+
+// A weight can only move if another is free to make up the difference.
+pub fn Weights.can_move(self, at: Size) -> Bool {
+  require at < @all.size
+
+  not @all[at].is_locked and any other in 0..@all.size { other != at and not @all[other].is_locked }
+}
+
+// Moves one weight as near to `target` as the locks allow. The other unlocked weights make up the
+// difference, in proportion to their sizes.
+pub fn Weights.moved(self, at: Size, target: Percent) -> Weights {
+  require at < @all.size
+  claim keeps_locks(@all, result.all)
+  claim if @can_move(at) { result.all[at].percent == min(target, @unlocked_total()) }
+  claim if not @can_move(at) { result == self }
+
+  if not @can_move(at) { return self }
+  from = if @slide is some(slide) and slide.at == at { slide.from } else { @all }
+  Weights { all: shifted(from, at, target), slide: Slide { at, from } }
+}
+
+// Points are passed one at a time, so none is lost to rounding, and no weight ever steps backward
+// while another is dragged one way.
+fn shifted(from: [Weight], at: Size, target: Percent) -> List<Weight> {
+  proved require at < from.size and not from[at].is_locked
+  proved require from.sum(weight => weight.percent) == 100
+  proved require any other in 0..from.size { other != at and not from[other].is_locked }
+  claim result.sum(weight => weight.percent) == 100 and keeps_locks(from, result)
+  claim result[at].percent == min(target, from.sum(unlocked_part))
+
+  var now: List<Weight> = from
+  step = if target > from[at].percent { 1 } else { -1 }
+  while now[at].percent != target {
+    invariant now.sum(weight => weight.percent) == 100 and keeps_locks(from, now)
+    invariant now.sum(unlocked_part) == from.sum(unlocked_part)
+    invariant if step == 1 { now[at].percent <= target } else { now[at].percent >= target }
+
+    partner = next_partner(from, now, at, must_give: step == 1) else break
+    now[partner].percent -= step
+    now[at].percent += step
+  }
+
+  proof sum_without(now, at, unlocked_part)
+  now
+}
+
+// Chooses the weight that gives the next point to the one `at`, or takes the next from it.
+fn next_partner(from: [Weight], now: [Weight], at: Size, must_give: Bool) -> Size? {
+  proved require from.size == now.size
+  claim match result {
+    some(other) => other < now.size and other != at and can_trade(now[other], must_give)
+    none => every other in 0..now.size { other == at or not can_trade(now[other], must_give) }
+  }
+
+  var partner: Size? = none, highest = Int.min_value()
+  for other, weight in now {
+    if other == at or not can_trade(weight, must_give) { continue }
+    turn = priority(from[other].percent, weight.percent)
+    if partner is none or turn > highest { (partner, highest) = (other, turn) }
+  }
+
+  partner
+}
+
+fn can_trade(weight: Weight, must_give: Bool) -> Bool {
+  not weight.is_locked and (weight.percent > 0 or not must_give)
+}
+
+// This is Sainte-Laguë's way of sharing out seats. Its last term makes weights of zero take turns.
+fn priority(start: Percent, now: Percent) -> Int {
+  traded = (now - start).abs()
+  start * 10_000_000 / (2 * traded + 1) - traded
+}
+
+pub fn Weights.with_lock(self, at: Size, is_locked: Bool) -> Weights {
+  require at < @all.size
+  claim result.all.size == @all.size
+  claim result.all[at] == Weight { percent: @all[at].percent, is_locked }
+  claim every i in 0..@all.size { i == at or result.all[i] == @all[i] }
+
+  if @all[at].is_locked == is_locked { return self }
+  var all = @all
+  all[at].is_locked = is_locked
+  Weights { all }
+}
+
+// Adds a weight at the end, with an even share of whatever isn't locked.
+pub fn Weights.with_another(self) -> Weights {
+  claim result.all.size == @all.size + 1 and keeps_locks(@all, result.all[..@all.size])
+
+  even_share = @unlocked_total() / (@all.count(weight => not weight.is_locked) + 1)
+  Weights { all: @all + [Weight { percent: 0 }] }.moved(@all.size, even_share)
+}
+
+// Hands a weight's points to the others, and drops it. Returns none if the locks prevent that.
+pub fn Weights.without(self, at: Size) -> Weights? {
+  require at < @all.size
+  claim (result is none) == (@all[at].percent > 0 and not @can_move(at))
+  claim if result is some(rest) { keeps_locks(@all.without(at), rest.all) }
+
+  var all = @moved(at, 0).all
+  if all.remove(at).percent > 0 { return none }
+  Weights { all }
+}
+
+// Where a slider ends up decides all the weights, and the way that it got there doesn't.
+pub proof fn path_is_ignored(weights: Weights, at: Size, detour: Percent, target: Percent) {
+  require at < weights.all.size
+  claim if weights.moved(at, target) returns direct and weights.moved(at, detour) returns halfway {
+    halfway.moved(at, target) == direct
+  }
+}
