@@ -1,0 +1,84 @@
+// The things that matter, and how each turns its own unit into points on the common scale.
+import ./amounts { Amount }
+
+// The top of the common scale, which the page shows as 100.
+pub const full_points = 1_000_000_000
+
+pub type Points = Int where 0 <= it <= full_points
+
+// A rating is an amount from 1 to 5. Yes is 1, and no is 0.
+pub type Measure = more_is_better | less_is_better | rating | yes_or_no
+
+pub data Criterion {
+  name: Text,
+  measure: Measure,
+  unit: Text = "",
+  must_have: Amount? = none,      // The worst amount that's acceptable.
+  stretch_to: List<Amount> = [],  // Amounts that the scale covers even if no option has them.
+}
+
+pub fn Measure.is_number(self) -> Bool { self is :more_is_better | :less_is_better }
+
+pub fn Measure.allows(self, amount: Amount) -> Bool {
+  match self {
+    :more_is_better | :less_is_better => true
+    :rating => 1 <= amount <= 5 and amount.units % 1000 == 0
+    :yes_or_no => amount == 0 or amount == 1
+  }
+}
+
+// A blank is worse than any amount.
+pub fn Measure.is_no_worse(self, entry: Amount?, other: Amount?) -> Bool {
+  rival = other else return true
+  amount = entry else return false
+  if self == :less_is_better { amount <= rival } else { amount >= rival }
+}
+
+// Whether an entry meets the must-have, if there is one.
+pub fn Criterion.accepts(self, entry: Amount?) -> Bool {
+  claim result == match (@must_have, entry) {
+    (none, _) => true
+    (some(_), none) => false
+    (some(limit), some(amount)) if @measure == :less_is_better => amount <= limit
+    (some(limit), some(amount)) => amount >= limit
+  }
+
+  @measure.is_no_worse(entry, @must_have)
+}
+
+// The amounts at the two ends of the common scale.
+pub data Scale { measure: Measure, low: Amount, high: Amount } where low <= high
+
+// A number's scale just covers `amounts`. Returns none if there's nothing to cover.
+pub fn Criterion.scale(self, amounts: [Amount]) -> Scale? {
+  covered: List<Amount> = match @measure {
+    :rating => [1, 5]
+    :yes_or_no => [0, 1]
+    else => @stretch_to + amounts
+  }
+
+  Scale { measure: @measure, low: try covered.min(), high: try covered.max() }
+}
+
+pub fn Scale.best(self) -> Amount {
+  if @measure == :less_is_better { @low } else { @high }
+}
+
+pub fn Scale.worst(self) -> Amount {
+  if @measure == :less_is_better { @high } else { @low }
+}
+
+// Points rise in a straight line from the worst end to the best, and are rounded down.
+pub fn Scale.points(self, entry: Amount?) -> Points {
+  amount = entry else return 0
+  if @measure.is_no_worse(amount, @best()) { return full_points }
+  if @measure.is_no_worse(@worst(), amount) { return 0 }
+  Int(distance(amount, @worst()) * full_points / distance(@low, @high))
+}
+
+fn distance(a: Amount, b: Amount) -> i128 { (i128(a.units) - i128(b.units)).abs() }
+
+pub proof fn worse_never_scores_more(scale: Scale, better: Amount?, worse: Amount?) {
+  require scale.measure.is_no_worse(better, worse)
+  claim scale.points(worse) <= scale.points(better)
+}
