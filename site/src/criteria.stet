@@ -15,11 +15,16 @@ pub data Criterion {
   unit: Text = "",
   must_have: Amount? = none,      // The worst amount that's acceptable.
   stretch_to: List<Amount> = [],  // Amounts that the scale covers even if no option has them.
-}
+} where measure.allows(must_have)
 
 pub fn Measure.is_number(self) -> Bool { self is :more_is_better | :less_is_better }
 
-pub fn Measure.allows(self, amount: Amount) -> Bool {
+pub fn Measure.shares_entries_with(self, other: Measure) -> Bool {
+  self == other or (@is_number() and other.is_number())
+}
+
+pub fn Measure.allows(self, entry: Amount?) -> Bool {
+  amount = entry else return true
   match self {
     :more_is_better | :less_is_better => true
     :rating => 1 <= amount <= 5 and amount.units % 1000 == 0

@@ -52,7 +52,7 @@ pub fn Weights.moved(self, at: Size, target: Percent) -> Weights {
 
   if not @can_move(at) { return self }
   from = if @slide is some(slide) and slide.at == at { slide.from } else { @all }
-  Weights { all: shifted(from, at, target), slide: Slide { at, from } }
+  Weights { all: shifted(from, at, target), slide: Slide { at, from: copy from } }
 }
 
 // Points are passed one at a time, so none is lost to rounding, and no weight ever steps backward
@@ -115,7 +115,7 @@ pub fn Weights.with_lock(self, at: Size, is_locked: Bool) -> Weights {
   claim every i in 0..@all.size { i == at or result.all[i] == @all[i] }
 
   if @all[at].is_locked == is_locked { return self }
-  var all = @all
+  var all = copy @all
   all[at].is_locked = is_locked
   Weights { all }
 }
@@ -125,7 +125,7 @@ pub fn Weights.with_another(self) -> Weights {
   claim result.all.size == @all.size + 1 and keeps_locks(@all, result.all[..@all.size])
 
   even_share = @unlocked_total() / (@all.count(weight => not weight.is_locked) + 1)
-  Weights { all: @all + [Weight { percent: 0 }] }.moved(@all.size, even_share)
+  Weights { all: copy @all + [Weight { percent: 0 }] }.moved(@all.size, even_share)
 }
 
 // Hands a weight's points to the others, and drops it. Returns none if the locks prevent that.

@@ -1,0 +1,95 @@
+// A decision as its owner wrote it down, and the ways in which it can be edited.
+import ./amounts { Amount }
+import ./criteria { Criterion }
+import ./weights { Percent, Weights, keeps_locks }
+
+// Each option has a color to itself, so there can only be as many options as there are colors.
+pub type Color = blue | orange | green | pink | yellow | violet | cyan | brown
+
+// With more than this, most weights are too small for whole numbers to tell them apart.
+pub const max_criteria = 16
+
+// `entries` has one for each criterion, which is none while it's blank.
+pub data Option { name: Text, key color: Color, entries: List<Amount?> }
+
+pub type Decision {
+  pub question: Text,
+  pub readonly criteria: List<Criterion>,
+  pub readonly weights: Weights,
+  pub readonly options: List<Option>,
+}
+  claim @criteria.size == @weights.all.size and @criteria.size <= max_criteria
+  claim every option in @options { fits(option.entries, @criteria) }
+  claim every later in 0..@options.size {
+    every earlier in 0..later { @options[earlier].color != @options[later].color }
+  }
+
+fn fits(entries: [Amount?], criteria: [Criterion]) -> Bool {
+  entries.size == criteria.size
+    and every i in 0..criteria.size { criteria[i].measure.allows(entries[i]) }
+}
+
+pub fn Decision.new(question: Str, criteria: [Criterion], weights: Weights) -> Decision {
+  require criteria.size == weights.all.size and criteria.size <= max_criteria
+
+  Decision { question, criteria, weights, options: [] }
+}
+
+pub fn Decision.free_color(self) -> Color? {
+  Color.all.first_where(color => @options.all(option => option.color != color))
+}
+
+// Adds an option with blank entries, if there's room.
+pub fn Decision.add_option(edit self, name: Str) {
+  color = @free_color() else return
+  @options.push(Option { name, color, entries: List.filled(@criteria.size, none) })
+}
+
+pub fn Decision.rename_option(edit self, option: Size, name: Str) { @options[option].name = name }
+
+pub fn Decision.remove_option(edit self, option: Size) { _ = @options.remove(option) }
+
+pub fn Decision.set_entry(edit self, option: Size, criterion: Size, entry: Amount?) {
+  require @criteria[criterion].measure.allows(entry)
+
+  @options[option].entries[criterion] = entry
+}
+
+pub fn Decision.move_weight(edit self, criterion: Size, target: Percent) {
+  claim keeps_locks(old @weights.all, @weights.all)
+
+  @weights = @weights.moved(criterion, target)
+}
+
+pub fn Decision.set_lock(edit self, criterion: Size, is_locked: Bool) {
+  @weights = @weights.with_lock(criterion, is_locked)
+}
+
+// Adds a criterion with blank entries, if there's room.
+pub fn Decision.add_criterion(edit self, criterion: Criterion) {
+  claim keeps_locks(old @weights.all, @weights.all[..old @criteria.size])
+
+  if @criteria.size == max_criteria { return }
+  @weights = @weights.with_another()
+  @criteria.push(criterion)
+  for edit option in @options { option.entries.push(none) }
+}
+
+// Entries are kept only if they still mean the same, so 3 bedrooms don't turn into 3 stars.
+pub fn Decision.replace_criterion(edit self, at: Size, criterion: Criterion) {
+  if not criterion.measure.shares_entries_with(@criteria[at].measure) {
+    for edit option in @options { option.entries[at] = none }
+  }
+
+  @criteria[at] = criterion
+}
+
+// Does nothing if the locks leave its weight nowhere to go.
+pub fn Decision.remove_criterion(edit self, at: Size) {
+  require at < @criteria.size
+  claim self == old self or keeps_locks((old @weights.all).without(at), @weights.all)
+
+  @weights = @weights.without(at) else return
+  _ = @criteria.remove(at)
+  for edit option in @options { _ = option.entries.remove(at) }
+}
