@@ -1,0 +1,133 @@
+// Scores and places, for any one set of weights. An option is known by its position.
+import ./scorecards { Scorecard }
+import ./weights { Weight }
+
+// Rounding takes less than one unit from each criterion's points, and so less than this from a
+// score. Scores that are closer count as a tie, so that a third and two thirds equal a whole.
+const rounding_error = 100
+
+// Options that tie share a place.
+pub data Standing { key option: Size, place: Int, score: Size }
+
+data Scored { option: Size, score: Size }
+
+pub fn score(card: Scorecard, weights: [Weight]) -> Size {
+  require card.points.size == weights.size
+  claim result == weighted_sum(card, weights)
+
+  var total = 0
+  for i, weight in weights { total += weight.percent * card.points[i] }
+
+  total
+}
+
+pub spec fn weighted_sum(card: Scorecard, weights: [Weight]) -> Int {
+  range_list(0, weights.size).sum(i => weights[i].percent * card.points[i])
+}
+
+// The eligible options, best first. The rest get no place at all.
+pub fn rank(cards: [Scorecard], weights: [Weight]) -> List<Standing> {
+  require every card in cards { card.points.size == weights.size }
+  claim every standing in result {
+    standing.option < cards.size
+      and cards[standing.option].is_eligible
+      and standing.score == weighted_sum(cards[standing.option], weights)
+  }
+
+  claim every option in 0..cards.size {
+    if cards[option].is_eligible {
+      any standing in result { standing.option == option }
+    }
+  }
+
+  claim every a in result {
+    every b in result {
+      if cards[a.option].covers(cards[b.option]) { a.place <= b.place }
+    }
+  }
+
+  claim every i in 1..result.size { result[i - 1].place <= result[i].place }
+  claim result.is_empty() or result[0].place == 1
+
+  var scored = score_eligible(cards, weights)
+  scored.sort_with((a, b) => a.score > b.score)
+  prove every a in scored {
+    every b in scored {
+      if cards[a.option].covers(cards[b.option]) { place_of(a, scored) <= place_of(b, scored) }
+    }
+  } by {
+    cover_scores_no_less(cards[a.option], cards[b.option], weights)
+    prove a.score >= b.score
+  }
+
+  scored.map(it => Standing { option: it.option, place: place_of(it, scored), score: it.score })
+}
+
+fn score_eligible(cards: [Scorecard], weights: [Weight]) -> List<Scored> {
+  proved require every card in cards { card.points.size == weights.size }
+  claim every it in result {
+    it.option < cards.size
+      and cards[it.option].is_eligible
+      and it.score == weighted_sum(cards[it.option], weights)
+  }
+
+  claim every option in 0..cards.size {
+    if cards[option].is_eligible {
+      any it in result { it.option == option }
+    }
+  }
+
+  var scored = List<Scored>()
+  for option, card in cards {
+    invariant every it in scored {
+      it.option < option
+        and cards[it.option].is_eligible
+        and it.score == weighted_sum(cards[it.option], weights)
+    }
+
+    invariant every done in 0..option {
+      if cards[done].is_eligible {
+        any it in scored { it.option == done }
+      }
+    }
+
+    if card.is_eligible { scored.push(Scored { option, score: score(card, weights) }) }
+  }
+
+  scored
+}
+
+fn place_of(own: Scored, scored: [Scored]) -> Int {
+  1 + scored.count(rival => rival.score - own.score >= rounding_error)
+}
+
+proof fn cover_scores_no_less(better: Scorecard, worse: Scorecard, weights: [Weight]) {
+  require better.covers(worse) and better.points.size == weights.size
+  claim weighted_sum(better, weights) >= weighted_sum(worse, weights)
+
+  sum_le(
+    range_list(0, weights.size),
+    i => weights[i].percent * worse.points[i],
+    i => weights[i].percent * better.points[i],
+  )
+}
+
+// The options in first place, in the order that they were listed.
+pub fn winners(cards: [Scorecard], weights: [Weight]) -> List<Size> {
+  require every card in cards { card.points.size == weights.size }
+  claim is_fair_result(cards, result)
+
+  rank(cards, weights)
+    .filter(standing => standing.place == 1)
+    .map(standing => standing.option)
+    .sorted()
+}
+
+// Only eligible options win, none wins without one that covers it, and someone wins if anyone can.
+pub spec fn is_fair_result(cards: [Scorecard], won: [Size]) -> Bool {
+  (every winner in won {
+    winner < cards.size and cards[winner].is_eligible and every other in 0..cards.size {
+      if cards[other].covers(cards[winner]) { won.has(other) }
+    }
+  }) and (won.size > 0 or every card in cards { not card.is_eligible })
+}
