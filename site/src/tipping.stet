@@ -1,0 +1,81 @@
+// The smallest changes that would overturn the result.
+import ./tracks { Track }
+import ./weights { Percent, Weight }
+
+// Moving this criterion's weight `from` where it is `to` there makes these options win.
+pub data Tip { criterion: Size, from: Percent, to: Percent, winners: List<Size> }
+
+pub fn Tip.distance(self) -> Int { (@to - @from).abs() }
+
+// A result is overturned once an option that won doesn't. So being caught up isn't enough, but
+// breaking a tie is.
+pub fn overturns(winners: [Size], others: [Size]) -> Bool {
+  claim result == any winner in winners { not others.has(winner) }
+
+  not winners.all(winner => others.has(winner))
+}
+
+// The nearest tipping point on one track. Of two that are as near, it's the lower.
+pub fn nearest_tip(track: Track, criterion: Size, from: Percent, winners: [Size]) -> Tip? {
+  claim if result is some(tip) {
+    tip.criterion == criterion
+      and tip.from == from
+      and tip.to < track.size
+      and tip.winners == track[tip.to]
+      and overturns(winners, track[tip.to])
+  }
+
+  claim every to, others in track {
+    if overturns(winners, others) { result is some(tip) and tip.distance() <= (to - from).abs() }
+  }
+
+  var nearest: Size? = none
+  for to, others in track {
+    if nearest is some(found) and (found - from).abs() <= (to - from).abs() { continue }
+    if overturns(winners, others) { nearest = to }
+  }
+
+  to = try nearest
+  Tip { criterion, from, to, winners: track[to] }
+}
+
+// The nearest tipping point on any track. Of two that are as near, it's the first.
+pub fn smallest_tip(all_tracks: [Track], weights: [Weight], winners: [Size]) -> Tip? {
+  require all_tracks.size == weights.size
+  claim is_smallest_tip(result, all_tracks, weights, winners)
+
+  var smallest: Tip? = none
+  for at, track in all_tracks {
+    tip = nearest_tip(track, at, weights[at].percent, winners) else continue
+    if smallest is some(found) and found.distance() <= tip.distance() { continue }
+    smallest = tip
+  }
+
+  smallest
+}
+
+// The tip does overturn the result, and no smaller move does. With no tip, no move does.
+pub spec fn is_smallest_tip(
+  found: Tip?,
+  all_tracks: [Track],
+  weights: [Weight],
+  winners: [Size],
+) -> Bool {
+  is_real = if found is some(tip) {
+    tip.criterion < all_tracks.size
+      and tip.from == weights[tip.criterion].percent
+      and all_tracks[tip.criterion].get(tip.to) is some(others)
+      and tip.winners == others
+      and overturns(winners, others)
+  } else {
+    true
+  }
+
+  is_real and every at, track in all_tracks {
+    every to, others in track {
+      if overturns(winners, others) {
+        found is some(tip) and tip.distance() <= (to - weights[at].percent).abs()
+      }
+    }
+  }
+}

@@ -1,0 +1,21 @@
+const track: Track = [[1], [0], [0], [0, 2], [0, 2], [2]]
+
+fn tip_from(from: Percent) -> Int? { nearest_tip(track, 0, from, track[from])?.to }
+
+expect tip_from(1) == some(0)
+
+test "being caught up doesn't overturn a win" {
+  expect tip_from(2) == some(0)
+  expect nearest_tip([[0], [0, 1]], 0, 0, [0]) is none
+}
+
+test "breaking a tie overturns it" {
+  expect tip_from(3) == some(2)
+  expect tip_from(4) == some(5)
+}
+
+test "the smallest tip may be on any track that can move" {
+  weights = [Weight { percent: 2 }, Weight { percent: 98, is_locked: true }, Weight { percent: 0 }]
+  expect smallest_tip([[[1], [0], [0]], [], [[0], [2], [2]]], weights, [0])
+    == Tip { criterion: 2, from: 0, to: 1, winners: [2] }
+}
