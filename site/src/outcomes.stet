@@ -1,0 +1,57 @@
+// All that the page works out from a decision. The claims here state the brief's rules in terms of
+// what was entered.
+import ./decisions { Decision }
+import ./ranking { Standing }
+import ./scorecards { Scorecard, covers, meets_must_haves }
+import ./tipping { Tip }
+import ./tracks { Track }
+
+pub type Outcome {
+  pub readonly cards: List<Scorecard>,
+  pub readonly standings: List<Standing>,
+  pub readonly winners: List<Size>,
+  pub readonly tracks: List<Track>,
+  pub readonly tip: Tip?,
+}
+
+pub fn work_out(decision: Decision) -> Outcome {
+  spec criteria = decision.criteria
+  spec options = decision.options
+
+  // An option that fails a must-have never wins, now or anywhere on a slider.
+  claim every winner in result.winners { meets_must_haves(criteria, options[winner]) }
+  claim every track in result.tracks {
+    every won in track {
+      every winner in won { meets_must_haves(criteria, options[winner]) }
+    }
+  }
+
+  // It isn't even ranked, and every other option is.
+  claim every i, option in options {
+    meets_must_haves(criteria, option) == any standing in result.standings { standing.option == i }
+  }
+
+  // An option that's no better than another on anything never outranks it.
+  claim every a in result.standings {
+    every b in result.standings {
+      if covers(criteria, options[a.option], options[b.option]) { a.place <= b.place }
+    }
+  }
+
+  // Each track says who would win if its slider were moved there.
+  claim result.tracks.size == criteria.size
+  claim every at, track in result.tracks {
+    tracks.is_true_track(track, result.cards, decision.weights, at)
+  }
+
+  claim result.winners == ranking.winners(result.cards, decision.weights.all)
+  claim tipping.is_smallest_tip(result.tip, result.tracks, decision.weights.all, result.winners)
+
+  cards = scorecards.fill_in(decision)
+  weights = decision.weights
+  winners = ranking.winners(cards, weights.all)
+  painted = List.filled_by(weights.all.size, at => tracks.paint(cards, weights, at))
+  tip = tipping.smallest_tip(painted, weights.all, winners)
+  standings = ranking.rank(cards, weights.all)
+  Outcome { cards, standings, winners, tracks: painted, tip }
+}
