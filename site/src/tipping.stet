@@ -39,6 +39,18 @@ pub fn nearest_tip(track: Track, criterion: Size, from: Percent, winners: [Size]
   Tip { criterion, from, to, winners: track[to] }
 }
 
+// The positions at which the result first tips, going down from `from` and going up from it.
+pub fn tips_on_each_side(track: Track, from: Percent, winners: [Size]) -> List<Int> {
+  if from >= track.size { return [] }
+  below = track[..from].find_last_where(others => overturns(winners, others))
+  above = track[from..].find_where(others => overturns(winners, others))
+
+  var positions = List<Int>()
+  if below is some(position) { positions.push(position) }
+  if above is some(steps) { positions.push(from + steps) }
+  positions
+}
+
 // The nearest tipping point on any track. Of two that are as near, it's the first.
 pub fn smallest_tip(all_tracks: [Track], weights: [Weight], winners: [Size]) -> Tip? {
   require all_tracks.size == weights.size

@@ -3,6 +3,9 @@ const track: Track = [[1], [0], [0], [0, 2], [0, 2], [2]]
 fn tip_from(from: Percent) -> Int? { nearest_tip(track, 0, from, track[from])?.to }
 
 expect tip_from(1) == some(0)
+expect tips_on_each_side(track, 2, [0]) == [0, 5]
+expect tips_on_each_side(track, 5, [2]) == [2]
+expect tips_on_each_side([], 5, [2]) == []
 
 test "being caught up doesn't overturn a win" {
   expect tip_from(2) == some(0)

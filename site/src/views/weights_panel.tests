@@ -1,0 +1,51 @@
+import test_tabs { css, open_tab }
+import ../helpers { enter, weights }
+
+with test_tabs
+
+test "each weight is shown with the ends of its scale" {
+  tab = open_tab("/")
+  expect weights(tab) == [30, 25, 25, 20, 0]
+  expect tab.texts(css(".span")) == [
+    "$2,450 → $1,450",
+    "50 min → 10 min",
+    "500 sq ft → 1,000 sq ft",
+    "1 star → 5 stars",
+    "no → yes",
+  ]
+}
+
+test "the others make room for a slider, and come back when it does" {
+  tab = open_tab("/")
+  tab.type("Rent slider", "72")
+  expect weights(tab) == [72, 10, 10, 8, 0]
+  tab.type("Rent slider", "100")
+  tab.type("Rent slider", "30")
+  expect weights(tab) == [30, 25, 25, 20, 0]
+}
+
+test "a locked weight stays, and a slider stops at what's left" {
+  tab = open_tab("/")
+  tab.click("Lock Commute")
+  expect tab.is_disabled("Commute slider") and tab.is_disabled("Commute weight")
+  tab.type("Rent slider", "90")
+  tab.type("Rent slider", "95")
+  expect weights(tab) == [75, 25, 0, 0, 0]
+  expect tab.value("Rent slider") == "75"
+}
+
+test "the last unlocked weight can't move, and the page says why" {
+  tab = open_tab("/")
+  for name in ["Commute", "Space", "Daylight", "Cats allowed"] { tab.click("Lock {name}") }
+  expect tab.is_disabled("Rent slider")
+  expect tab.is_visible("The weights total 100, so one can only move if another is free to.")
+}
+
+test "a typed weight is kept to a whole number from 0 to 100" {
+  tab = open_tab("/")
+  enter(tab, "Space weight", "250")
+  expect weights(tab) == [0, 0, 100, 0, 0]
+  enter(tab, "Space weight", each("lots", "12.5", ""))
+  tab.focus("Rent weight")
+  expect weights(tab) == [0, 0, 100, 0, 0]
+}
