@@ -11,3 +11,10 @@ pub fn enter(tab: BrowserTab, field: Str, text: Str) {
   tab.type(field, text)
   tab.press("enter")
 }
+
+// Each line of the ranking, as in "1 Maple Street 60.5".
+pub fn ranking_on(tab: BrowserTab) -> List<Text> {
+  tab.texts(css(".ranked > span")).chunks(3).map(line => line.join(" "))
+}
+
+pub fn verdict_on(tab: BrowserTab) -> List<Text> { tab.texts(css(".verdict h2, .verdict .detail")) }

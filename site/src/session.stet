@@ -1,11 +1,9 @@
 // The decision that's open, and the one way to change it.
 import ./decisions { Decision }
 import ./examples
-import ./outcomes
 import ./weights { Percent }
 
 pub var decision = examples.apartments()
-pub live outcome = outcomes.work_out(@decision)
 
 pub fn change(make_change: fn(edit Decision)) { make_change(edit @decision) }
 

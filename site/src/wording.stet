@@ -1,6 +1,6 @@
 // The phrases that describe a decision and its outcome.
 import ./amounts { Amount }
-import ./criteria { Criterion, Scale }
+import ./criteria { Criterion, Scale, full_points }
 import ./decisions { Decision }
 
 // Gives "A", "A and B" or "A, B and C".
@@ -35,4 +35,20 @@ pub fn span(criterion: Criterion, scale: Scale?) -> Text {
   ends = scale else return ""
   if ends.low == ends.high { return entry(criterion, ends.low) }
   "{entry(criterion, ends.worst())} → {entry(criterion, ends.best())}"
+}
+
+// Writes a score, or a part of one, on the scale of 0 to 100.
+pub fn points(score: Int) -> Text {
+  tenths = (score * 10 + full_points / 2) / full_points
+  "{tenths / 10}.{tenths % 10}"
+}
+
+// Finishes a sentence such as "Rent must be…". Returns none if it's not a must-have.
+pub fn requirement(criterion: Criterion) -> Text? {
+  limit = entry(criterion, try criterion.must_have)
+  match criterion.measure {
+    :yes_or_no => limit
+    :less_is_better => "at most {limit}"
+    else => "at least {limit}"
+  }
 }

@@ -35,6 +35,9 @@ view Heading(decision: Decision, at: Size, scale: Scale?) {
     <div class="about">
       <h3>{@criterion.name}</h3>
       <span class="span">{wording.span(@criterion, scale)}</span>
+      if wording.requirement(@criterion) is some(needed) {
+        <span class="badge">"Must be {needed}"</span>
+      }
     </div>
     <input
       inputmode="numeric"

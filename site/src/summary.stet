@@ -1,0 +1,75 @@
+// The outcome in a few sentences.
+import ./decisions { Decision, Option }
+import ./outcomes { Outcome }
+import ./scorecards { covers }
+import ./tipping { Tip }
+import ./wording
+
+pub data Summary { headline: Text, detail: Text }
+
+pub fn summarize(decision: Decision, outcome: Outcome) -> Summary {
+  if decision.options.all(option => option.entries.all(entry => entry is none)) {
+    return Summary {
+      headline: "Nothing to compare yet",
+      detail: "List your options in the table, and fill in what you know about each.",
+    }
+  }
+
+  Summary { headline: headline(decision, outcome), detail: detail(decision, outcome) }
+}
+
+fn headline(decision: Decision, outcome: Outcome) -> Text {
+  who_wins = wording.who_wins(decision, outcome.winners)
+  [first, second, ..] = outcome.standings else return who_wins
+  if second.place == 1 { return who_wins }
+  lead = wording.points(first.score - second.score)
+  if lead == "0.0" { "{who_wins} by a hair" } else { "{who_wins} by {lead} points" }
+}
+
+fn detail(decision: Decision, outcome: Outcome) -> Text {
+  if outcome.standings.is_empty() {
+    return "Every option fails a must-have. Relax one, or add another option."
+  }
+
+  if outcome.standings.size == 1 { return "It's the only option in the running." }
+  if outcome.tip is some(tip) { return describe_tip(decision, tip) }
+  effect = if outcome.winners.size > 1 { "break the tie" } else { "overturn that" }
+  has_locks = decision.weights.all.any(weight => weight.is_locked)
+  "{if has_locks { "With these locks, no" } else { "No" }} change to one weight would {effect}."
+}
+
+fn describe_tip(decision: Decision, tip: Tip) -> Text {
+  verb = if tip.to > tip.from { "Raise" } else { "Lower" }
+  move = "the weight of {decision.criteria[tip.criterion].name} from {tip.from} to {tip.to}"
+  "{verb} {move}, and {wording.who_wins(decision, tip.winners)}."
+}
+
+// A result that rests on blanks may not last, so the summary says so.
+pub fn caveat(decision: Decision) -> Text? {
+  match decision.options.sum(option => option.entries.count(entry => entry is none)) {
+    0 => none
+    1 => "1 entry is blank, and scores nothing."
+    blanks => "{blanks} entries are blank, and score nothing."
+  }
+}
+
+// Gives a sentence for each must-have that an option fails.
+pub fn objections(decision: Decision, option: Option) -> List<Text> {
+  var found = List<Text>()
+  for at, criterion in decision.criteria {
+    if criterion.accepts(option.entries[at]) { continue }
+    needed = wording.requirement(criterion) else continue
+    found.push(
+      "{criterion.name}: {wording.entry(criterion, option.entries[at])}, but it must be {needed}."
+    )
+  }
+
+  found
+}
+
+// Finds an option that's no worse than this one on anything, and is better on something.
+pub fn outclassed_by(decision: Decision, option: Option) -> Option? {
+  decision.options.first_where(rival => {
+    covers(decision.criteria, rival, option) and not covers(decision.criteria, option, rival)
+  })
+}

@@ -1,0 +1,28 @@
+import icons { Icon }
+import ../decisions { Decision }
+import ../outcomes { Outcome }
+import ../session
+import ../summary
+
+pub view Verdict(decision: Decision, outcome: Outcome) {
+  live words = summary.summarize(decision, outcome)
+  live color = if outcome.winners is [winner] { some(decision.options[winner].color) } else { none }
+
+  <section class="verdict option-{@color?.name else "none"}" aria-label="Summary">
+    <div role="status">
+      <h2>{@words.headline}</h2>
+      <p class="detail">{@words.detail}</p>
+    </div>
+    if outcome.tip is some(tip) {
+      <footer>
+        <small>"No smaller change to one weight overturns the result."</small>
+        <button class="small" on.click={session.move_weight(tip.criterion, tip.to)}>
+          "Try it"
+        </button>
+      </footer>
+    }
+    if summary.caveat(decision) is some(caveat) {
+      <p class="caveat"><Icon name={icons.triangle_alert}/>{caveat}</p>
+    }
+  </section>
+}
