@@ -3,6 +3,7 @@ import widgets/tooltips
 import ./decisions { Decision }
 import ./outcomes
 import ./session
+import ./views/options_panel { OptionsPanel }
 import ./views/standings { Standings }
 import ./views/verdict { Verdict }
 import ./views/weights_panel { WeightsPanel }
@@ -28,5 +29,6 @@ view Board(decision: Decision) {
     <section class="panel" aria-label="Results">
       <Standings decision={decision} outcome={@outcome}/>
     </section>
+    <OptionsPanel decision={decision} outcome={@outcome}/>
   </div>
 }

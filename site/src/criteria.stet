@@ -6,8 +6,14 @@ pub const full_points = 1_000_000_000
 
 pub type Points = Int where 0 <= it <= full_points
 
-// A rating is an amount from 1 to 5. Yes is 1, and no is 0.
 pub type Measure = more_is_better | less_is_better | rating | yes_or_no
+
+// Answers and ratings are amounts too, so that one scale and one kind of must-have serve them all.
+pub const yes: Amount = 1
+pub const no: Amount = 0
+const one_star: Amount = 1
+
+pub fn stars(count: Int) -> Amount { one_star * count }
 
 pub data Criterion {
   name: Text,
@@ -27,8 +33,8 @@ pub fn Measure.allows(self, entry: Amount?) -> Bool {
   amount = entry else return true
   match self {
     :more_is_better | :less_is_better => true
-    :rating => 1 <= amount <= 5 and amount.units % 1000 == 0
-    :yes_or_no => amount == 0 or amount == 1
+    :rating => 1 <= amount <= 5 and amount.units % one_star.units == 0
+    :yes_or_no => amount == yes or amount == no
   }
 }
 

@@ -1,11 +1,8 @@
 // The decisions that someone can start from.
 import ./amounts { Amount }
-import ./criteria { Criterion }
+import ./criteria { Criterion, no, yes }
 import ./decisions { Decision }
 import ./weights { Percent, Weight, Weights }
-
-const yes: Amount = 1
-const no: Amount = 0
 
 pub fn apartments() -> Decision {
   from_table(

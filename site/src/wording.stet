@@ -25,7 +25,7 @@ pub fn entry(criterion: Criterion, entered: Amount?) -> Text {
   amount = entered else return "blank"
   match criterion.measure {
     :rating => amount.to_int(:down).with_noun("star", "stars")
-    :yes_or_no => if amount == 0 { "no" } else { "yes" }
+    :yes_or_no => if amount == criteria.no { "no" } else { "yes" }
     else => amounts.write(amount, unit: criterion.unit)
   }
 }

@@ -1,0 +1,11 @@
+input { width: 100%; min-width: 0; font-variant-numeric: tabular-nums; text-overflow: ellipsis }
+.segmented [aria-pressed="true"] { background: var(--option); color: var(--on-option) }
+small { display: block; white-space: normal }
+
+.stars { display: flex; align-items: center; height: 2.25rem }
+.stars label { position: relative; display: flex; margin: 0; padding: 0.375rem 0.125rem; color: var(--input) }
+.stars :global(svg) { width: 1.25rem; height: 1.25rem; stroke-width: 1.5; pointer-events: none }
+.stars .lit { color: color-mix(in srgb, var(--option, var(--ring)) 70%, var(--foreground)) }
+.stars .lit :global(svg) { fill: var(--option, var(--ring)) }
+.stars input { position: absolute; inset: 0; width: 100%; height: 100%; margin: 0; opacity: 0; cursor: pointer }
+.stars label:has(:focus-visible) { border-radius: 0.25rem; outline: 2px solid var(--ring) }

@@ -1,0 +1,115 @@
+// The table in which the options and their entries are typed.
+import fields
+import icons { Icon }
+import extra/data_table { Column }
+import ../criteria { full_points }
+import ../decisions { Decision, Option }
+import ../outcomes { Outcome }
+import ../scorecards { Scorecard }
+import ../session
+import ./entry_fields { EntryField }
+
+pub data Row { at: Size, id: Text }
+pub Row is fields.Fields
+
+// A criterion's column is named by its position.
+fn columns_for(decision: Decision) -> List<Column> {
+  var columns: List<Column> = [data_table.column("name", "Option", has_data: false)]
+  for at, criterion in decision.criteria {
+    columns.push(data_table.column("{at}", criterion.name, has_data: false))
+  }
+
+  columns
+}
+
+fn rows_for(options: [Option]) -> List<Row> {
+  List.filled_by(options.size, at => Row { at, id: options[at].color.name })
+}
+
+fn add_option() {
+  color = session.decision.free_color() else return
+  session.change(it => it.add_option(""))
+  Window.focus("name-{color.name}")
+}
+
+pub view OptionsPanel(decision: Decision, outcome: Outcome) {
+  live columns = columns_for(decision)
+  live rows = rows_for(decision.options)
+  live table = data_table.table(@rows, row => row.id, @columns)
+
+  <section class="panel options" tabindex="-1">
+    <header>
+      <hgroup>
+        <h2>"What do you know about each option?"</h2>
+        <p>"The bar under an entry is its place on the common scale, from 0 to 100."</p>
+      </hgroup>
+      <button disabled={decision.free_color() is none} on.click={add_option()}>
+        <Icon name={icons.plus}/>"Add an option"
+      </button>
+    </header>
+    <data_table.Table
+      table={@table}
+      label="Options"
+      empty="There are no options yet."
+      class="pin-first"
+    >
+      view cell(row, field) {
+        option = decision.options.get(row.at) else return
+        if field.to_int() is some(column) {
+          <EntryCell decision={decision} card={outcome.cards[row.at]} row={row.at} column={column}/>
+        } else {
+          <NameCell option={option} at={row.at}/>
+        }
+      }
+    </data_table.Table>
+    if decision.free_color() is none {
+      <p class="muted">"Eight options is as many as the colors can tell apart."</p>
+    }
+  </section>
+}
+
+view NameCell(option: Option, at: Size) {
+  <div class="name-cell option-{option.color.name}">
+    <span class="swatch"></span>
+    <input
+      id="name-{option.color.name}"
+      aria-label="Name of option {at + 1}"
+      autocomplete="off"
+      maxlength="40"
+      placeholder={option.label()}
+      value={option.name}
+      on.input={session.change(it => it.rename_option(at, value))}
+    />
+    <button
+      class="ghost icon small"
+      aria-label="Remove {option.label()}"
+      data-tip="Remove this option"
+      on.click={session.change(it => it.remove_option(at))}
+    >
+      <Icon name={icons.x}/>
+    </button>
+  </div>
+}
+
+view EntryCell(decision: Decision, card: Scorecard, row: Size, column: Size) {
+  live option = decision.options[row]
+  live criterion = decision.criteria[column]
+
+  <div class="entry-cell option-{@option.color.name}">
+    <EntryField
+      criterion={@criterion}
+      entry={@option.entries[column]}
+      label="{@criterion.name} for {@option.label()}"
+      on.enter={session.change(it => it.set_entry(row, column, value))}
+    />
+    <div class="standing">
+      if card.is_eligible {
+        percent = (card.points[column] * 100 + full_points / 2) / full_points
+        <span class="meter"><span style.width="{percent}%"></span></span>
+        <span class="points">"{percent}"</span>
+      } else if not @criterion.accepts(@option.entries[column]) {
+        <span class="danger">"Fails the must-have"</span>
+      }
+    </div>
+  </div>
+}

@@ -1,0 +1,77 @@
+import test_tabs { css, open_tab }
+import ../helpers { enter, ranking_on, verdict_on }
+
+with test_tabs
+
+test "the table shows each entry with its place on the scale" {
+  tab = open_tab("/")
+  expect tab.value("Space for Garden House") == "1,000 sq ft"
+  expect tab.texts(css(".option-blue .points")) == ["55", "60", "56", "75", "100"]
+  expect tab.texts(css(".option-pink .points")) == ["100", "50", "0", "25", "100"]
+  expect tab.texts(css(".option-yellow .danger")) == ["Fails the must-have"]
+}
+
+test "a number, a rating and a yes each change the ranking" {
+  tab = open_tab("/")
+  enter(tab, "Rent for Maple Street", "2.2k")
+  expect tab.value("Rent for Maple Street") == "$2,200"
+  expect ranking_on(tab)[..3]
+    == ["1 Harbor Loft 55.0", "2 Garden House 52.0", "3 Maple Street 51.5"]
+  tab.click("Daylight for Garden House: 5 stars")
+  expect ranking_on(tab)[0] == "1 Garden House 57.0"
+  tab.click("Cats allowed for Sky Tower: Yes")
+  expect ranking_on(tab)[0] == "1 Sky Tower 74.3"
+}
+
+test "a winner that goes a cent over a must-have leaves the ranking and every track" {
+  tab = open_tab("/")
+  expect tab.count(css(".track .option-blue")) > 0
+  enter(tab, "Rent for Maple Street", "2600.01")
+  expect tab.is_visible("Rent: $2,600.01, but it must be at most $2,600.")
+  expect ranking_on(tab).size == 3 and tab.count(css(".track .option-blue")) == 0
+}
+
+test "a typing mistake changes nothing, and can be corrected or left" {
+  tab = open_tab("/")
+  enter(tab, "Commute for Maple Street", "2,5")
+  expect tab.is_visible("Type a number such as 1,250.5. It's still 26 min.")
+  tab.type("Rent slider", "31")
+  expect tab.value("Commute for Maple Street") == "2,5"
+  tab.press_in("Commute for Maple Street", "escape")
+  expect tab.value("Commute for Maple Street") == "26 min"
+  expect tab.count(css(".entry-cell small")) == 0
+}
+
+test "an entry can be cleared, and the summary warns of it" {
+  tab = open_tab("/")
+  enter(tab, "Commute for Maple Street", "")
+  expect ranking_on(tab)[3] == "4 Maple Street 45.5"
+  expect tab.is_visible("1 entry is blank, and scores nothing.")
+}
+
+test "an option that's worse on everything is pointed out" {
+  tab = open_tab("/")
+  enter(tab, "Rent for Corner Studio", "2000")
+  expect tab.texts(css(".ranked.option-pink small"))
+    == ["Maple Street matches or beats it on everything."]
+}
+
+test "a new option is ready to be named, and there can be eight" {
+  tab = open_tab("/")
+  tab.click("Add an option")
+  expect tab.is_focused("Name of option 6") and tab.is_visible("The violet one is ruled out")
+  tab.type("Name of option 6", "Houseboat")
+  expect tab.is_visible("Houseboat is ruled out")
+  for _ in 0..2 { tab.click("Add an option") }
+  expect tab.is_disabled("Add an option")
+}
+
+test "the options can all be removed" {
+  tab = open_tab("/")
+  for name in ["Maple Street", "Garden House", "Corner Studio"] { tab.click("Remove {name}") }
+  expect verdict_on(tab) == ["Harbor Loft wins", "It's the only option in the running."]
+  tab.click("Remove Harbor Loft")
+  expect verdict_on(tab)[0] == "Nothing wins"
+  tab.click("Remove Sky Tower")
+  expect tab.is_visible("There are no options yet.")
+}
