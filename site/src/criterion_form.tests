@@ -1,0 +1,21 @@
+import ./examples
+
+test "a form that isn't touched gives back its criterion" {
+  noise = Criterion { name: "Noise", measure: :less_is_better, unit: "dB", stretch_to: [30, 70.5] }
+  view = Criterion { name: "View", measure: :rating, must_have: 2 }
+  for criterion in examples.apartments().criteria + [noise, view] {
+    expect Form(criterion).criterion([]) == criterion
+  }
+}
+
+const price = Form { name: "Price", measure: :less_is_better }
+
+expect Form { name: " " }.criterion([]) fails Problem.no_name
+expect price.criterion(["price"]) fails Problem.name_taken
+expect Form { ..price, is_must_have: true }.criterion([]) fails Problem.bad_limit
+expect Form { ..price, scale_to: "lots" }.criterion([]) fails Problem.bad_scale
+
+test "fields that are out of sight are ignored" {
+  form = Form { name: "Pets", measure: :yes_or_no, unit: "$", limit: "?", scale_to: "?" }
+  expect form.criterion([]) == Criterion { name: "Pets", measure: :yes_or_no }
+}

@@ -1,0 +1,84 @@
+import test_tabs { css, open_tab }
+import ../helpers { apartment_criteria, ranking_on, weights }
+
+with test_tabs
+
+test "a new criterion gets a share of the weight, and a column of blanks" {
+  tab = open_tab("/")
+  tab.click("Lock Rent")
+  tab.click("Add a criterion")
+  tab.type("Name", "Quiet")
+  tab.press("enter")
+  expect weights(tab, names: apartment_criteria + ["Quiet"]) == [30, 20, 20, 16, 0, 14]
+  tab.click("Quiet for Maple Street: 2 stars")
+  expect tab.is_visible("4 entries are blank, and score nothing.")
+}
+
+test "a half-filled form says what it lacks, and is forgotten if it's canceled" {
+  tab = open_tab("/")
+  tab.click("Add a criterion")
+  tab.click("Save")
+  expect tab.is_visible("Give it a name.")
+  tab.type("Name", "rent")
+  tab.click("Save")
+  expect tab.is_visible("You already have one with that name.")
+  tab.type("Name", "Deposit")
+  tab.click("Less is better")
+  tab.click("It's a must-have")
+  tab.click("Save")
+  expect tab.is_visible("Type the must-have's limit as a number.")
+  tab.click("Cancel")
+  expect tab.count(css(".weight")) == 5
+  tab.click("Add a criterion")
+  expect tab.value("Name") == ""
+}
+
+test "must-haves can be tightened, added and dropped" {
+  tab = open_tab("/")
+  tab.click("Edit Rent")
+  tab.type("At most", "$2,100")
+  tab.click("Save")
+  tab.click("Edit Daylight")
+  tab.click("It's a must-have")
+  tab.click("At least: 4 stars")
+  tab.click("Save")
+  tab.click("Edit Cats allowed")
+  tab.click("It's a must-have")
+  tab.click("Save")
+  expect tab.texts(css(".ruled-out .name"))
+    == ["Harbor Loft is ruled out", "Corner Studio is ruled out"]
+}
+
+test "a wider scale narrows the gaps" {
+  tab = open_tab("/")
+  tab.click("Edit Space")
+  tab.type("Scale from", "0")
+  tab.type("Scale to", "2000")
+  tab.click("Save")
+  expect tab.is_visible("0 sq ft → 2,000 sq ft")
+  expect ranking_on(tab)
+    == ["1 Maple Street 56.3", "2 Harbor Loft 53.8", "2 Corner Studio 53.8", "4 Garden House 39.5"]
+}
+
+test "a change of measure warns before it clears a column" {
+  tab = open_tab("/")
+  tab.click("Edit Space")
+  tab.click("A rating")
+  expect tab.is_visible("This will clear what you've entered for Space.")
+  tab.click("Save")
+  expect tab.is_visible("5 entries are blank, and score nothing.")
+}
+
+test "a criterion can be removed unless it's locked" {
+  tab = open_tab("/")
+  tab.click("Lock Commute")
+  tab.click("Edit Rent")
+  tab.click("Remove")
+  expect weights(tab, names: apartment_criteria[1..]) == [25, 42, 33, 0]
+  expect tab.value("Commute for Maple Street") == "26 min"
+  tab.click("Edit Cats allowed")
+  tab.click("Remove")
+  tab.click("Edit Commute")
+  expect not tab.is_visible("Remove")
+  expect tab.is_visible("To remove it, its weight and one other must be unlocked.")
+}
