@@ -1,4 +1,18 @@
-h1 { margin-block: 0.5rem 1.25rem; font-size: clamp(1.6rem, 4vw, 2.5rem); line-height: 1.15 }
+h1 { margin: 0 -0.5rem 0.75rem; font-size: clamp(1.6rem, 4vw, 2.5rem); line-height: 1.15 }
+
+h1 textarea {
+  display: block;
+  width: 100%;
+  min-height: 0;
+  padding: 0.25rem 0.5rem;
+  border-color: transparent;
+  background: none;
+  box-shadow: none;
+  font: inherit;
+  resize: none;
+}
+
+h1 textarea:hover { border-color: var(--input) }
 
 .board {
   display: grid;

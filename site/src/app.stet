@@ -1,10 +1,12 @@
 import site
+import widgets/dialog
 import widgets/tooltips
 import ./decisions { Decision }
 import ./outcomes
 import ./session
 import ./views/options_panel { OptionsPanel }
 import ./views/standings { Standings }
+import ./views/top_bar { TopBar }
 import ./views/verdict { Verdict }
 import ./views/weights_panel { WeightsPanel }
 
@@ -12,12 +14,34 @@ const config = site.Config { base: "./" }
 
 view Page() {
   <div class="page">
+    <title>"{session.decision.title()} · Tipping Point"</title>
+    <TopBar/>
     <main>
-      <h1>{session.decision.question}</h1>
-      <Board decision={session.decision}/>
+      if session.is_unreadable {
+        <p class="alert warning">"Your saved decisions couldn't be read, so here's an example."</p>
+      }
+      <Question question={session.decision.question}/>
+      <Board key={session.open_id} decision={session.decision}/>
     </main>
+    <dialog.ConfirmDialog/>
     <tooltips.Tooltips/>
   </div>
+}
+
+// It's a textarea so that a long question wraps.
+view Question(question: Str) {
+  <h1>
+    <textarea
+      id="question"
+      rows="1"
+      maxlength="120"
+      aria-label="Your question"
+      placeholder="What are you deciding?"
+      value={question}
+      on.keydown.enter={event.prevent_default()}
+      on.input={session.change(it => it.question = value.replace("\n", " "))}
+    ></textarea>
+  </h1>
 }
 
 view Board(decision: Decision) {

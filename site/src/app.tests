@@ -1,8 +1,8 @@
-import test_tabs { css, open_tab }
+import test_tabs { open_tab }
 
 with test_tabs
 
 test "the page opens on an example" {
   tab = open_tab("/")
-  expect tab.texts(css("h1")) == ["Which apartment should we take?"]
+  expect tab.title() == "Which apartment should we take? · Tipping Point"
 }

@@ -1,4 +1,5 @@
 // A decision as its owner wrote it down, and the ways in which it can be edited.
+import json { Json }
 import ./amounts { Amount }
 import ./criteria { Criterion }
 import ./weights { Percent, Weights, keeps_locks }
@@ -25,9 +26,12 @@ pub type Decision {
 }
   claim @criteria.size == @weights.all.size and @criteria.size <= max_criteria
   claim every option in @options { fits(option.entries, @criteria) }
+  // allow(slow-guard): However long the list is, a color repeats by the ninth option.
   claim every later in 0..@options.size {
     every earlier in 0..later { @options[earlier].color != @options[later].color }
   }
+
+pub Decision is Json
 
 fn fits(entries: [Amount?], criteria: [Criterion]) -> Bool {
   entries.size == criteria.size
@@ -38,6 +42,10 @@ pub fn Decision.new(question: Str, criteria: [Criterion], weights: Weights) -> D
   require criteria.size == weights.all.size and criteria.size <= max_criteria
 
   Decision { question, criteria, weights, options: [] }
+}
+
+pub fn Decision.title(self) -> Text {
+  if @question.is_blank() { "Untitled decision" } else { @question.trim() }
 }
 
 pub fn Decision.free_color(self) -> Color? {

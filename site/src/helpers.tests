@@ -18,3 +18,8 @@ pub fn ranking_on(tab: BrowserTab) -> List<Text> {
 }
 
 pub fn verdict_on(tab: BrowserTab) -> List<Text> { tab.texts(css(".verdict h2, .verdict .detail")) }
+
+pub fn choose(tab: BrowserTab, menu_item: Str) {
+  tab.click("My decisions")
+  tab.click(menu_item)
+}

@@ -1,4 +1,5 @@
 // The weights, and how the others make room when one of them moves.
+import json { Json }
 
 pub type Percent = Int where 0 <= it <= 100
 pub data Weight { percent: Percent, is_locked: Bool = false }
@@ -13,6 +14,8 @@ pub type Weights { pub readonly all: List<Weight>, slide: Slide? = none }
   claim if @slide is some(slide) {
     slide.from.sum(weight => weight.percent) == 100 and keeps_locks(slide.from, @all)
   }
+
+pub Weights is Json
 
 // Whether the same weights are locked in both lists, and none of those has moved.
 pub fn keeps_locks(before: [Weight], after: [Weight]) -> Bool {

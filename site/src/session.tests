@@ -1,0 +1,69 @@
+import test_tabs { css, open_tab, role }
+import ./helpers { choose, enter, ranking_on, verdict_on, weights }
+
+with test_tabs
+
+test "a decision can be made from scratch, and is there after a reload" {
+  tab = open_tab("/")
+  tab.click("New decision")
+  expect tab.is_focused("Your question") and verdict_on(tab)[0] == "Nothing to compare yet"
+  tab.type("Your question", "Which bike?")
+  tab.type("Name of option 1", "Racer")
+  enter(tab, "Cost for Racer", "900")
+  enter(tab, "Cost for Option B", "400")
+  tab.click("Gut feeling for Racer: 5 stars")
+  tab.click("Gut feeling for Option B: 3 stars")
+  tab.reload()
+  expect tab.value("Your question") == "Which bike?"
+  expect verdict_on(tab)
+    == ["Option B wins by 25.0 points", "Lower the weight of Cost from 50 to 33, and Racer wins."]
+}
+
+test "each decision keeps its own weights, and an untouched one isn't added twice" {
+  tab = open_tab("/")
+  tab.type("Rent slider", "72")
+  for _ in 0..2 { choose(tab, "Example: job offers") }
+  expect ranking_on(tab) == ["1 Tiny Rocket 62.5", "2 Northwind Bank 60.3", "3 City Archive 42.5"]
+  tab.click("My decisions")
+  expect tab.count(role(:menuitemradio)) == 2
+  tab.click(role(:menuitemradio, "Which apartment should we take?"))
+  expect weights(tab) == [72, 10, 10, 8, 0]
+}
+
+test "deleting asks first, and the last decision gives way to a blank one" {
+  tab = open_tab("/")
+  choose(tab, "Delete this decision")
+  tab.click("Cancel")
+  expect tab.value("Your question") == "Which apartment should we take?"
+  choose(tab, "Delete this decision")
+  tab.click("Delete")
+  tab.click("My decisions")
+  expect tab.texts(role(:menuitemradio)) == ["Untitled decision"]
+}
+
+test "two tabs share their changes, but not which decision is open" {
+  (first, second) = (open_tab("/"), open_tab("/"))
+  second.type("Rent slider", "72")
+  choose(second, "Example: job offers")
+  expect weights(first) == [72, 10, 10, 8, 0]
+}
+
+test "a form stays with its criterion when another tab removes an earlier one" {
+  (first, second) = (open_tab("/"), open_tab("/"))
+  first.click("Edit Space")
+  first.type("Name", "Room")
+  second.click("Edit Rent")
+  second.click("Remove")
+  first.click("Save")
+  expect first.texts(css(".weight h3")) == ["Commute", "Room", "Daylight", "Cats allowed"]
+}
+
+test "saved weights that don't total 100 aren't used" {
+  tab = open_tab("/")
+  tab.click("Lock Rent")
+  text = tab.stored(:local, "decisions") else panic("nothing was saved")
+  tab.store(:local, "decisions", text.replace(`"percent":30`, `"percent":31`))
+  tab.reload()
+  expect weights(tab) == [30, 25, 25, 20, 0]
+  expect tab.has_text(css("main > .alert"), "couldn't be read")
+}

@@ -1,0 +1,39 @@
+// All of a person's decisions, as they're saved in the browser.
+import json { Json }
+import ./decisions { Decision }
+import ./examples
+
+pub data Saved { key id: Int, decision: Decision }
+
+pub type Shelf { pub readonly saved: List<Saved>, pub last_opened: Int, next_id: Int }
+  // There's always something to show.
+  claim @saved.size > 0
+
+pub Shelf is Json
+
+pub fn Shelf.new(first: Decision) -> Shelf {
+  Shelf { saved: [Saved { id: 0, decision: first }], last_opened: 0, next_id: 1 }
+}
+
+// Gives the newest one instead if this one has been deleted, as another tab may have done.
+pub fn Shelf.find(self, id: Int) -> Saved { @saved.first_where(it => it.id == id) else @saved[0] }
+
+// Returns its id. If the very same decision is already here, that's used instead of a copy.
+pub fn Shelf.add(edit self, decision: Decision) -> Int {
+  if @saved.first_where(it => it.decision == decision) is some(same) { return same.id }
+  @saved.insert(0, Saved { id: @next_id, decision })
+  @next_id += 1
+  @saved[0].id
+}
+
+pub fn Shelf.update(edit self, id: Int, decision: Decision) {
+  if edit @saved.first_where(it => it.id == id) is some(found) { found.decision = decision }
+}
+
+pub fn Shelf.delete(edit self, id: Int) {
+  @saved.retain(it => it.id != id)
+  if @saved.is_empty() {
+    @saved.push(Saved { id: @next_id, decision: examples.blank() })
+    @next_id += 1
+  }
+}

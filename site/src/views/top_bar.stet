@@ -1,0 +1,60 @@
+import icons { Icon }
+import widgets/dialog
+import widgets/menus
+import ../examples
+import ../session
+
+pub view TopBar() {
+  <header>
+    <p class="name">
+      <img src="icon.svg" alt="" width="26" height="26"/><span>"Tipping Point"</span>
+    </p>
+    <DecisionsMenu/>
+    <button class="primary" aria-label="New decision" on.click={start_blank()}>
+      <Icon name={icons.plus}/><span>"New"<span class="wide-only">" decision"</span></span>
+    </button>
+  </header>
+}
+
+view DecisionsMenu() {
+  <menus.Menu class="ghost" aria-label="My decisions">
+    view label() {
+      <Icon name={icons.folder_open}/><span class="wide-only">"My decisions"</span>
+    }
+    for saved in session.saved {
+      <menus.RadioItem checked={saved.id == session.open_id} on.click={session.open(saved.id)}>
+        {saved.decision.title()}
+      </menus.RadioItem>
+    }
+    <hr/>
+    <menus.MenuItem on.click={session.start(examples.job_offers())}>
+      "Example: job offers"
+    </menus.MenuItem>
+    <menus.MenuItem on.click={session.start(examples.apartments())}>
+      "Example: apartments"
+    </menus.MenuItem>
+    <hr/>
+    <menus.MenuItem class="danger" on.click={delete_open_decision()}>
+      "Delete this decision"
+    </menus.MenuItem>
+  </menus.Menu>
+}
+
+fn start_blank() {
+  session.start(examples.blank())
+  Window.focus("question")
+}
+
+action delete_open_decision() {
+  skip if running
+
+  (id, title) = (session.open_id, session.decision.title())
+  if await dialog.confirm(
+    "Delete “{title}”?",
+    detail: "This can't be undone.",
+    accept: "Delete",
+    is_destructive: true,
+  ) {
+    session.delete(id)
+  }
+}
