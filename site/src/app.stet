@@ -1,5 +1,6 @@
 import site
 import widgets/dialog
+import widgets/shortcuts
 import widgets/tooltips
 import ./decisions { Decision }
 import ./outcomes
@@ -12,8 +13,25 @@ import ./views/weights_panel { WeightsPanel }
 
 const config = site.Config { base: "./" }
 
+type Shortcut = undo | redo
+
+const commands: List<shortcuts.Command<Shortcut>> = [
+  shortcuts.Command { id: Shortcut.undo, label: "Undo", keys: "mod+z" },
+  shortcuts.Command { id: Shortcut.redo, label: "Redo", keys: "mod+shift+z" },
+]
+
+var listener = shortcuts.Listener()
+
+fn hear_key(key: KeyEvent) {
+  shortcut = @listener.press(key, commands) else return
+  match shortcut {
+    :undo => session.step_back()
+    :redo => session.step_forward()
+  }
+}
+
 view Page() {
-  <div class="page">
+  <div class="page" on.keydown={hear_key(event)}>
     <title>"{session.decision.title()} · Tipping Point"</title>
     <TopBar/>
     <main>
@@ -39,7 +57,7 @@ view Question(question: Str) {
       placeholder="What are you deciding?"
       value={question}
       on.keydown.enter={event.prevent_default()}
-      on.input={session.change(it => it.question = value.replace("\n", " "))}
+      on.input={session.change(it => it.question = value.replace("\n", " "), gesture: :asking)}
     ></textarea>
   </h1>
 }

@@ -1,11 +1,18 @@
 // The decision that's open, and the one way to change it.
 import storage
+import extra/undo
 import ./decisions { Decision }
 import ./examples
 import ./shelves { Shelf }
-import ./weights { Percent }
 
-live shelf = storage.slot("decisions", Shelf(examples.apartments()))
+// Something that makes many small changes, which Undo takes back as one.
+pub type Gesture = sliding(criterion: Size) | naming(option: Size) | asking
+
+var history = undo.History<Decision>.new()
+var last_gesture: Gesture? = none
+
+live shelf =
+  storage.slot("decisions", Shelf(examples.apartments()), on.outside_change: forget_history())
 
 // Each tab has its own, so two decisions can be open side by side.
 var chosen_id = @shelf.value.last_opened
@@ -14,15 +21,35 @@ pub live saved = @shelf.value.saved
 pub live is_unreadable = @shelf.is_unreadable
 pub live open_id = @shelf.value.find(@chosen_id).id
 pub live decision = @shelf.value.find(@chosen_id).decision
+pub live can_undo = @history.can_undo()
+pub live can_redo = @history.can_redo()
 
-pub fn change(make_change: fn(edit Decision)) {
+pub fn change(make_change: fn(edit Decision), gesture: Gesture? = none) {
   var changed = copy @decision
   make_change(edit changed)
+  if changed == @decision { return }
+  if gesture is none or gesture != @last_gesture { @history.record(@decision) }
+  @last_gesture = gesture
   save(changed)
 }
 
-pub fn move_weight(criterion: Size, target: Percent) {
-  change(it => it.move_weight(criterion, target))
+pub fn end_gesture() { @last_gesture = none }
+
+pub fn step_back() {
+  var restored = copy @decision
+  if @history.undo(edit restored) { save(restored) }
+  end_gesture()
+}
+
+pub fn step_forward() {
+  var restored = copy @decision
+  if @history.redo(edit restored) { save(restored) }
+  end_gesture()
+}
+
+fn forget_history() {
+  @history.clear()
+  end_gesture()
 }
 
 fn save(changed: Decision) {
@@ -31,6 +58,7 @@ fn save(changed: Decision) {
 }
 
 pub fn open(id: Int) {
+  if id != @chosen_id { forget_history() }
   @chosen_id = id
   @shelf.change(it => it.last_opened = id)
 }

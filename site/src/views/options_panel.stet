@@ -78,7 +78,7 @@ view NameCell(option: Option, at: Size) {
       maxlength="40"
       placeholder={option.label()}
       value={option.name}
-      on.input={session.change(it => it.rename_option(at, value))}
+      on.input={session.change(it => it.rename_option(at, value), gesture: :naming(at))}
     />
     <button
       class="ghost icon small"

@@ -9,11 +9,33 @@ pub view TopBar() {
     <p class="name">
       <img src="icon.svg" alt="" width="26" height="26"/><span>"Tipping Point"</span>
     </p>
+    <UndoButtons/>
     <DecisionsMenu/>
     <button class="primary" aria-label="New decision" on.click={start_blank()}>
       <Icon name={icons.plus}/><span>"New"<span class="wide-only">" decision"</span></span>
     </button>
   </header>
+}
+
+view UndoButtons() {
+  <button
+    class="ghost icon"
+    aria-label="Undo"
+    data-tip="Undo"
+    disabled={not session.can_undo}
+    on.click={session.step_back()}
+  >
+    <Icon name={icons.undo_2}/>
+  </button>
+  <button
+    class="ghost icon"
+    aria-label="Redo"
+    data-tip="Redo"
+    disabled={not session.can_redo}
+    on.click={session.step_forward()}
+  >
+    <Icon name={icons.redo_2}/>
+  </button>
 }
 
 view DecisionsMenu() {

@@ -16,7 +16,10 @@ pub view Verdict(decision: Decision, outcome: Outcome) {
     if outcome.tip is some(tip) {
       <footer>
         <small>"No smaller change to one weight overturns the result."</small>
-        <button class="small" on.click={session.move_weight(tip.criterion, tip.to)}>
+        <button
+          class="small"
+          on.click={session.change(it => it.move_weight(tip.criterion, tip.to))}
+        >
           "Try it"
         </button>
       </footer>

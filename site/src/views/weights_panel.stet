@@ -60,7 +60,7 @@ view Heading(decision: Decision, at: Size, scale: Scale?, on.open: Text) {
       aria-label="{@criterion.name} weight"
       disabled={not decision.weights.can_move(at)}
       value={Int(@weight.percent)}
-      on.change={session.move_weight(at, value.clamp(0, 100))}
+      on.change={session.change(it => it.move_weight(at, value.clamp(0, 100)))}
     />
     <button
       class="ghost icon small"
