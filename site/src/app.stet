@@ -6,6 +6,7 @@ import ./decisions { Decision }
 import ./outcomes
 import ./session
 import ./views/options_panel { OptionsPanel }
+import ./views/score_chart { ScoreChart }
 import ./views/standings { Standings }
 import ./views/top_bar { TopBar }
 import ./views/verdict { Verdict }
@@ -70,6 +71,7 @@ view Board(decision: Decision) {
     <WeightsPanel decision={decision} outcome={@outcome}/>
     <section class="panel" aria-label="Results">
       <Standings decision={decision} outcome={@outcome}/>
+      if @outcome.standings.size > 1 { <ScoreChart decision={decision} outcome={@outcome}/> }
     </section>
     <OptionsPanel decision={decision} outcome={@outcome}/>
   </div>

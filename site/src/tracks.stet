@@ -48,3 +48,18 @@ pub fn bands(track: [List<Size>]) -> List<Band> {
 
   found
 }
+
+// One eligible option's score at each position that a slider can reach.
+pub data ScoreLine { key option: Size, scores: List<Size> }
+
+pub fn score_lines(cards: [Scorecard], weights: Weights, at: Size) -> List<ScoreLine> {
+  if not weights.can_move(at) { return [] }
+  sweep = List.filled_by(weights.unlocked_total() + 1, position => weights.moved(at, position))
+  var lines = List<ScoreLine>()
+  for option, card in cards {
+    if not card.is_eligible { continue }
+    lines.push(ScoreLine { option, scores: sweep.map(moved => ranking.score(card, moved.all)) })
+  }
+
+  lines
+}

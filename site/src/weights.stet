@@ -31,6 +31,8 @@ pub fn Weights.from_list(take all: List<Weight>) -> Weights? {
   Weights { all }
 }
 
+pub fn Weights.last_moved(self) -> Size? { @slide?.at }
+
 // How much of the hundred the unlocked weights have between them.
 pub fn Weights.unlocked_total(self) -> Int { @all.sum(unlocked_part) }
 

@@ -1,0 +1,26 @@
+import test_tabs { BrowserTab, css, open_tab }
+
+with test_tabs
+
+fn orange_line(tab: BrowserTab) -> Text {
+  tab.attribute(css("polyline.option-orange"), "points") else ""
+}
+
+// Harbor Loft scores 78.6 with no weight on rent, 55 at 30, and 0 when rent is all that counts.
+// The plot is 380 by 124, and its y runs down.
+test "there's a line for each eligible option, through its present score" {
+  tab = open_tab("/")
+  expect tab.count(css("figure polyline")) == 4
+  line = orange_line(tab)
+  expect line.starts_with("0,26.8 ") and line.contains(" 114,55.8 ") and line.ends_with(" 380,124")
+  dot = css("circle.option-orange")
+  expect tab.attribute(dot, "cx") == "114" and tab.attribute(dot, "cy") == "55.8"
+}
+
+test "the chart follows the slider that moves, or a choice" {
+  tab = open_tab("/")
+  tab.type("Commute slider", "40")
+  expect orange_line(tab).ends_with(" 380,0")
+  tab.type("Criterion to chart", "Space")
+  expect orange_line(tab).ends_with(" 380,74.4")
+}
