@@ -19,6 +19,7 @@
 .option-brown { --option: #bba083 }
 
 html, body { background: var(--paper) }
+h2 { font: 700 1.35rem/1.3 var(--font-heading) }
 
 .page {
   max-width: 78rem;
@@ -43,7 +44,6 @@ html, body { background: var(--paper) }
 }
 
 .panel hgroup { flex: 1 1 14rem }
-.panel hgroup h2 { font: 700 1.35rem/1.3 var(--font-heading) }
 .panel hgroup p { font-size: 0.875rem }
 
 .swatch {

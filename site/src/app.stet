@@ -1,6 +1,7 @@
 import site
 import widgets/dialog
 import widgets/shortcuts
+import widgets/toasts
 import widgets/tooltips
 import ./decisions { Decision }
 import ./outcomes
@@ -43,6 +44,7 @@ view Page() {
       <Board key={session.open_id} decision={session.decision}/>
     </main>
     <dialog.ConfirmDialog/>
+    <toasts.ToastList/>
     <tooltips.Tooltips/>
   </div>
 }

@@ -1,4 +1,3 @@
-h2 { font: 700 1.35rem/1.3 var(--font-heading) }
 small { display: block; color: var(--muted-foreground); font-weight: 400 }
 
 .measures { display: grid; grid-template-columns: repeat(2, minmax(0, 1fr)); gap: 0.5rem }

@@ -5,6 +5,7 @@ header { display: flex; gap: 0.25rem; align-items: center; padding-block: 0.75re
   flex: 1;
   gap: 0.5rem;
   align-items: center;
+  margin: 0;
   font-weight: 700;
   white-space: nowrap;
 }

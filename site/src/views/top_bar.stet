@@ -3,6 +3,7 @@ import widgets/dialog
 import widgets/menus
 import ../examples
 import ../session
+import ./sharing { ShareButton }
 
 pub view TopBar() {
   <header>
@@ -10,6 +11,7 @@ pub view TopBar() {
       <img src="icon.svg" alt="" width="26" height="26"/><span>"Tipping Point"</span>
     </p>
     <UndoButtons/>
+    <ShareButton/>
     <DecisionsMenu/>
     <button class="primary" aria-label="New decision" on.click={start_blank()}>
       <Icon name={icons.plus}/><span>"New"<span class="wide-only">" decision"</span></span>

@@ -1,0 +1,27 @@
+import test_tabs { open_tab, role }
+import ../helpers { choose, ranking_on, weights }
+
+with test_tabs
+
+test "a link gives a friend their own copy, next to what they had" {
+  tab = open_tab("/")
+  choose(tab, "Example: job offers")
+  tab.click("Try it")
+  tab.click("Share")
+  tab.click("Copy the link")
+  (_, some(fragment)) = (tab.copied() else "").cut('#') else panic("no link was copied")
+
+  friend = open_tab("/#{fragment}", browser: "friend")
+  expect ranking_on(friend) == ranking_on(tab) and friend.value("Salary weight") == "38"
+  friend.type("Salary slider", "5")
+  friend.reload()
+  expect friend.value("Salary weight") == "5"
+  friend.click("My decisions")
+  expect friend.count(role(:menuitemradio)) == 2
+}
+
+test "a link that was cut short says so, and changes nothing" {
+  tab = open_tab("/#decision=eyJxdWVzdGlvbiI6")
+  expect tab.is_visible("That link couldn't be read. It may have been cut short.")
+  expect weights(tab) == [30, 25, 25, 20, 0]
+}
