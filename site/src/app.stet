@@ -33,7 +33,7 @@ fn hear_key(key: KeyEvent) {
 }
 
 view Page() {
-  <div class="page" on.keydown={hear_key(event)}>
+  <div class="page" on.keydown={hear_key(event)} on.focusout={session.end_gesture()}>
     <title>"{session.decision.title()} · Tipping Point"</title>
     <TopBar/>
     <main>

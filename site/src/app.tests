@@ -1,8 +1,57 @@
-import test_tabs { open_tab }
+import test_tabs { css, open_tab }
+import ./amounts { Amount }
+import ./criteria { Criterion }
+import ./examples
+import ./helpers { ranking_on }
+import ./links
 
 with test_tabs
 
 test "the page opens on an example" {
   tab = open_tab("/")
   expect tab.title() == "Which apartment should we take? · Tipping Point"
+}
+
+// It has as many options and criteria as there can be, with long names.
+fn largest_decision() -> Decision {
+  var decision = examples.apartments()
+  decision.question =
+    "Where should the whole family live for the next ten years, all things considered?"
+  for n in 1..=3 {
+    decision.add_option("The converted lighthouse on the cape, {n}")
+  }
+
+  for n in 1..=11 {
+    name = "Distance to the grandparents, route {n}"
+    decision.add_criterion(Criterion { name, measure: :less_is_better, unit: "kilometers" })
+  }
+
+  for row in 0..8 {
+    for column in (if row < 5 { 5 } else { 0 })..16 {
+      entry = if column < 5 {
+        decision.options[(row + column) % 4].entries[column]
+      } else {
+        some(Amount.units((row * 37 + column * 11) * (row + column) % 97 * 1500))
+      }
+
+      decision.set_entry(row, column, entry)
+    }
+  }
+
+  decision
+}
+
+test "the largest decision fits a phone, a tablet and a laptop" {
+  set_time_limit(120s)
+  tab = open_tab("/#{links.write(largest_decision())}")
+  expect ranking_on(tab).size == 7
+  for width in [320, 700, 1024] {
+    tab.resize(width, 800)
+    expect not tab.overflows_horizontally(css("html"))
+  }
+}
+
+test "random clicking and typing never breaks the page" {
+  set_time_limit(5m)
+  open_tab("/").run_random_steps(300)
 }

@@ -6,7 +6,11 @@ import ./examples
 import ./shelves { Shelf }
 
 // Something that makes many small changes, which Undo takes back as one.
-pub type Gesture = sliding(criterion: Size) | naming(option: Size) | asking
+pub type Gesture =
+  | sliding(criterion: Size)
+  | naming(option: Size)
+  | entering(option: Size, criterion: Size)
+  | asking
 
 var history = undo.History<Decision>.new()
 var last_gesture: Gesture? = none

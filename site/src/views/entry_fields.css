@@ -1,6 +1,17 @@
 input { width: 100%; min-width: 0; font-variant-numeric: tabular-nums; text-overflow: ellipsis }
 .segmented [aria-pressed="true"] { background: var(--option); color: var(--on-option) }
-small { display: block; white-space: normal }
+
+/* It lies over the line below the field, so that nothing moves when it appears. */
+small {
+  position: absolute;
+  inset: auto 0 -0.5rem;
+  height: 1.75rem;
+  overflow: hidden;
+  background: var(--card);
+  font-size: 0.75rem;
+  line-height: 0.875rem;
+  white-space: normal;
+}
 
 .stars { display: flex; align-items: center; height: 2.25rem }
 .stars label { position: relative; display: flex; margin: 0; padding: 0.375rem 0.125rem; color: var(--input) }

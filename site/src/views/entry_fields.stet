@@ -3,14 +3,14 @@ import icons { Icon }
 import page
 import ../amounts { Amount }
 import ../criteria { Criterion, no, yes }
-import ../wording
 
 pub view EntryField(criterion: Criterion, entry: Amount?, label: Str, on.enter: Amount?) {
   match criterion.measure {
     :rating => <Stars entry={entry} label={label} on.enter={on.enter(value)}/>
     :yes_or_no => <YesOrNo entry={entry} label={label} on.enter={on.enter(value)}/>
     else => <NumberField
-      criterion={criterion}
+      key={criterion.name}
+      unit={criterion.unit}
       entry={entry}
       label={label}
       on.enter={on.enter(value)}
@@ -18,36 +18,55 @@ pub view EntryField(criterion: Criterion, entry: Amount?, label: Str, on.enter: 
   }
 }
 
-// Text that can't be read stays in the field to be corrected, and the entry keeps its value.
-view NumberField(criterion: Criterion, entry: Amount?, label: Str, on.enter: Amount?) {
-  var unreadable: Text? = none
-  live written = entry.map(amount => amounts.write(amount, unit: criterion.unit)) else ""
+// What's in a number's field while it's being edited, and the entry from before that began.
+data Draft { text: Text, unit: Text, before: Amount? }
 
-  task forget_typing {
-    restart on entry, criterion
+fn Draft.is_readable(self) -> Bool {
+  @text.is_blank() or amounts.parse(@text, unit: @unit) is not none
+}
 
-    @unreadable = none
+fn Draft.entry(self) -> Amount? {
+  if @is_readable() { amounts.parse(@text, unit: @unit) } else { @before }
+}
+
+// Each key takes effect at once. If that waited for the focus to leave, the results above would
+// change size in the middle of the next click, and make it miss. Text that can't be read stays to
+// be corrected, and meanwhile the entry is what it was before.
+view NumberField(unit: Str, entry: Amount?, label: Str, on.enter: Amount?) {
+  var draft: Draft? = none
+  var is_finished = false
+  live written = entry.map(amount => amounts.write(amount, unit: unit))
+
+  task give_way_to_undo {
+    restart on entry
+
+    if @draft is some(draft) and draft.entry() != entry { @draft = none }
   }
 
-  fn accept(typed: Str) {
-    amount = amounts.parse(typed, unit: criterion.unit)
-    @unreadable = if amount is none and not typed.is_blank() { typed } else { none }
-    if @unreadable is none { on.enter(amount) }
+  fn hear_text(text: Str) {
+    typed = Draft { text, unit, before: if @draft is some(draft) { draft.before } else { entry } }
+    (@draft, @is_finished) = (typed, false)
+    on.enter(typed.entry())
+  }
+
+  fn finish() {
+    @is_finished = true
+    if @draft is some(draft) and draft.is_readable() { @draft = none }
   }
 
   <input
     aria-label={label}
-    aria-invalid={@unreadable is not none}
+    aria-invalid={@is_finished and @draft is not none}
     autocomplete="off"
-    placeholder={criterion.unit}
-    value={@unreadable else @written}
-    on.change={accept(value)}
-    on.keydown.escape={@unreadable = none}
+    placeholder={unit}
+    value={@draft?.text else @written else ""}
+    on.input={hear_text(value)}
+    on.blur={finish()}
+    on.keydown.enter={finish()}
+    on.keydown.escape={if @draft.take() is some(dropped) { on.enter(dropped.before) }}
   />
-  if @unreadable is not none {
-    <small class="danger" role="alert">
-      "Type a number such as 1,250.5. It's still {wording.entry(criterion, entry)}."
-    </small>
+  if @is_finished and @draft is not none {
+    <small class="danger" role="alert">"Not a number. Still {@written else "blank"}."</small>
   }
 }
 

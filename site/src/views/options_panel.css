@@ -11,7 +11,13 @@
 .name-cell input:not(:hover, :focus) { border-color: transparent; background: none; box-shadow: none }
 .name-cell button { color: var(--muted-foreground) }
 
-.entry-cell { display: grid; grid-template: minmax(2.25rem, auto) / 100%; align-items: center; width: 8rem }
+.entry-cell {
+  position: relative;
+  display: grid;
+  grid-template: minmax(2.25rem, auto) / 100%;
+  align-items: center;
+  width: 8rem;
+}
 
 .standing { display: flex; gap: 0.375rem; align-items: center; height: 1.25rem; font-size: 0.75rem }
 .meter { flex: 1; height: 4px; overflow: hidden; border-radius: 2px; background: var(--secondary) }

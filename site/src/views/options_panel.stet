@@ -100,7 +100,10 @@ view EntryCell(decision: Decision, card: Scorecard, row: Size, column: Size) {
       criterion={@criterion}
       entry={@option.entries[column]}
       label="{@criterion.name} for {@option.label()}"
-      on.enter={session.change(it => it.set_entry(row, column, value))}
+      on.enter={session.change(
+        it => it.set_entry(row, column, value),
+        gesture: :entering(row, column),
+      )}
     />
     <div class="standing">
       if card.is_eligible {

@@ -33,8 +33,9 @@ test "a winner that goes a cent over a must-have leaves the ranking and every tr
 
 test "a typing mistake changes nothing, and can be corrected or left" {
   tab = open_tab("/")
+  tab.type("Commute for Maple Street", "2")
   enter(tab, "Commute for Maple Street", "2,5")
-  expect tab.is_visible("Type a number such as 1,250.5. It's still 26 min.")
+  expect tab.is_visible("Not a number. Still 26 min.")
   tab.type("Rent slider", "31")
   expect tab.value("Commute for Maple Street") == "2,5"
   tab.press_in("Commute for Maple Street", "escape")
@@ -74,4 +75,23 @@ test "the options can all be removed" {
   expect verdict_on(tab)[0] == "Nothing wins"
   tab.click("Remove Sky Tower")
   expect tab.is_visible("There are no options yet.")
+}
+
+test "a number that's typed key by key isn't disturbed, and is one step to undo" {
+  tab = open_tab("/")
+  tab.type("Rent for Maple Street", "")
+  for key in ["2", ",", "2", "0", "0"] { tab.press(key) }
+  expect tab.value("Rent for Maple Street") == "2,200"
+    and ranking_on(tab)[2] == "3 Maple Street 51.5"
+  tab.click("Undo")
+  expect tab.value("Rent for Maple Street") == "$1,900" and tab.is_disabled("Undo")
+}
+
+test "nothing moves under a click that follows typing" {
+  test_tabs.browser_only()
+  tab = open_tab("/")
+  tab.click("New decision")
+  tab.type("Cost for Option A", each("900", "lots"))
+  tab.click("Gut feeling for Option B: 5 stars")
+  expect tab.is_checked("Gut feeling for Option B: 5 stars")
 }

@@ -55,13 +55,7 @@ view Heading(decision: Decision, at: Size, scale: Scale?, on.open: Text) {
         <span class="badge">"Must be {needed}"</span>
       }
     </div>
-    <input
-      inputmode="numeric"
-      aria-label="{@criterion.name} weight"
-      disabled={not decision.weights.can_move(at)}
-      value={Int(@weight.percent)}
-      on.change={session.change(it => it.move_weight(at, value.clamp(0, 100)))}
-    />
+    <WeightField decision={decision} at={at}/>
     <button
       class="ghost icon small"
       aria-label="Lock {@criterion.name}"
@@ -80,4 +74,29 @@ view Heading(decision: Decision, at: Size, scale: Scale?, on.open: Text) {
       <Icon name={icons.pencil}/>
     </button>
   </div>
+}
+
+// As in the table, each key takes effect at once. Anything but a whole number puts the weight back.
+view WeightField(decision: Decision, at: Size) {
+  live percent = decision.weights.all[at].percent
+  var typed: Text? = none
+  var before_typing = 0
+
+  fn hear_text(text: Str) {
+    if @typed is none { @before_typing = @percent }
+    @typed = text
+    target = (text.trim().to_int() else @before_typing).clamp(0, 100)
+    session.change(it => it.move_weight(at, target), gesture: :sliding(at))
+  }
+
+  <input
+    inputmode="numeric"
+    autocomplete="off"
+    aria-label="{decision.criteria[at].name} weight"
+    disabled={not decision.weights.can_move(at)}
+    value={@typed else "{@percent}"}
+    on.input={hear_text(value)}
+    on.blur={@typed = none}
+    on.keydown.enter={@typed = none}
+  />
 }
