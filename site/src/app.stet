@@ -3,15 +3,9 @@ import widgets/dialog
 import widgets/shortcuts
 import widgets/toasts
 import widgets/tooltips
-import ./decisions { Decision }
-import ./outcomes
 import ./session
-import ./views/options_panel { OptionsPanel }
-import ./views/score_chart { ScoreChart }
-import ./views/standings { Standings }
+import ./views/board { Board }
 import ./views/top_bar { TopBar }
-import ./views/verdict { Verdict }
-import ./views/weights_panel { WeightsPanel }
 
 const config = site.Config { base: "./" }
 
@@ -63,18 +57,4 @@ view Question(question: Str) {
       on.input={session.change(it => it.question = value.replace("\n", " "), gesture: :asking)}
     ></textarea>
   </h1>
-}
-
-view Board(decision: Decision) {
-  live outcome = outcomes.work_out(decision)
-
-  <div class="board">
-    <Verdict decision={decision} outcome={@outcome}/>
-    <WeightsPanel decision={decision} outcome={@outcome}/>
-    <section class="panel" aria-label="Results">
-      <Standings decision={decision} outcome={@outcome}/>
-      if @outcome.standings.size > 1 { <ScoreChart decision={decision} outcome={@outcome}/> }
-    </section>
-    <OptionsPanel decision={decision} outcome={@outcome}/>
-  </div>
 }

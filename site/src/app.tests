@@ -1,6 +1,7 @@
 import test_tabs { css, open_tab }
 import ./amounts { Amount }
 import ./criteria { Criterion }
+import ./decisions { Decision }
 import ./examples
 import ./helpers { ranking_on }
 import ./links

@@ -48,6 +48,10 @@ pub fn Decision.title(self) -> Text {
   if @question.is_blank() { "Untitled decision" } else { @question.trim() }
 }
 
+pub fn Decision.has_entries(self) -> Bool {
+  @options.any(option => option.entries.any(entry => entry is not none))
+}
+
 pub fn Decision.free_color(self) -> Color? {
   Color.all.first_where(color => @options.all(option => option.color != color))
 }

@@ -8,7 +8,7 @@ import ./wording
 pub data Summary { headline: Text, detail: Text }
 
 pub fn summarize(decision: Decision, outcome: Outcome) -> Summary {
-  if decision.options.all(option => option.entries.all(entry => entry is none)) {
+  if not decision.has_entries() {
     return Summary {
       headline: "Nothing to compare yet",
       detail: "List your options in the table, and fill in what you know about each.",
@@ -46,6 +46,7 @@ fn describe_tip(decision: Decision, tip: Tip) -> Text {
 
 // A result that rests on blanks may not last, so the summary says so.
 pub fn caveat(decision: Decision) -> Text? {
+  if not decision.has_entries() { return none }
   match decision.options.sum(option => option.entries.count(entry => entry is none)) {
     0 => none
     1 => "1 entry is blank, and scores nothing."

@@ -1,8 +1,9 @@
 // The dialog that adds, changes or removes a criterion.
+import icons { Icon }
 import widgets/dialog
 import ../criteria { Criterion, Measure }
 import ../criterion_form { Form, Problem }
-import ../decisions { Decision }
+import ../decisions { Decision, max_criteria }
 import ../session
 import ./entry_fields { Stars }
 
@@ -13,8 +14,32 @@ table describe(measure: Measure) -> (Str, Str) {
   :yes_or_no      => ("Yes or no", "Yes is better")
 }
 
+// One that's being changed is known by its name, since another tab may move it meanwhile.
+type Subject = new_criterion | named(Text)
+
+var subject: Subject? = none
+
+pub fn open_criterion(name: Str) { @subject = :named(name) }
+
+pub view AddCriterion(decision: Decision) {
+  <button disabled={decision.criteria.size == max_criteria} on.click={@subject = :new_criterion}>
+    <Icon name={icons.plus}/>"Add a criterion"
+  </button>
+}
+
+pub view CriterionDialog(decision: Decision) {
+  match @subject {
+    none => {}
+    some(:new_criterion) => <Editor decision={decision} at={none} on.close={@subject = none}/>
+    some(:named(name)) => {
+      at = decision.criteria.find_where(criterion => criterion.name == name) else return
+      <Editor decision={decision} at={at} on.close={@subject = none}/>
+    }
+  }
+}
+
 // `at` is the criterion to change, or none for a new one.
-pub view CriterionDialog(decision: Decision, at: Size?, on.close) {
+view Editor(decision: Decision, at: Size?, on.close) {
   live existing: Criterion? = at.map(position => decision.criteria[position])
   live title = if at is none { "Add something that matters" } else { "Change what matters" }
   var form = @existing.map(criterion => Form(criterion)) else Form {}

@@ -3,10 +3,12 @@ import ../helpers { apartment_criteria, ranking_on, weights }
 
 with test_tabs
 
+const add_criterion = css(".weights button", text: "Add a criterion")
+
 test "a new criterion gets a share of the weight, and a column of blanks" {
   tab = open_tab("/")
   tab.click("Lock Rent")
-  tab.click("Add a criterion")
+  tab.click(add_criterion)
   tab.type("Name", "Quiet")
   tab.press("enter")
   expect weights(tab, names: apartment_criteria + ["Quiet"]) == [30, 20, 20, 16, 0, 14]
@@ -16,7 +18,7 @@ test "a new criterion gets a share of the weight, and a column of blanks" {
 
 test "a half-filled form says what it lacks, and is forgotten if it's canceled" {
   tab = open_tab("/")
-  tab.click("Add a criterion")
+  tab.click(add_criterion)
   tab.click("Save")
   expect tab.is_visible("Give it a name.")
   tab.type("Name", "rent")
@@ -29,7 +31,7 @@ test "a half-filled form says what it lacks, and is forgotten if it's canceled" 
   expect tab.is_visible("Type the must-have's limit as a number.")
   tab.click("Cancel")
   expect tab.count(css(".weight")) == 5
-  tab.click("Add a criterion")
+  tab.click(add_criterion)
   expect tab.value("Name") == ""
 }
 
@@ -81,4 +83,16 @@ test "a criterion can be removed unless it's locked" {
   tab.click("Edit Commute")
   expect not tab.is_visible("Remove")
   expect tab.is_visible("To remove it, its weight and one other must be unlocked.")
+}
+
+test "criteria can be added and changed from the table too" {
+  tab = open_tab("/")
+  tab.click("New decision")
+  tab.click("Edit the column Cost")
+  tab.type("Name", "Price")
+  tab.click("Save")
+  tab.click(css(".options button", text: "Add a criterion"))
+  tab.type("Name", "Looks")
+  tab.click("Save")
+  expect tab.texts(css(".column-name")) == ["Price", "Gut feeling", "Looks"]
 }

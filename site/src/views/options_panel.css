@@ -1,14 +1,15 @@
-.options { --background: var(--card); grid-column: 1 / -1; outline: none }
+.options { grid-column: 1 / -1; outline: none }
 .options > .muted { margin-top: 0.75rem }
-.options :global(td) { vertical-align: top }
+.options :global(tr) { --row-background: var(--card) }
+.options :global(td) { padding-block: 0.5rem; vertical-align: top }
+th { background: var(--card) }
 
-@media (width < 40rem) {
-  .options :global(td) { align-items: baseline }
-}
+.column-name { max-width: 9rem; white-space: normal; text-align: start }
+.column-name:hover { color: var(--foreground) }
+.column-name :global(svg) { display: inline; width: 0.75rem; height: 0.75rem; margin-left: 0.375rem }
 
-.name-cell { display: flex; gap: 0.25rem; align-items: center; min-width: 13rem }
+.name-cell { display: flex; gap: 0.5rem; align-items: center; min-width: 14rem; height: 2.25rem }
 .name-cell input { flex: 1; width: 0; font-weight: 600; text-overflow: ellipsis }
-.name-cell input:not(:hover, :focus) { border-color: transparent; background: none; box-shadow: none }
 .name-cell button { color: var(--muted-foreground) }
 
 .entry-cell {
@@ -16,10 +17,16 @@
   display: grid;
   grid-template: minmax(2.25rem, auto) / 100%;
   align-items: center;
-  width: 8rem;
+  min-width: 7.75rem;
 }
 
 .standing { display: flex; gap: 0.375rem; align-items: center; height: 1.25rem; font-size: 0.75rem }
 .meter { flex: 1; height: 4px; overflow: hidden; border-radius: 2px; background: var(--secondary) }
 .meter span { display: block; height: 100%; background: var(--option); transition: width 0.2s }
 .points { min-width: 3ch; color: var(--muted-foreground); font-variant-numeric: tabular-nums; text-align: end }
+
+/* On a phone, each row is a card. */
+@media (width < 40rem) {
+  .options :global(td) { padding-block: 0 }
+  .options :global(td::before) { padding-top: 0.5rem }
+}

@@ -7,6 +7,7 @@ import ../decisions { Decision, Option }
 import ../outcomes { Outcome }
 import ../scorecards { Scorecard }
 import ../session
+import ./criterion_dialog { AddCriterion, open_criterion }
 import ./entry_fields { EntryField }
 
 pub data Row { at: Size, id: Text }
@@ -46,6 +47,7 @@ pub view OptionsPanel(decision: Decision, outcome: Outcome) {
       <button disabled={decision.free_color() is none} on.click={add_option()}>
         <Icon name={icons.plus}/>"Add an option"
       </button>
+      <AddCriterion decision={decision}/>
     </header>
     <data_table.Table
       table={@table}
@@ -53,6 +55,11 @@ pub view OptionsPanel(decision: Decision, outcome: Outcome) {
       empty="There are no options yet."
       class="pin-first"
     >
+      view header(index, column) {
+        <th scope="col">
+          if index == 0 { {column.label} } else { <ColumnName name={column.label}/> }
+        </th>
+      }
       view cell(row, field) {
         option = decision.options.get(row.at) else return
         if field.to_int() is some(column) {
@@ -66,6 +73,16 @@ pub view OptionsPanel(decision: Decision, outcome: Outcome) {
       <p class="muted">"Eight options is as many as the colors can tell apart."</p>
     }
   </section>
+}
+
+view ColumnName(name: Str) {
+  <button
+    class="plain column-name"
+    aria-label="Edit the column {name}"
+    on.click={open_criterion(name)}
+  >
+    {name}<Icon name={icons.pencil}/>
+  </button>
 }
 
 view NameCell(option: Option, at: Size) {

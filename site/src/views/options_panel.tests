@@ -88,10 +88,19 @@ test "a number that's typed key by key isn't disturbed, and is one step to undo"
 }
 
 test "nothing moves under a click that follows typing" {
-  test_tabs.browser_only()
   tab = open_tab("/")
   tab.click("New decision")
   tab.type("Cost for Option A", each("900", "lots"))
-  tab.click("Gut feeling for Option B: 5 stars")
-  expect tab.is_checked("Gut feeling for Option B: 5 stars")
+  star = "Gut feeling for Option B: 5 stars"
+  tab.hover(star)
+  aimed_at = tab.bounding_box(star).y
+  tab.click(star)
+  expect tab.is_checked(star) and tab.bounding_box(star).y == aimed_at
+}
+
+test "the largest and smallest numbers share a scale" {
+  tab = open_tab("/")
+  enter(tab, "Space for Maple Street", "9,000,000,000,000,000")
+  enter(tab, "Space for Harbor Loft", "-9,000,000,000,000,000")
+  expect tab.texts(css("td:nth-child(4) .points")) == ["100", "0", "50", "50"]
 }

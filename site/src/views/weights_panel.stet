@@ -5,26 +5,21 @@ import ../outcomes { Outcome }
 import ../scorecards
 import ../session
 import ../wording
-import ./criterion_dialog { CriterionDialog }
+import ./criterion_dialog { AddCriterion, open_criterion }
 import ./slider { Slider }
 
 pub view WeightsPanel(decision: Decision, outcome: Outcome) {
-  var is_adding = false
-  var name_being_edited: Text? = none
-
   <section class="panel weights">
     <header>
       <hgroup>
         <h2>"How much does each thing matter?"</h2>
         <p>"The weights total 100. A track's colors show who would win there."</p>
       </hgroup>
-      <button disabled={decision.criteria.size == max_criteria} on.click={@is_adding = true}>
-        <Icon name={icons.plus}/>"Add a criterion"
-      </button>
+      <AddCriterion decision={decision}/>
     </header>
     for at, scale in scorecards.scales(decision) key at {
       <div class="weight">
-        <Heading decision={decision} at={at} scale={scale} on.open={@name_being_edited = value}/>
+        <Heading decision={decision} at={at} scale={scale}/>
         <Slider decision={decision} outcome={outcome} at={at}/>
       </div>
     }
@@ -35,15 +30,9 @@ pub view WeightsPanel(decision: Decision, outcome: Outcome) {
       <p class="muted">"A hundred points won't stretch to more than {max_criteria} criteria."</p>
     }
   </section>
-  if @is_adding {
-    <CriterionDialog decision={decision} at={none} on.close={@is_adding = false}/>
-  }
-  if decision.criteria.find_where(criterion => criterion.name == @name_being_edited) is some(at) {
-    <CriterionDialog decision={decision} at={at} on.close={@name_being_edited = none}/>
-  }
 }
 
-view Heading(decision: Decision, at: Size, scale: Scale?, on.open: Text) {
+view Heading(decision: Decision, at: Size, scale: Scale?) {
   live criterion = decision.criteria[at]
   live weight = decision.weights.all[at]
 
@@ -69,7 +58,7 @@ view Heading(decision: Decision, at: Size, scale: Scale?, on.open: Text) {
       class="ghost icon small"
       aria-label="Edit {@criterion.name}"
       data-tip="Edit, or make it a must-have"
-      on.click={on.open(@criterion.name)}
+      on.click={open_criterion(@criterion.name)}
     >
       <Icon name={icons.pencil}/>
     </button>
