@@ -28,11 +28,9 @@ fn without_commas(number: Str) -> Text? {
 
 pub fn write(amount: Amount, unit: Str = "") -> Text {
   number = amount.text().without_trailing_zeros().with_commas()
-  if comes_first(unit) {
+  if currency_signs.has(unit) {
     return if number.strip_prefix("-") is some(size) { "-{unit}{size}" } else { "{unit}{number}" }
   }
 
   if unit is "" | "%" { "{number}{unit}" } else { "{number} {unit}" }
 }
-
-pub fn comes_first(unit: Str) -> Bool { currency_signs.has(unit) }

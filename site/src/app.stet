@@ -5,6 +5,7 @@ import widgets/toasts
 import widgets/tooltips
 import ./session
 import ./views/board { Board }
+import ./views/explanation { Explanation }
 import ./views/top_bar { TopBar }
 
 const config = site.Config { base: "./" }
@@ -37,6 +38,7 @@ view Page() {
       <Question question={session.decision.question}/>
       <Board key={session.open_id} decision={session.decision}/>
     </main>
+    <Explanation/>
     <dialog.ConfirmDialog/>
     <toasts.ToastList/>
     <tooltips.Tooltips/>

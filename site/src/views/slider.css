@@ -33,7 +33,7 @@
 }
 
 .band:first-child .stripe { box-shadow: none }
-.held .stripe { opacity: 0.45 }
+.held .stripe { opacity: 0.6 }
 
 .stripe span {
   overflow: hidden;

@@ -25,3 +25,36 @@ test "a press just inside either end of a color makes that option win" {
     expect tab.attribute("Rent slider", "aria-valuetext") == "{expected}: Maple Street wins"
   }
 }
+
+// Every apartment in the running allows cats, so they all tie when nothing else counts.
+test "a tie has a stripe for each option" {
+  tab = open_tab("/")
+  expect tab.count(css(".weight:last-of-type .band:last-child .stripe")) == 4
+}
+
+test "a lock ends the other tracks early, and its own has colors but no tipping point" {
+  tab = open_tab("/")
+  tab.click("Lock Rent")
+  expect tab.count(css(".weight:first-of-type .band")) == 3
+  expect tab.count(css(".weight:first-of-type .tip-mark")) == 0
+
+  track = tab.bounding_box(css(".weight:nth-of-type(2) .track"))
+  last = tab.bounding_box(css(".weight:nth-of-type(2) .band:last-child"))
+  positions_painted = (last.x + last.width - track.x) / track.width * 101.0
+  expect positions_painted.round() == 71.0
+}
+
+test "each drag is one step to undo" {
+  tab = open_tab("/")
+  width = tab.bounding_box("Rent slider").width
+  for end in [width - 1.0, 1.0] {
+    tab.point_at("Rent slider", width / 2.0, 10.0)
+    tab.pointer_down()
+    tab.point_at("Rent slider", end, 10.0)
+    tab.pointer_up()
+  }
+
+  expect tab.value("Rent weight") == "0"
+  tab.click("Undo")
+  expect tab.value("Rent weight") == "100"
+}

@@ -2,7 +2,7 @@
 
 .heading { display: flex; gap: 0.25rem; align-items: center; margin-bottom: 0.5rem }
 .about { display: flex; flex: 1; flex-wrap: wrap; gap: 0 0.625rem; align-items: baseline; min-width: 0 }
-h3 { font: 600 1rem/1.4 var(--font-sans); overflow-wrap: anywhere }
+h3 { margin: 0; font: 600 1rem/1.4 var(--font-sans); overflow-wrap: anywhere }
 .span { color: var(--muted-foreground); font-size: 0.8125rem }
 
 input {

@@ -13,7 +13,7 @@ pub view WeightsPanel(decision: Decision, outcome: Outcome) {
     <header>
       <hgroup>
         <h2>"How much does each thing matter?"</h2>
-        <p>"The weights total 100. A track's colors show who would win there."</p>
+        <p>"Drag a slider. Its colors show who would win at each weight."</p>
       </hgroup>
       <AddCriterion decision={decision}/>
     </header>
