@@ -17,4 +17,6 @@ small { display: block; color: var(--muted-foreground); font-weight: 400 }
 .number-settings input { width: 100%; min-width: 0 }
 .number-settings small { grid-column: 1 / -1 }
 
+footer { flex-wrap: wrap }
 .removal { flex: 1 }
+.removal:has(small) { flex-basis: 100% }

@@ -58,6 +58,7 @@ view NumberField(unit: Str, entry: Amount?, label: Str, on.enter: Amount?) {
     aria-label={label}
     aria-invalid={@is_finished and @draft is not none}
     autocomplete="off"
+    size="8"
     placeholder={unit}
     value={@draft?.text else @written else ""}
     on.input={hear_text(value)}
