@@ -26,6 +26,10 @@ pub type Decision {
 }
   claim @criteria.size == @weights.all.size and @criteria.size <= max_criteria
   claim every option in @options { fits(option.entries, @criteria) }
+  // Each of the methods that are let off says for itself what becomes of a locked weight.
+  claim every method except [move_weight, set_lock, add_criterion, remove_criterion] {
+    @weights == old @weights
+  }
   // allow(slow-guard): However long the list is, a color repeats by the ninth option.
   claim every later in 0..@options.size {
     every earlier in 0..later { @options[earlier].color != @options[later].color }
@@ -79,6 +83,8 @@ pub fn Decision.move_weight(edit self, criterion: Size, target: Percent) {
 }
 
 pub fn Decision.set_lock(edit self, criterion: Size, is_locked: Bool) {
+  claim every i, weight in old @weights.all { @weights.all[i].percent == weight.percent }
+
   @weights = @weights.with_lock(criterion, is_locked)
 }
 

@@ -38,6 +38,17 @@ pub fn work_out(decision: Decision) -> Outcome {
     }
   }
 
+  // Nor is it left in when the other is ruled out, or the winner anywhere that the other isn't.
+  claim every a, better in options {
+    every b, worse in options {
+      if covers(criteria, better, worse) and meets_must_haves(criteria, worse) {
+        meets_must_haves(criteria, better) and every track in result.tracks {
+          every won in track { won.has(a) or not won.has(b) }
+        }
+      }
+    }
+  }
+
   // Each track says who would win if its slider were moved there.
   claim result.tracks.size == criteria.size
   claim every at, track in result.tracks {

@@ -40,10 +40,22 @@ pub fn rank(cards: [Scorecard], weights: [Weight]) -> List<Standing> {
     }
   }
 
+  // An option never outranks one that's at least as good on everything.
   claim every a in result {
     every b in result {
       if cards[a.option].covers(cards[b.option]) { a.place <= b.place }
     }
+  }
+
+  // Places follow the scores, and only those that nothing beats come first.
+  claim every a in result {
+    every b in result {
+      if a.score - b.score >= rounding_error { a.place < b.place }
+    }
+  }
+
+  claim every a in result {
+    (a.place == 1) == every b in result { b.score - a.score < rounding_error }
   }
 
   claim every i in 1..result.size { result[i - 1].place <= result[i].place }
@@ -116,11 +128,22 @@ proof fn cover_scores_no_less(better: Scorecard, worse: Scorecard, weights: [Wei
 pub fn winners(cards: [Scorecard], weights: [Weight]) -> List<Size> {
   require every card in cards { card.points.size == weights.size }
   claim is_fair_result(cards, result)
+  claim every option, card in cards {
+    result.has(option) == (card.is_eligible and is_unbeaten(card, cards, weights))
+  }
 
   rank(cards, weights)
     .filter(standing => standing.place == 1)
     .map(standing => standing.option)
     .sorted()
+}
+
+pub spec fn is_unbeaten(card: Scorecard, cards: [Scorecard], weights: [Weight]) -> Bool {
+  every rival in cards {
+    if rival.is_eligible {
+      weighted_sum(rival, weights) - weighted_sum(card, weights) < rounding_error
+    }
+  }
 }
 
 // Only eligible options win, none wins without one that covers it, and someone wins if anyone can.
