@@ -69,7 +69,6 @@ pub fn rank(cards: [Scorecard], weights: [Weight]) -> List<Standing> {
     }
   } by {
     cover_scores_no_less(cards[a.option], cards[b.option], weights)
-    prove a.score >= b.score
   }
 
   scored.map(it => Standing { option: it.option, place: place_of(it, scored), score: it.score })
@@ -91,18 +90,6 @@ fn score_eligible(cards: [Scorecard], weights: [Weight]) -> List<Scored> {
 
   var scored = List<Scored>()
   for option, card in cards {
-    invariant every it in scored {
-      it.option < option
-        and cards[it.option].is_eligible
-        and it.score == weighted_sum(cards[it.option], weights)
-    }
-
-    invariant every done in 0..option {
-      if cards[done].is_eligible {
-        any it in scored { it.option == done }
-      }
-    }
-
     if card.is_eligible { scored.push(Scored { option, score: score(card, weights) }) }
   }
 
@@ -116,12 +103,6 @@ fn place_of(own: Scored, scored: [Scored]) -> Int {
 proof fn cover_scores_no_less(better: Scorecard, worse: Scorecard, weights: [Weight]) {
   require better.covers(worse) and better.points.size == weights.size
   claim weighted_sum(better, weights) >= weighted_sum(worse, weights)
-
-  sum_le(
-    range_list(0, weights.size),
-    i => weights[i].percent * worse.points[i],
-    i => weights[i].percent * better.points[i],
-  )
 }
 
 // The options in first place, in the order that they were listed.

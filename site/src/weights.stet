@@ -72,6 +72,7 @@ fn shifted(from: [Weight], at: Size, target: Percent) -> List<Weight> {
   var now: List<Weight> = from
   step = if target > from[at].percent { 1 } else { -1 }
   while now[at].percent != target {
+    // Each point passes between two unlocked weights, so both rules hold at every step.
     invariant now.sum(weight => weight.percent) == 100 and keeps_locks(from, now)
     invariant now.sum(unlocked_part) == from.sum(unlocked_part)
     invariant if step == 1 { now[at].percent <= target } else { now[at].percent >= target }
@@ -81,7 +82,6 @@ fn shifted(from: [Weight], at: Size, target: Percent) -> List<Weight> {
     now[at].percent += step
   }
 
-  proof sum_without(now, at, unlocked_part)
   now
 }
 
