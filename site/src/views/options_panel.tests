@@ -9,6 +9,8 @@ test "the table shows each entry with its place on the scale" {
   expect tab.texts(css(".option-blue .points")) == ["55", "60", "56", "75", "100"]
   expect tab.texts(css(".option-pink .points")) == ["100", "50", "0", "25", "100"]
   expect tab.texts(css(".option-yellow .danger")) == ["Fails the must-have"]
+  bar = css("td:nth-child(2) .option-blue .meter span")
+  expect (tab.attribute(bar, "style") else "").contains("width: 55%")
 }
 
 test "a number, a rating and a yes each change the ranking" {

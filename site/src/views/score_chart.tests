@@ -24,3 +24,10 @@ test "the chart follows the slider that moves, or a choice" {
   tab.type("Criterion to chart", "Space")
   expect orange_line(tab).ends_with(" 380,74.4")
 }
+
+test "a locked weight is still charted" {
+  tab = open_tab("/")
+  unlocked = orange_line(tab)
+  tab.click("Lock Rent")
+  expect orange_line(tab) == unlocked
+}

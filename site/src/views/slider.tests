@@ -58,3 +58,15 @@ test "each drag is one step to undo" {
   tab.click("Undo")
   expect tab.value("Rent weight") == "100"
 }
+
+test "the needle is over its weight, and the marks are at the edges of its color" {
+  tab = open_tab("/")
+  [track, needle, lower, upper] = [
+    ".track", ".needle", ".tip-mark.below", ".tip-mark:not(.below)",
+  ].map(part => tab.bounding_box(css(".weight:first-of-type {part}"))) else panic("there are four")
+
+  step = track.width / 101.0
+  expect ((needle.x + needle.width / 2.0 - track.x) / step).floor() == 30.0
+  expect ((lower.x + lower.width - track.x) / step).round() == 23.0
+  expect ((upper.x - track.x) / step).round() == 46.0
+}

@@ -49,3 +49,7 @@ test "a typed weight is kept to a whole number from 0 to 100" {
   tab.focus("Rent weight")
   expect weights(tab) == [0, 0, 100, 0, 0]
 }
+
+test "must-haves are shown beside their weights" {
+  expect open_tab("/").texts(css(".weight .badge")) == ["Must be at most $2,600", "Must be yes"]
+}
