@@ -45,6 +45,8 @@ These are only tested:
 
 - The points that each amount gets. It's only proved that a worse amount never gets more. Winners,
   tracks and tipping points are also compared with an exact model on generated decisions.
+- The short definitions that the claims share with the code, such as `meets_must_haves`,
+  `is_no_worse` and `can_move`. Read those as part of the claims.
 - That the other weights make room in proportion.
 - All that's drawn and worded: the bands of color and their marks, the ranking, the chart and the
   summary's sentences.
