@@ -1,3 +1,4 @@
+import ./criteria { Criterion }
 import ./examples
 
 test "a decision reads back from its link" (question: Text) {
@@ -20,4 +21,27 @@ test "a link that has been edited to break a rule is refused" {
   text = json.encode(examples.job_offers())
   expect text.contains(was)
   expect read("decision={codec.base64_url(text.replace(was, edited))}") is none
+}
+
+// The page once took this link, and said "Lower the weight of X from 20 to 20, and B wins."
+test "a link's slide is dropped unless it leads to the link's weights" {
+  [x, y, z] =
+    ["X", "Y", "Z"].map(name => Criterion { name, measure: :rating }) else panic("there are three")
+  var decision =
+    examples.from_table("", [(20, x), (70, y), (10, z)], [("A", [3, 5, 1]), ("B", [3, 1, 5])])
+  unmoved = copy decision
+  decision.move_weight(0, 20)
+  expect read(write(decision)) == decision
+
+  text = json.encode(decision)
+  honest = slide_json(0, [20, 70, 10])
+  (at, from) = each((0, [20, 10, 70]), (0, [20, 70, 11]), (3, [20, 70, 10]))
+  edited = slide_json(at, from)
+  expect text.contains(honest)
+  expect read("decision={codec.base64_url(text.replace(honest, edited))}") == unmoved
+}
+
+fn slide_json(at: Int, from: [Int]) -> Text {
+  listed = from.map(percent => "\{\"percent\":{percent},\"is_locked\":false}").join(",")
+  "\"at\":{at},\"from\":[{listed}]"
 }

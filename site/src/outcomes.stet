@@ -55,6 +55,13 @@ pub fn work_out(decision: Decision) -> Outcome {
     tracks.is_true_track(track, result.cards, decision.weights, at)
   }
 
+  // The color under each needle is the present winners'.
+  claim every at, weight in decision.weights.all {
+    if decision.weights.can_move(at) {
+      result.tracks[at].get(weight.percent) == some(result.winners)
+    }
+  }
+
   claim result.winners == ranking.winners(result.cards, decision.weights.all)
   claim tipping.is_smallest_tip(result.tip, result.tracks, decision.weights.all, result.winners)
 

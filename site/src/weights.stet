@@ -11,11 +11,38 @@ data Slide { at: Size, from: List<Weight> }
 
 pub type Weights { pub readonly all: List<Weight>, slide: Slide? = none }
   claim @all.sum(weight => weight.percent) == 100
-  claim if @slide is some(slide) {
-    slide.from.sum(weight => weight.percent) == 100 and keeps_locks(slide.from, @all)
-  }
+  claim if @slide is some(slide) { slide.leads_to(@all) }
 
+// Weights as they're written in a link or in storage, where anyone may have edited them.
+pub type Written { all: List<Weight>, slide: Slide? = none }
+
+pub Written is Json
 pub Weights is Json
+
+pub Weights is StandIn {
+  fn stand_in(self) -> Written { Written { all: @all, slide: @slide } }
+
+  // A false slide is only dropped. Earlier releases saved those that came in links, and to refuse
+  // one would make all of that person's decisions unreadable.
+  fn from_stand_in(take written: Written) -> Weights? {
+    claim (result is none) == (old written.all.sum(weight => weight.percent) != 100)
+    claim if result is some(weights) { weights.all == old written.all }
+    claim never panics
+
+    var weights = try Weights.from_list(written.all)
+    if written.slide is some(slide) and slide.leads_to(weights.all) { weights.slide = slide }
+    weights
+  }
+}
+
+// Whether making this slide really gives these weights.
+fn Slide.leads_to(self, all: [Weight]) -> Bool {
+  @from.sum(weight => weight.percent) == 100
+    and keeps_locks(@from, all)
+    and @at < all.size
+    and is_free(@from, @at)
+    and shifted(@from, @at, all[@at].percent) == all
+}
 
 // Whether the same weights are locked in both lists, and none of those has moved.
 pub fn keeps_locks(before: [Weight], after: [Weight]) -> Bool {
@@ -27,6 +54,9 @@ pub fn keeps_locks(before: [Weight], after: [Weight]) -> Bool {
 
 // Returns none unless they total 100.
 pub fn Weights.from_list(take all: List<Weight>) -> Weights? {
+  claim (result is none) == (all.sum(weight => weight.percent) != 100)
+  claim if result is some(weights) { weights.all == all }
+
   if all.sum(weight => weight.percent) != 100 { return none }
   Weights { all }
 }
@@ -40,11 +70,17 @@ fn unlocked_part(weight: Weight) -> Int {
   if weight.is_locked { 0 } else { weight.percent }
 }
 
-// A weight can only move if another is free to make up the difference.
 pub fn Weights.can_move(self, at: Size) -> Bool {
   require at < @all.size
 
-  not @all[at].is_locked and any other in 0..@all.size { other != at and not @all[other].is_locked }
+  is_free(@all, at)
+}
+
+// A weight can only move if another is free to make up the difference.
+fn is_free(all: [Weight], at: Size) -> Bool {
+  require at < all.size
+
+  not all[at].is_locked and any other in 0..all.size { other != at and not all[other].is_locked }
 }
 
 // Moves one weight as near to `target` as the locks allow. The other unlocked weights make up the
@@ -55,19 +91,40 @@ pub fn Weights.moved(self, at: Size, target: Percent) -> Weights {
   claim if @can_move(at) { result.all[at].percent == min(target, @unlocked_total()) }
   claim if not @can_move(at) { result == self }
 
+  // Moving a weight to where it already is changes none of them.
+  claim if target == @all[at].percent { result.all == @all }
+  claim result.unlocked_total() == @unlocked_total()
+  claim never panics
+  claim terminates
+
   if not @can_move(at) { return self }
   from = if @slide is some(slide) and slide.at == at { slide.from } else { @all }
-  Weights { all: shifted(from, at, target), slide: Slide { at, from: copy from } }
+  proof same_locks_leave_the_same(from, @all)
+  all = shifted(from, at, min(target, @unlocked_total()))
+  proof same_locks_leave_the_same(from, all)
+  Weights { all, slide: Slide { at, from: copy from } }
+}
+
+proof fn same_locks_leave_the_same(before: [Weight], after: [Weight]) {
+  require keeps_locks(before, after)
+  claim before.sum(weight => weight.percent) - before.sum(unlocked_part)
+    == after.sum(weight => weight.percent) - after.sum(unlocked_part)
+
+  if before.size > 0 {
+    same_locks_leave_the_same(before[..before.size - 1], after[..after.size - 1])
+  }
 }
 
 // Points are passed one at a time, so none is lost to rounding, and no weight ever steps backward
 // while another is dragged one way.
 fn shifted(from: [Weight], at: Size, target: Percent) -> List<Weight> {
-  proved require at < from.size and not from[at].is_locked
+  proved require at < from.size and is_free(from, at)
   proved require from.sum(weight => weight.percent) == 100
-  proved require any other in 0..from.size { other != at and not from[other].is_locked }
   claim result.sum(weight => weight.percent) == 100 and keeps_locks(from, result)
   claim result[at].percent == min(target, from.sum(unlocked_part))
+  claim if target == from[at].percent { result == from }
+  claim never panics
+  claim terminates
 
   var now: List<Weight> = from
   step = if target > from[at].percent { 1 } else { -1 }
@@ -76,6 +133,7 @@ fn shifted(from: [Weight], at: Size, target: Percent) -> List<Weight> {
     invariant now.sum(weight => weight.percent) == 100 and keeps_locks(from, now)
     invariant now.sum(unlocked_part) == from.sum(unlocked_part)
     invariant if step == 1 { now[at].percent <= target } else { now[at].percent >= target }
+    decreases (target - now[at].percent).abs()
 
     partner = next_partner(from, now, at, must_give: step == 1) else break
     now[partner].percent -= step

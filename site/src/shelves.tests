@@ -1,0 +1,20 @@
+import ./outcomes
+import ./summary
+
+// The first release would take this from an edited link, and save it. Defaults are left out.
+const with_false_slide = `{"saved":[{"id":0,"decision":{"question":"","criteria":[`
+  + `{"name":"X","measure":"rating"},`
+  + `{"name":"Y","measure":"rating"},`
+  + `{"name":"Z","measure":"rating"}],`
+  + `"weights":{"all":[{"percent":20},{"percent":70},{"percent":10}],`
+  + `"slide":{"at":0,"from":[{"percent":20},{"percent":10},{"percent":70}]}},`
+  + `"options":[{"name":"A","color":"blue","entries":[3.000,5.000,1.000]},`
+  + `{"name":"B","color":"orange","entries":[3.000,1.000,5.000]}]}}],"last_opened":0,"next_id":1}`
+
+// B wins once Z outweighs Y, and they're level at 44.
+test "a decision that was saved with a false slide still opens, and has no false tipping point" {
+  decision = json.decode<Shelf>(with_false_slide).saved[0].decision
+  expect decision.weights.all.map(weight => Int(weight.percent)) == [20, 70, 10]
+  expect summary.summarize(decision, outcomes.work_out(decision)).detail
+    == "Raise the weight of Z from 10 to 45, and B wins."
+}
