@@ -23,6 +23,10 @@ pub data Criterion {
   stretch_to: List<Amount> = [],  // Amounts that the scale covers even if no option has them.
 } where measure.allows(must_have)
 
+pub fn is_same_name(name: Str, other: Str) -> Bool {
+  name.trim().equals_no_case_ascii(other.trim())
+}
+
 pub fn Measure.is_number(self) -> Bool { self is :more_is_better | :less_is_better }
 
 pub fn Measure.shares_entries_with(self, other: Measure) -> Bool {

@@ -1,6 +1,6 @@
 // What's typed into the form for a criterion, and the checks that turn it into one.
 import ./amounts { Amount }
-import ./criteria { Criterion, Measure, yes }
+import ./criteria { Criterion, Measure, is_same_name, yes }
 
 // Each measure has fields of its own, so trying another and coming back loses nothing.
 pub data Form {
@@ -38,7 +38,7 @@ pub fn Form.new(criterion: Criterion) -> Form {
 pub fn Form.criterion(self, taken: [Text]) -> Criterion {
   name = @name.trim()
   if name.is_empty() { fail Problem.no_name }
-  if taken.any(other => other.equals_no_case_ascii(name)) { fail Problem.name_taken }
+  if taken.any(other => is_same_name(other, name)) { fail Problem.name_taken }
 
   must_have = if @is_must_have { some(@read_limit()) } else { none }
   if not @measure.is_number() { return Criterion { name, measure: @measure, must_have } }

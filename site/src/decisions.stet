@@ -1,7 +1,7 @@
 // A decision as its owner wrote it down, and the ways in which it can be edited.
 import json { Json }
 import ./amounts { Amount }
-import ./criteria { Criterion }
+import ./criteria { Criterion, is_same_name }
 import ./weights { Percent, Weights, keeps_locks }
 
 // Each option has a color to itself, so there can only be as many options as there are colors.
@@ -26,6 +26,7 @@ pub type Decision {
 }
   claim @criteria.size == @weights.all.size and @criteria.size <= max_criteria
   claim every option in @options { fits(option.entries, @criteria) }
+  claim names_differ(@criteria)
   // Each of the methods that are let off says for itself what becomes of a locked weight.
   claim every method except [move_weight, set_lock, add_criterion, remove_criterion] {
     @weights == old @weights
@@ -35,7 +36,57 @@ pub type Decision {
     every earlier in 0..later { @options[earlier].color != @options[later].color }
   }
 
-pub Decision is Json
+pub Decision is Json {
+  version = 2
+
+  // To refuse a repeated name here would make all of that person's decisions unreadable.
+  fn upgrade(take old: DecisionV1) -> Decision {
+    DecisionV1 { question, criteria, weights, options } = take old
+    Decision { question, criteria: with_names_apart(criteria), weights, options }
+  }
+}
+
+// The first version could take two criteria of the same name from a link, and save them.
+type DecisionV1 {
+  question: Text,
+  criteria: List<Criterion>,
+  weights: Weights,
+  options: List<Option>,
+}
+  claim @criteria.size == @weights.all.size and @criteria.size <= max_criteria
+  claim every option in @options { fits(option.entries, @criteria) }
+  // allow(slow-guard): However long the list is, a color repeats by the ninth option.
+  claim every later in 0..@options.size {
+    every earlier in 0..later { @options[earlier].color != @options[later].color }
+  }
+
+pub DecisionV1 is Json
+
+fn with_names_apart(criteria: [Criterion]) -> List<Criterion> {
+  claim result.size == criteria.size and names_differ(result)
+  claim every i, criterion in criteria {
+    result[i] == Criterion { ..criterion, name: result[i].name }
+  }
+
+  claim if names_differ(criteria) { result == criteria }
+
+  var renamed = List<Criterion>()
+  for criterion in criteria {
+    var name = copy criterion.name
+    while renamed.any(earlier => is_same_name(earlier.name, name)) { name.add(" again") }
+    renamed.push(Criterion { ..criterion, name })
+  }
+
+  renamed
+}
+
+fn names_differ(criteria: [Criterion]) -> Bool {
+  every later in 0..criteria.size {
+    every earlier in 0..later {
+      not is_same_name(criteria[earlier].name, criteria[later].name)
+    }
+  }
+}
 
 fn fits(entries: [Amount?], criteria: [Criterion]) -> Bool {
   entries.size == criteria.size
@@ -44,6 +95,7 @@ fn fits(entries: [Amount?], criteria: [Criterion]) -> Bool {
 
 pub fn Decision.new(question: Str, criteria: [Criterion], weights: Weights) -> Decision {
   require criteria.size == weights.all.size and criteria.size <= max_criteria
+  require names_differ(criteria)
 
   Decision { question, criteria, weights, options: [] }
 }
@@ -54,6 +106,14 @@ pub fn Decision.title(self) -> Text {
 
 pub fn Decision.has_entries(self) -> Bool {
   @options.any(option => option.entries.any(entry => entry is not none))
+}
+
+// A criterion's name finds that criterion, and never another.
+pub fn Decision.find_criterion(self, name: Str) -> Size? {
+  claim every at, criterion in @criteria { (criterion.name == name) == (result == some(at)) }
+  claim if result is some(at) { at < @criteria.size }
+
+  @criteria.find_where(criterion => criterion.name == name)
 }
 
 pub fn Decision.free_color(self) -> Color? {
@@ -88,18 +148,27 @@ pub fn Decision.set_lock(edit self, criterion: Size, is_locked: Bool) {
   @weights = @weights.with_lock(criterion, is_locked)
 }
 
-// Adds a criterion with blank entries, if there's room.
+// Whether a criterion has this name, leaving out the one at `apart_from`.
+fn Decision.is_name_taken(self, name: Str, apart_from: Size? = none) -> Bool {
+  any at, criterion in @criteria {
+    apart_from != some(at) and is_same_name(criterion.name, name)
+  }
+}
+
+// Adds a criterion with blank entries, if there's room and its name is free.
 pub fn Decision.add_criterion(edit self, criterion: Criterion) {
   claim keeps_locks(old @weights.all, @weights.all[..old @criteria.size])
 
-  if @criteria.size == max_criteria { return }
+  if @criteria.size == max_criteria or @is_name_taken(criterion.name) { return }
   @weights = @weights.with_another()
   @criteria.push(criterion)
   for edit option in @options { option.entries.push(none) }
 }
 
 // Entries are kept only if they still mean the same, so 3 bedrooms don't turn into 3 stars.
+// Does nothing if another criterion has the name.
 pub fn Decision.replace_criterion(edit self, at: Size, criterion: Criterion) {
+  if @is_name_taken(criterion.name, apart_from: at) { return }
   if not criterion.measure.shares_entries_with(@criteria[at].measure) {
     for edit option in @options { option.entries[at] = none }
   }

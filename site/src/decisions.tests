@@ -26,8 +26,8 @@ test "a locked criterion can't be removed" {
 
 test "criteria can be added up to the limit" {
   var decision = examples.blank()
-  for _ in 0..20 {
-    decision.add_criterion(Criterion { name: "More", measure: :rating })
+  for n in 0..20 {
+    decision.add_criterion(Criterion { name: "More {n}", measure: :rating })
   }
 
   expect decision.criteria.size == 16
@@ -38,4 +38,14 @@ test "numbers outlast a change of direction, but ratings don't become numbers" {
   decision.replace_criterion(1, Criterion { name: "Reading time", measure: :more_is_better })
   decision.replace_criterion(3, Criterion { name: "Windows", measure: :more_is_better })
   expect decision.options[0].entries == [1900, 26, 780, none, 1]
+}
+
+test "no edit gives a criterion another's name, though it may respell its own" {
+  var decision = examples.blank()
+  twin = Criterion { name: each("Cost", "cOST "), measure: :rating }
+  decision.add_criterion(twin)
+  decision.replace_criterion(1, twin)
+  expect decision == examples.blank()
+  decision.replace_criterion(0, twin)
+  expect decision.criteria[0] == twin
 }

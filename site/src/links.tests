@@ -16,6 +16,8 @@ test "a link that has been edited to break a rule is refused" {
     (`"orange"`, `"blue"`),
     (`152000.000,3.000`, `152000.000,7.000`),
     (`152000.000,`, ""),
+    (`"Remote"`, `"Salary"`),
+    (`"Remote"`, `" SALARY"`),
   )
 
   text = json.encode(examples.job_offers())
@@ -44,4 +46,18 @@ test "a link's slide is dropped unless it leads to the link's weights" {
 fn slide_json(at: Int, from: [Int]) -> Text {
   listed = from.map(percent => "\{\"percent\":{percent},\"is_locked\":false}").join(",")
   "\"at\":{at},\"from\":[{listed}]"
+}
+
+test "a link that the first release made still opens" {
+  text = `{"question":"","criteria":[`
+    + `{"name":"Cost","measure":"less_is_better","unit":"$","stretch_to":[]},`
+    + `{"name":"Gut feeling","measure":"rating","unit":"","stretch_to":[]}],`
+    + `"weights":{"all":[{"percent":7,"is_locked":false},{"percent":93,"is_locked":false}],`
+    + `"slide":{"at":0,"from":[{"percent":50,"is_locked":false},{"percent":50,"is_locked":false}]}},`
+    + `"options":[{"name":"Option A","color":"blue","entries":[null,null]},`
+    + `{"name":"Option B","color":"orange","entries":[null,null]}]}`
+
+  var decision = examples.blank()
+  decision.move_weight(0, 7)
+  expect read("decision={codec.base64_url(text)}") == decision
 }

@@ -68,6 +68,16 @@ test "saved weights that don't total 100 aren't used" {
   expect tab.has_text(css("main > .alert"), "couldn't be read")
 }
 
+test "criteria that an earlier release saved under one name can each be edited" {
+  tab = open_tab("/")
+  tab.click("Lock Rent")
+  text = tab.stored(:local, "decisions") else panic("nothing was saved")
+  tab.store(:local, "decisions", text.replace(`"stet_version":2,`, "").replace("Space", "Rent"))
+  tab.reload()
+  tab.click("Edit Rent again")
+  expect tab.value("Unit") == "sq ft"
+}
+
 test "a whole slide is one step to undo, and so is a whole name" {
   tab = open_tab("/")
   for position in [40, 60, 72] { tab.type("Rent slider", "{position}") }

@@ -9,7 +9,7 @@ pub type Shelf { pub readonly saved: List<Saved>, pub last_opened: Int, next_id:
   // There's always something to show.
   claim @saved.size > 0
 
-pub Shelf is Json
+pub Shelf is Json { is_saved = true }
 
 pub fn Shelf.new(first: Decision) -> Shelf {
   Shelf { saved: [Saved { id: 0, decision: first }], last_opened: 0, next_id: 1 }

@@ -18,3 +18,12 @@ test "a decision that was saved with a false slide still opens, and has no false
   expect summary.summarize(decision, outcomes.work_out(decision)).detail
     == "Raise the weight of Z from 10 to 45, and B wins."
 }
+
+test "a decision that was saved with repeated names still opens, with the later ones renamed" {
+  text = with_false_slide.replace(`"Y"`, `"X"`).replace(`"Z"`, `"x"`)
+  shelf = json.decode<Shelf>(text)
+  decision = shelf.saved[0].decision
+  expect decision.criteria.map(it => it.name) == ["X", "X again", "x again again"]
+  expect decision.options[0].entries == [3, 5, 1]
+  expect json.decode<Shelf>(json.encode(shelf)) == shelf
+}

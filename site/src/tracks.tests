@@ -2,12 +2,13 @@ import ./criteria { Criterion }
 import ./decisions { Decision }
 import ./examples
 
+fn yes_or_no(name: Str) -> Criterion { Criterion { name, measure: :yes_or_no } }
+
 // Each option is the best at one thing, so its score is just that thing's weight.
 fn three_way() -> Decision {
-  yes_or_no = Criterion { name: "", measure: :yes_or_no }
   examples.from_table(
     "",
-    [(10, yes_or_no), (60, yes_or_no), (30, yes_or_no)],
+    [(10, yes_or_no("X")), (60, yes_or_no("Y")), (30, yes_or_no("Z"))],
     [("A", [1, 0, 0]), ("B", [0, 1, 0]), ("C", [0, 0, 1])],
   )
 }

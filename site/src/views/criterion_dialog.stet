@@ -32,7 +32,7 @@ pub view CriterionDialog(decision: Decision) {
     none => {}
     some(:new_criterion) => <Editor decision={decision} at={none} on.close={@subject = none}/>
     some(:named(name)) => {
-      at = decision.criteria.find_where(criterion => criterion.name == name) else return
+      at = decision.find_criterion(name) else return
       <Editor decision={decision} at={at} on.close={@subject = none}/>
     }
   }
