@@ -117,33 +117,87 @@ pub fn Decision.find_criterion(self, name: Str) -> Size? {
 }
 
 pub fn Decision.free_color(self) -> Color? {
+  claim (result is none) == every color: Color {
+    any option in @options { option.color == color }
+  }
+
   Color.all.first_where(color => @options.all(option => option.color != color))
+}
+
+// The same options are there in the same order, whatever has become of their entries.
+spec fn keeps_options(before: [Option], after: [Option]) -> Bool {
+  before.size == after.size and every i in 0..before.size {
+    before[i].name == after[i].name and before[i].color == after[i].color
+  }
 }
 
 // Adds an option with blank entries, if there's room.
 pub fn Decision.add_option(edit self, name: Str) {
+  claim @criteria == old @criteria
+  claim match old @free_color() {
+    none => @options == old @options
+    some(color) => @options.last() is some(added)
+      and @options == old @options + [added]
+      and (added.name == name and added.color == color)
+      and every entry in added.entries { entry is none }
+  }
+
   color = @free_color() else return
   @options.push(Option { name, color, entries: List.filled(@criteria.size, none) })
 }
 
-pub fn Decision.rename_option(edit self, option: Size, name: Str) { @options[option].name = name }
+pub fn Decision.rename_option(edit self, option: Size, name: Str) {
+  require option < @options.size
+  claim @criteria == old @criteria and @options.size == old @options.size
+  claim every at, was in old @options {
+    @options[at] == if at == option { Option { ..was, name } } else { was }
+  }
 
-pub fn Decision.remove_option(edit self, option: Size) { _ = @options.remove(option) }
+  @options[option].name = name
+}
+
+pub fn Decision.remove_option(edit self, option: Size) {
+  require option < @options.size
+  claim @criteria == old @criteria and @options == (old @options).without(option)
+
+  _ = @options.remove(option)
+}
 
 pub fn Decision.set_entry(edit self, option: Size, criterion: Size, entry: Amount?) {
+  require option < @options.size and criterion < @criteria.size
   require @criteria[criterion].measure.allows(entry)
+  claim @criteria == old @criteria and keeps_options(old @options, @options)
+  claim every row, was in old @options {
+    every column, entered in was.entries {
+      @options[row].entries[column]
+        == if row == option and column == criterion { entry } else { entered }
+    }
+  }
 
   @options[option].entries[criterion] = entry
 }
 
 pub fn Decision.move_weight(edit self, criterion: Size, target: Percent) {
+  require criterion < @criteria.size
   claim keeps_locks(old @weights.all, @weights.all)
+  claim if old @weights.can_move(criterion) {
+    @weights.all[criterion].percent == min(target, old @weights.unlocked_total())
+  }
+
+  // It's the very move that the tracks are painted with.
+  claim @weights == (old @weights).moved(criterion, target)
+  claim @criteria == old @criteria and @options == old @options
 
   @weights = @weights.moved(criterion, target)
 }
 
 pub fn Decision.set_lock(edit self, criterion: Size, is_locked: Bool) {
+  require criterion < @criteria.size
+  claim @criteria == old @criteria and @options == old @options
   claim every i, weight in old @weights.all { @weights.all[i].percent == weight.percent }
+  claim every i, weight in old @weights.all {
+    @weights.all[i].is_locked == if i == criterion { is_locked } else { weight.is_locked }
+  }
 
   @weights = @weights.with_lock(criterion, is_locked)
 }
@@ -158,6 +212,12 @@ fn Decision.is_name_taken(self, name: Str, apart_from: Size? = none) -> Bool {
 // Adds a criterion with blank entries, if there's room and its name is free.
 pub fn Decision.add_criterion(edit self, criterion: Criterion) {
   claim keeps_locks(old @weights.all, @weights.all[..old @criteria.size])
+  spec is_added = old @criteria.size < max_criteria and not old @is_name_taken(criterion.name)
+  claim if is_added { @criteria == old @criteria + [criterion] } else { self == old self }
+  claim keeps_options(old @options, @options)
+  claim if is_added {
+    every row, was in old @options { @options[row].entries == was.entries + [none] }
+  }
 
   if @criteria.size == max_criteria or @is_name_taken(criterion.name) { return }
   @weights = @weights.with_another()
@@ -168,6 +228,21 @@ pub fn Decision.add_criterion(edit self, criterion: Criterion) {
 // Entries are kept only if they still mean the same, so 3 bedrooms don't turn into 3 stars.
 // Does nothing if another criterion has the name.
 pub fn Decision.replace_criterion(edit self, at: Size, criterion: Criterion) {
+  require at < @criteria.size
+  spec is_replaced = not old @is_name_taken(criterion.name, apart_from: at)
+  spec is_cleared =
+    is_replaced and not criterion.measure.shares_entries_with(old @criteria[at].measure)
+  claim @criteria.size == old @criteria.size and keeps_options(old @options, @options)
+  claim every column, was in old @criteria {
+    @criteria[column] == if is_replaced and column == at { criterion } else { was }
+  }
+
+  claim every row, was in old @options {
+    every column, entered in was.entries {
+      @options[row].entries[column] == if is_cleared and column == at { none } else { entered }
+    }
+  }
+
   if @is_name_taken(criterion.name, apart_from: at) { return }
   if not criterion.measure.shares_entries_with(@criteria[at].measure) {
     for edit option in @options { option.entries[at] = none }
@@ -179,7 +254,13 @@ pub fn Decision.replace_criterion(edit self, at: Size, criterion: Criterion) {
 // Does nothing if the locks leave its weight nowhere to go.
 pub fn Decision.remove_criterion(edit self, at: Size) {
   require at < @criteria.size
-  claim self == old self or keeps_locks((old @weights.all).without(at), @weights.all)
+  spec is_removed = old @weights.all[at].percent == 0 or old @weights.can_move(at)
+  claim if is_removed { @criteria == (old @criteria).without(at) } else { self == old self }
+  claim keeps_options(old @options, @options)
+  claim if is_removed {
+    keeps_locks((old @weights.all).without(at), @weights.all)
+      and every row, was in old @options { @options[row].entries == was.entries.without(at) }
+  }
 
   @weights = @weights.without(at) else return
   _ = @criteria.remove(at)

@@ -49,3 +49,12 @@ test "no edit gives a criterion another's name, though it may respell its own" {
   decision.replace_criterion(0, twin)
   expect decision.criteria[0] == twin
 }
+
+test "a lock stays on while others come and go" {
+  var decision = examples.apartments()
+  for at in 0..3 { decision.set_lock(at, true) }
+  decision.set_lock(1, false)
+  decision.move_weight(1, 100)
+  expect decision.weights.all.map(it => it.is_locked) == [true, false, true, false, false]
+  expect decision.weights.all.map(it => Int(it.percent)) == [30, 45, 25, 0, 0]
+}
