@@ -66,6 +66,8 @@ pub data Scale { measure: Measure, low: Amount, high: Amount } where low <= high
 
 // A number's scale just covers `amounts`. Returns none if there's nothing to cover.
 pub fn Criterion.scale(self, amounts: [Amount]) -> Scale? {
+  claim @has_scale(result, amounts)
+
   covered: List<Amount> = match @measure {
     :rating => [1, 5]
     :yes_or_no => [0, 1]
@@ -73,6 +75,21 @@ pub fn Criterion.scale(self, amounts: [Amount]) -> Scale? {
   }
 
   Scale { measure: @measure, low: try covered.min(), high: try covered.max() }
+}
+
+pub spec fn Criterion.has_scale(self, found: Scale?, amounts: [Amount]) -> Bool {
+  match found {
+    none => @measure.is_number() and @stretch_to.is_empty() and amounts.is_empty()
+    some(scale) => scale.measure == @measure and match @measure {
+      :rating => scale.low == 1 and scale.high == 5
+      :yes_or_no => scale.low == no and scale.high == yes
+      else => scale.just_covers(@stretch_to + amounts)
+    }
+  }
+}
+
+spec fn Scale.just_covers(self, amounts: [Amount]) -> Bool {
+  amounts.has(@low) and amounts.has(@high) and every amount in amounts { @low <= amount <= @high }
 }
 
 pub fn Scale.best(self) -> Amount {
@@ -83,8 +100,24 @@ pub fn Scale.worst(self) -> Amount {
   if @measure == :less_is_better { @high } else { @low }
 }
 
-// Points rise in a straight line from the worst end to the best, and are rounded down.
+// Points rise in a straight line from the worst end to the best, and are rounded down. If the ends
+// meet, an amount that's there gets them all.
+pub spec fn Scale.points_due(self, entry: Amount?) -> Int {
+  amount = entry else return 0
+  span = @high.units - @low.units
+  gained = if @measure == :less_is_better {
+    @high.units - amount.units
+  } else {
+    amount.units - @low.units
+  }
+
+  if gained >= span { full_points } else if gained <= 0 { 0 } else { gained * full_points / span }
+}
+
 pub fn Scale.points(self, entry: Amount?) -> Points {
+  claim result == @points_due(entry)
+  claim never panics
+
   amount = entry else return 0
   if @measure.is_no_worse(amount, @best()) { return full_points }
   if @measure.is_no_worse(@worst(), amount) { return 0 }
@@ -95,5 +128,5 @@ fn distance(a: Amount, b: Amount) -> i128 { (i128(a.units) - i128(b.units)).abs(
 
 pub proof fn worse_never_scores_more(scale: Scale, better: Amount?, worse: Amount?) {
   require scale.measure.is_no_worse(better, worse)
-  claim scale.points(worse) <= scale.points(better)
+  claim scale.points_due(worse) <= scale.points_due(better)
 }

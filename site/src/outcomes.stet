@@ -18,6 +18,10 @@ pub fn work_out(decision: Decision) -> Outcome {
   spec criteria = decision.criteria
   spec options = decision.options
 
+  // Each option's points come from what was entered for it.
+  claim result.cards.size == options.size
+  claim every i, option in options { scorecards.is_true_card(result.cards[i], decision, option) }
+
   // An option that fails a must-have never wins, now or anywhere on a slider.
   claim every winner in result.winners { meets_must_haves(criteria, options[winner]) }
   claim every track in result.tracks {
@@ -29,6 +33,17 @@ pub fn work_out(decision: Decision) -> Outcome {
   // It isn't even ranked, and every other option is.
   claim every i, option in options {
     meets_must_haves(criteria, option) == any standing in result.standings { standing.option == i }
+  }
+
+  // The ranking goes by the decision's own weights, and its first place is just the winners.
+  claim every standing in result.standings {
+    standing.score == ranking.weighted_sum(result.cards[standing.option], decision.weights.all)
+  }
+
+  claim ranking.is_in_order(result.standings)
+  claim every i in 0..options.size {
+    result.winners.has(i)
+      == any standing in result.standings { standing.option == i and standing.place == 1 }
   }
 
   // An option that's no better than another on anything never outranks it.

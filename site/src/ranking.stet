@@ -1,4 +1,5 @@
 // Scores and places, for any one set of weights. An option is known by its position.
+import ./criteria { full_points }
 import ./scorecards { Scorecard }
 import ./weights { Weight }
 
@@ -50,16 +51,17 @@ pub fn rank(cards: [Scorecard], weights: [Weight]) -> List<Standing> {
   // Places follow the scores, and only those that nothing beats come first.
   claim every a in result {
     every b in result {
-      if a.score - b.score >= rounding_error { a.place < b.place }
+      if beats(a.score, b.score) { a.place < b.place }
     }
   }
 
   claim every a in result {
-    (a.place == 1) == every b in result { b.score - a.score < rounding_error }
+    (a.place == 1) == every b in result { not beats(b.score, a.score) }
   }
 
   claim every i in 1..result.size { result[i - 1].place <= result[i].place }
   claim result.is_empty() or result[0].place == 1
+  claim is_in_order(result)
 
   var scored = score_eligible(cards, weights)
   scored.sort_with((a, b) => a.score > b.score)
@@ -74,6 +76,19 @@ pub fn rank(cards: [Scorecard], weights: [Weight]) -> List<Standing> {
   scored.map(it => Standing { option: it.option, place: place_of(it, scored), score: it.score })
 }
 
+// Each option is listed once, the highest score comes first, and a place is one more than the
+// number of options that beat it.
+pub spec fn is_in_order(standings: [Standing]) -> Bool {
+  standings.all_distinct(standing => standing.option)
+    and (every i in 1..standings.size { standings[i - 1].score >= standings[i].score })
+    and every own in standings {
+      own.place == 1 + standings.count(rival => beats(rival.score, own.score))
+    }
+}
+
+// It takes a lead of a ten-millionth of a point, on the page's scale of 0 to 100.
+pub spec fn beats(own: Int, other: Int) -> Bool { (own - other) * 10_000_000 >= full_points }
+
 fn score_eligible(cards: [Scorecard], weights: [Weight]) -> List<Scored> {
   proved require every card in cards { card.points.size == weights.size }
   claim every it in result {
@@ -87,6 +102,8 @@ fn score_eligible(cards: [Scorecard], weights: [Weight]) -> List<Scored> {
       any it in result { it.option == option }
     }
   }
+
+  claim result.all_distinct(it => it.option)
 
   var scored = List<Scored>()
   for option, card in cards {
@@ -109,20 +126,28 @@ proof fn cover_scores_no_less(better: Scorecard, worse: Scorecard, weights: [Wei
 pub fn winners(cards: [Scorecard], weights: [Weight]) -> List<Size> {
   require every card in cards { card.points.size == weights.size }
   claim is_fair_result(cards, result)
+  claim every i in 1..result.size { result[i - 1] < result[i] }
   claim every option, card in cards {
     result.has(option) == (card.is_eligible and is_unbeaten(card, cards, weights))
   }
 
-  rank(cards, weights)
-    .filter(standing => standing.place == 1)
-    .map(standing => standing.option)
-    .sorted()
+  standings = rank(cards, weights)
+  won = standings.filter(standing => standing.place == 1).map(standing => standing.option).sorted()
+  prove every standing in standings {
+    if standing.place == 1 { won.has(standing.option) }
+  }
+
+  prove every winner in won {
+    any standing in standings { standing.option == winner and standing.place == 1 }
+  }
+
+  won
 }
 
 pub spec fn is_unbeaten(card: Scorecard, cards: [Scorecard], weights: [Weight]) -> Bool {
   every rival in cards {
     if rival.is_eligible {
-      weighted_sum(rival, weights) - weighted_sum(card, weights) < rounding_error
+      not beats(weighted_sum(rival, weights), weighted_sum(card, weights))
     }
   }
 }

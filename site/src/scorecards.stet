@@ -28,14 +28,31 @@ pub spec fn Scorecard.covers(self, other: Scorecard) -> Bool {
 // An option that's ruled out has no say in the scales, or it could decide which of the rest wins.
 pub fn scales(decision: Decision) -> List<Scale?> {
   claim result.size == decision.criteria.size
-  claim every i in 0..result.size {
-    if result[i] is some(scale) { scale.measure == decision.criteria[i].measure }
+  claim every i, criterion in decision.criteria {
+    criterion.has_scale(result[i], in_the_running(decision).filter_map(option => option.entries[i]))
   }
 
   eligible = decision.options.filter(option => meets_must_haves(decision.criteria, option))
   List.filled_by(decision.criteria.size, i => {
     decision.criteria[i].scale(eligible.filter_map(option => option.entries[i]))
   })
+}
+
+pub spec fn in_the_running(decision: Decision) -> [Option] {
+  decision.options.filter(option => meets_must_haves(decision.criteria, option))
+}
+
+// The card says whether this option is in the running, and has the points that its entries are due.
+pub spec fn is_true_card(card: Scorecard, decision: Decision, option: Option) -> Bool {
+  require option.entries.size == decision.criteria.size
+
+  all_scales = scales(decision)
+  card.is_eligible == meets_must_haves(decision.criteria, option)
+    and card.points.size == option.entries.size
+    and card.points.size == all_scales.size
+    and every i, entry in option.entries {
+      card.points[i] == if all_scales[i] is some(scale) { scale.points_due(entry) } else { 0 }
+    }
 }
 
 pub fn fill_in(decision: Decision) -> List<Scorecard> {
@@ -46,6 +63,7 @@ pub fn fill_in(decision: Decision) -> List<Scorecard> {
       and result[i].is_eligible == meets_must_haves(decision.criteria, options[i])
   }
 
+  claim every i, option in options { is_true_card(result[i], decision, option) }
   claim every a in 0..options.size {
     every b in 0..options.size {
       if covers(decision.criteria, options[a], options[b]) { result[a].covers(result[b]) }
@@ -53,7 +71,23 @@ pub fn fill_in(decision: Decision) -> List<Scorecard> {
   }
 
   all_scales = scales(decision)
-  decision.options.map(option => scorecard(decision.criteria, all_scales, option))
+  cards = decision.options.map(option => scorecard(decision.criteria, all_scales, option))
+  prove every i, option in options { is_true_card(cards[i], decision, option) }
+  prove every a in 0..options.size {
+    every b in 0..options.size {
+      every i in 0..decision.criteria.size {
+        if covers(decision.criteria, options[a], options[b]) {
+          cards[a].points[i] >= cards[b].points[i]
+        }
+      }
+    }
+  } by {
+    if all_scales[i] is some(scale) {
+      worse_never_scores_more(scale, options[a].entries[i], options[b].entries[i])
+    }
+  }
+
+  cards
 }
 
 fn scorecard(criteria: [Criterion], all_scales: [Scale?], option: Option) -> Scorecard {
