@@ -80,6 +80,9 @@ pub fn work_out(decision: Decision) -> Outcome {
   claim result.winners == ranking.winners(result.cards, decision.weights.all)
   claim tipping.is_smallest_tip(result.tip, result.tracks, decision.weights.all, result.winners)
 
+  claim never panics
+  claim terminates
+
   cards = scorecards.fill_in(decision)
   weights = decision.weights
   winners = ranking.winners(cards, weights.all)

@@ -32,6 +32,8 @@ pub fn scales(decision: Decision) -> List<Scale?> {
     criterion.has_scale(result[i], in_the_running(decision).filter_map(option => option.entries[i]))
   }
 
+  claim never panics
+
   eligible = decision.options.filter(option => meets_must_haves(decision.criteria, option))
   List.filled_by(decision.criteria.size, i => {
     decision.criteria[i].scale(eligible.filter_map(option => option.entries[i]))

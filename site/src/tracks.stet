@@ -4,7 +4,7 @@ import ./scorecards { Scorecard }
 import ./weights { Weights }
 
 // The winners at 0, at 1 and so on, as far as the locks let the slider go.
-pub type Track = List<List<Size>>
+pub type Track = List<List<Size>> where it.size <= 101
 
 // Each position is tried with the same move that the slider makes, so nothing is estimated.
 pub fn paint(cards: [Scorecard], weights: Weights, at: Size) -> Track {
