@@ -1,8 +1,8 @@
 // All that the page works out from a decision. The claims here state the brief's rules in terms of
 // what was entered.
 import ./decisions { Decision }
-import ./ranking { Standing }
-import ./scorecards { Scorecard, covers, meets_must_haves }
+import ./ranking { Standing, is_unbeaten }
+import ./scorecards { Scorecard, covers, in_the_running, meets_must_haves }
 import ./tipping { Tip }
 import ./tracks { Track }
 
@@ -31,6 +31,7 @@ pub fn work_out(decision: Decision) -> Outcome {
   }
 
   // It isn't even ranked, and every other option is.
+  claim every standing in result.standings { standing.option < options.size }
   claim every i, option in options {
     meets_must_haves(criteria, option) == any standing in result.standings { standing.option == i }
   }
@@ -90,4 +91,77 @@ pub fn work_out(decision: Decision) -> Outcome {
   tip = tipping.smallest_tip(painted, weights.all, winners)
   standings = ranking.rank(cards, weights.all)
   Outcome { cards, standings, winners, tracks: painted, tip }
+}
+
+// Options that are ruled out can be added, changed or removed. Each of the others keeps its points
+// and its score, and wins just if it did before.
+pub proof fn ruled_out_options_have_no_effect(one: Decision, other: Decision) {
+  require one.criteria == other.criteria and one.weights.all == other.weights.all
+  require in_the_running(one) == in_the_running(other)
+
+  spec before = work_out(one)
+  spec after = work_out(other)
+  claim every i in 0..one.options.size {
+    every j in 0..other.options.size {
+      if one.options[i] == other.options[j] {
+        before.cards[i] == after.cards[j] and before.winners.has(i) == after.winners.has(j)
+      }
+    }
+  }
+
+  claim every a in before.standings {
+    every b in after.standings {
+      if one.options[a.option] == other.options[b.option] { a.score == b.score }
+    }
+  }
+
+  prove every i in 0..one.options.size {
+    every j in 0..other.options.size {
+      if one.options[i] == other.options[j] { before.cards[i] == after.cards[j] }
+    }
+  } by {
+    scorecards.cards_ignore_the_ruled_out(
+      one,
+      other,
+      one.options[i],
+      before.cards[i],
+      after.cards[j],
+    )
+  }
+
+  has_no_new_rival(one, other, before.cards, after.cards)
+  has_no_new_rival(other, one, after.cards, before.cards)
+  prove every i, card in before.cards {
+    before.winners.has(i) == (card.is_eligible and is_unbeaten(card, before.cards, one.weights.all))
+  }
+
+  prove every j, card in after.cards {
+    after.winners.has(j) == (card.is_eligible and is_unbeaten(card, after.cards, one.weights.all))
+  }
+
+  prove every card in before.cards {
+    is_unbeaten(card, before.cards, one.weights.all)
+      == is_unbeaten(card, after.cards, one.weights.all)
+  }
+}
+
+proof fn has_no_new_rival(one: Decision, other: Decision, before: [Scorecard], after: [Scorecard]) {
+  require one.criteria == other.criteria and in_the_running(one) == in_the_running(other)
+  require before.size == one.options.size and after.size == other.options.size
+  require every j, option in other.options {
+    after[j].is_eligible == meets_must_haves(other.criteria, option) and every i in 0..before.size {
+      if one.options[i] == option { before[i] == after[j] }
+    }
+  }
+
+  claim every rival in after {
+    if rival.is_eligible { before.has(rival) }
+  }
+
+  prove every j in 0..after.size {
+    if after[j].is_eligible { before.has(after[j]) }
+  } by {
+    prove in_the_running(other).has(other.options[j])
+    prove one.options.has(other.options[j])
+  }
 }

@@ -100,3 +100,18 @@ fn scorecard(criteria: [Criterion], all_scales: [Scale?], option: Option) -> Sco
     points: List.filled_by(criteria.size, i => all_scales[i]?.points(option.entries[i]) else 0),
   }
 }
+
+pub proof fn cards_ignore_the_ruled_out(
+  one: Decision,
+  other: Decision,
+  option: Option,
+  before: Scorecard,
+  after: Scorecard,
+) {
+  require one.criteria == other.criteria and in_the_running(one) == in_the_running(other)
+  require option.entries.size == one.criteria.size
+  require is_true_card(before, one, option) and is_true_card(after, other, option)
+  claim before == after
+
+  prove scales(one) == scales(other)
+}
