@@ -81,6 +81,13 @@ pub fn work_out(decision: Decision) -> Outcome {
   claim result.winners == ranking.winners(result.cards, decision.weights.all)
   claim tipping.is_smallest_tip(result.tip, result.tracks, decision.weights.all, result.winners)
 
+  // The summary never names a change that changes nothing, or one that the locks forbid.
+  claim if result.tip is some(tip) {
+    tip.to != tip.from
+      and decision.weights.can_move(tip.criterion)
+      and tip.to <= decision.weights.unlocked_total()
+  }
+
   claim never panics
   claim terminates
 

@@ -7,6 +7,15 @@ pub data Tip { criterion: Size, from: Percent, to: Percent, winners: List<Size> 
 
 pub fn Tip.distance(self) -> Int { (@to - @from).abs() }
 
+// Whether this tip is no worse a choice than moving that criterion's weight `from` there `to`
+// there. The smaller change goes first, then the earlier criterion, and then the lower position.
+spec fn Tip.goes_before(self, criterion: Int, from: Int, to: Int) -> Bool {
+  (own, other) = ((@to - @from).abs(), (to - from).abs())
+  if own != other { return own < other }
+  if @criterion != criterion { return @criterion < criterion }
+  @to <= to
+}
+
 // A result is overturned once an option that won doesn't. So being caught up isn't enough, but
 // breaking a tie is.
 pub fn overturns(winners: [Size], others: [Size]) -> Bool {
@@ -26,7 +35,7 @@ pub fn nearest_tip(track: Track, criterion: Size, from: Percent, winners: [Size]
   }
 
   claim every to, others in track {
-    if overturns(winners, others) { result is some(tip) and tip.distance() <= (to - from).abs() }
+    if overturns(winners, others) { result is some(tip) and tip.goes_before(criterion, from, to) }
   }
 
   var nearest: Size? = none
@@ -66,7 +75,8 @@ pub fn smallest_tip(all_tracks: [Track], weights: [Weight], winners: [Size]) -> 
   smallest
 }
 
-// The tip does overturn the result, and no smaller move does. With no tip, no move does.
+// The tip does overturn the result, and goes before any other move that does. With no tip, none
+// does.
 pub spec fn is_smallest_tip(
   found: Tip?,
   all_tracks: [Track],
@@ -86,7 +96,7 @@ pub spec fn is_smallest_tip(
   is_real and every at, track in all_tracks {
     every to, others in track {
       if overturns(winners, others) {
-        found is some(tip) and tip.distance() <= (to - weights[at].percent).abs()
+        found is some(tip) and tip.goes_before(at, weights[at].percent, to)
       }
     }
   }
