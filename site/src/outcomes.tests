@@ -1,10 +1,98 @@
 // These compare the whole outcome with a plain model, which rounds nothing.
 import ./amounts { Amount }
-import ./criteria { Criterion }
+import ./criteria { Criterion, full_points }
+import ./exact_model
 import ./examples
+import ./samples { CriterionCount, OptionCount }
 import ./weights { Percent }
 
-// With so few values, ties are common, and every span divides 12.
+fn expect_as_in_the_model(decision: Decision) {
+  outcome = work_out(decision)
+  weights = decision.weights.all
+  shares = exact_model.shares(decision)
+  places = exact_model.places(shares, weights)
+  for option, row in shares {
+    standing = outcome.standings.first_where(it => it.option == option)
+    expect standing?.place == places[option]
+    expect outcome.cards[option].is_eligible == (row is not none)
+    own = row else continue
+    points = own.map(share => share * full_points / exact_model.whole)
+    expect outcome.cards[option].points.map(it => Int(it)) == points
+    expect standing.map(it => Int(it.score)) == exact_model.score(points, weights)
+  }
+
+  expect outcome.winners == exact_model.winners(shares, weights)
+  for at in 0..weights.size { expect outcome.tracks[at] == exact_model.track(decision, at) }
+  expect outcome.tip.map(tip => (tip.distance(), Int(tip.criterion), Int(tip.to)))
+    == exact_model.upsets(decision).min()
+}
+
+test "a decision of any shape matches the model" (
+  criteria: CriterionCount,
+  options: OptionCount,
+  seed: u32,
+) {
+  expect_as_in_the_model(samples.decision(criteria, options, seed))
+}
+
+type Feature =
+  | blank
+  | yes_or_no
+  | widened_scale
+  | negative
+  | fraction
+  | sixteen_criteria
+  | ruled_out
+  | lock
+  | slide
+  | tie
+  | tip
+  | no_tip
+
+// An entry only counts if it has a say: its option is in the running, and its criterion has weight.
+fn has_feature(decision: Decision, feature: Feature) -> Bool {
+  outcome = work_out(decision)
+  if outcome.standings.size < 2 { return false }
+  for at, criterion in decision.criteria {
+    if decision.weights.all[at].percent == 0 { continue }
+    entered = outcome.standings.filter_map(it => decision.options[it.option].entries[at])
+    is_found = match feature {
+      :blank => entered.size < outcome.standings.size
+      :yes_or_no => criterion.measure == :yes_or_no and entered.min() != entered.max()
+      :widened_scale => entered.max() is some(most) and criterion.stretch_to.any(end => end > most)
+      :negative => entered.any(amount => amount < 0) and entered.any(amount => amount > 0)
+      :fraction => entered.any(amount => 0 < amount < 1)
+      :sixteen_criteria => at == 15
+      :ruled_out => outcome.standings.size < decision.options.size
+      :lock => decision.weights.all[at].is_locked
+      :slide => decision.weights.last_moved() is not none
+      :tie => outcome.winners.size > 1
+      :tip => outcome.tip is not none
+      :no_tip => outcome.tip is none
+    }
+
+    if is_found { return true }
+  }
+
+  false
+}
+
+// This would notice if the samples stopped having some feature.
+test "the model meets every feature of a decision, five times each" {
+  feature = each(Feature.all)
+  var met = 0
+  for seed in 0..1000 {
+    decision = samples.decision(seed % 16 + 1, seed % 7 + 2, u32(seed))
+    if not has_feature(decision, feature) { continue }
+    expect_as_in_the_model(decision)
+    met += 1
+    if met == 5 { break }
+  }
+
+  expect met == 5
+}
+
+// With so few values, ties are common.
 type Small = Int where 1 <= it <= 5
 data Row { size: Small, price: Small, stars: Small }
 
@@ -21,30 +109,7 @@ fn decision_of(rows: [Row], cuts: [Percent; 2]) -> Decision {
   )
 }
 
-fn twelfths(value: Int, values: [Int]) -> Int {
-  (low, high) = (values.min() else value, values.max() else value)
-  if low == high { 12 } else { 12 * (value - low) / (high - low) }
-}
-
-fn model_winners(rows: [Row], decision: Decision) -> List<Size> {
-  kept = rows.filter(row => row.price <= 4)
-  weights = decision.weights.all
-  scores = rows.map(row => {
-    if row.price > 4 { return -1 }
-    weights[0].percent * twelfths(row.size, kept.map(it => Int(it.size)))
-      + weights[1].percent * twelfths(-row.price, kept.map(it => -it.price))
-      + weights[2].percent * (row.stars - 1) * 3
-  })
-
-  var winners = List<Size>()
-  for i, score in scores {
-    if score >= 0 and score == scores.max() { winners.push(i) }
-  }
-
-  winners
-}
-
-test "the winners, the tracks and the tip match the model" (
+test "a close race matches the model" (
   rows: [Row; 4],
   cuts: [Percent; 2],
   locks: [Bool; 3],
@@ -53,20 +118,5 @@ test "the winners, the tracks and the tip match the model" (
   var decision = decision_of(rows, cuts)
   for at, is_locked in locks { decision.set_lock(at, is_locked) }
   decision.move_weight(0, earlier_move)
-  outcome = work_out(decision)
-  expect outcome.winners == model_winners(rows, decision)
-
-  var distances = List<Int>()
-  for at, track in outcome.tracks {
-    for position, painted in track {
-      var moved = copy decision
-      moved.move_weight(at, position)
-      expect painted == model_winners(rows, moved)
-      if outcome.winners.any(winner => not painted.has(winner)) {
-        distances.push((position - decision.weights.all[at].percent).abs())
-      }
-    }
-  }
-
-  expect outcome.tip?.distance() == distances.min()
+  expect_as_in_the_model(decision)
 }
