@@ -27,7 +27,9 @@ fn share(decision: Decision, at: Size, entry: Amount?) -> Int {
   amount = entry else return 0
   criterion = decision.criteria[at]
   if criterion.measure == :rating { return whole * (amount.units - 1000) / 4000 }
-  if criterion.measure == :yes_or_no { return if amount == 1 { whole } else { 0 } }
+  if criterion.measure == :yes_or_no {
+    return if amount == 1 { whole } else { 0 }
+  }
 
   var merits = criterion.stretch_to.map(end => merit(criterion, end))
   for option in decision.options {

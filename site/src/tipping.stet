@@ -50,6 +50,16 @@ pub fn nearest_tip(track: Track, criterion: Size, from: Percent, winners: [Size]
 
 // The positions at which the result first tips, going down from `from` and going up from it.
 pub fn tips_on_each_side(track: Track, from: Percent, winners: [Size]) -> List<Int> {
+  claim every to in result { from < track.size and 0 <= to < track.size }
+  claim every to, others in track {
+    if from < track.size {
+      result.has(to)
+        == (overturns(winners, others) and every passed in 0..track.size {
+          if to < passed < from or from <= passed < to { not overturns(winners, track[passed]) }
+        })
+    }
+  }
+
   if from >= track.size { return [] }
   below = track[..from].find_last_where(others => overturns(winners, others))
   above = track[from..].find_where(others => overturns(winners, others))

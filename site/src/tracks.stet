@@ -37,6 +37,17 @@ pub spec fn is_true_track(
 pub data Band { key from: Size, to: Size, winners: List<Size> }
 
 pub fn bands(track: [List<Size>]) -> List<Band> {
+  // They lie end to end along the whole track, and each has the winners of all its positions.
+  claim every i, band in result {
+    band.from == if i == 0 { 0 } else { result[i - 1].to + 1 }
+  }
+
+  claim track.size == if result.last() is some(last) { last.to + 1 } else { 0 }
+  claim every band in result {
+    band.from <= band.to < track.size
+      and every position in band.from..=band.to { track[position] == band.winners }
+  }
+
   var found = List<Band>()
   for position, won in track {
     if edit found.last() is some(band) and band.winners == won {
