@@ -1,5 +1,6 @@
 import ./criteria { Criterion }
 import ./examples
+import ./samples { CriterionCount, OptionCount }
 
 test "a decision reads back from its link" (question: Text) {
   var decision = examples.job_offers()
@@ -7,6 +8,15 @@ test "a decision reads back from its link" (question: Text) {
   decision.set_lock(1, true)
   decision.move_weight(0, 7)
   decision.add_option("")
+  expect read(write(decision)) == decision
+}
+
+test "a decision of any shape reads back, with its slide" (
+  criteria: CriterionCount,
+  options: OptionCount,
+  seed: u32,
+) {
+  decision = samples.decision(criteria, options, seed)
   expect read(write(decision)) == decision
 }
 

@@ -1,3 +1,5 @@
+import ./samples { CriterionCount }
+
 fn weights_of(percents: [Percent]) -> Weights {
   Weights.from_list(percents.map(percent => Weight { percent })) else panic("they don't total 100")
 }
@@ -52,6 +54,25 @@ test "as one weight rises, the others only fall, and stay near their exact share
     for i in 1..4 {
       expect after[i].percent <= before[i].percent
       expect (after[i].percent * rest - start.all[i].percent * (100 - target)).abs() <= rest
+    }
+  }
+}
+
+// If it's off by no more than half a point between any two, no whole numbers could do better.
+test "with any number of weights and locks, every two others share a change in proportion" (
+  count: CriterionCount,
+  seed: u32,
+  chosen: u8,
+  target: Percent,
+) {
+  before = samples.decision(count, 0, seed).weights.all
+  at = Int(chosen) % count
+  after = Weights { all: before }.moved(at, target).all
+  for a, one in before {
+    for b, other in before {
+      if a == at or b == at or one.is_locked or other.is_locked { continue }
+      (had, has) = (one.percent + other.percent, after[a].percent + after[b].percent)
+      expect 2 * (after[a].percent * had - one.percent * has).abs() <= had
     }
   }
 }
