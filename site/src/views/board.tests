@@ -1,0 +1,54 @@
+import test_tabs { css, open_tab }
+import ../exact_model
+import ../helpers { verdict_on }
+import ../links
+import ../samples
+
+with test_tabs
+
+// This runs the page's own JavaScript, which no proof reads, on amounts too large for a float.
+test "the summary, the ranking and the sliders all agree with the exact model" {
+  seed = each(0..16)
+  decision = samples.decision(seed + 1, 8 - seed % 4, u32(seed))
+  tab = open_tab("/#{links.write(decision)}")
+  weights = decision.weights.all
+  shares = exact_model.shares(decision)
+  [headline, detail] = verdict_on(tab) else panic("the summary has two parts")
+
+  for row, place in exact_model.places(shares, weights) {
+    option = decision.options[row]
+    shown = tab.texts(css(".ranked.option-{option.color.name} .place"))
+    expect shown.join("") == (place.map(number => "{number}") else "")
+    expect headline.contains(option.name) == (place == some(1))
+  }
+
+  for at in 0..weights.size {
+    // A locked slider shows what it would do if it were unlocked.
+    var unlocked = copy decision
+    unlocked.set_lock(at, false)
+    track = exact_model.track(unlocked, at)
+    var bands = 0
+    for position, won in track {
+      if position > 0 and track[position - 1] == won { continue }
+      bands += 1
+      stripe = ".weight:nth-of-type({at + 1}) .band:nth-child({bands}) .stripe"
+      expect tab.count(css(stripe)) == won.size
+      for winner in won {
+        expect tab.count(css("{stripe}.option-{decision.options[winner].color.name}")) == 1
+      }
+    }
+
+    expect tab.count(css(".weight:nth-of-type({at + 1}) .band")) == bands
+  }
+
+  upset = exact_model.upsets(decision).min()
+  expect tab.is_visible("Try it") == (upset is not none)
+  (_, at, to) = upset else return
+  expect detail.contains("{decision.criteria[at].name} from {weights[at].percent} to {to},")
+  tab.click("Try it")
+  won = exact_model.track(decision, at)[to]
+  for row, option in decision.options {
+    expect detail.contains(option.name) == won.has(row)
+    expect verdict_on(tab)[0].contains(option.name) == won.has(row)
+  }
+}
