@@ -168,7 +168,6 @@ proof fn has_no_new_rival(one: Decision, other: Decision, before: [Scorecard], a
   prove every j in 0..after.size {
     if after[j].is_eligible { before.has(after[j]) }
   } by {
-    prove in_the_running(other).has(other.options[j])
     prove one.options.has(other.options[j])
   }
 }

@@ -132,7 +132,15 @@ pub fn winners(cards: [Scorecard], weights: [Weight]) -> List<Size> {
   }
 
   standings = rank(cards, weights)
-  won = standings.filter(standing => standing.place == 1).map(standing => standing.option).sorted()
+  first = standings.filter(standing => standing.place == 1)
+  won = first.map(standing => standing.option).sorted()
+
+  // No option is ranked twice, so none is repeated here.
+  prove won.all_distinct(option => option) by {
+    prove first.all_distinct(standing => standing.option)
+    prove first.map(standing => standing.option).all_distinct(option => option)
+  }
+
   prove every standing in standings {
     if standing.place == 1 { won.has(standing.option) }
   }

@@ -113,5 +113,6 @@ pub proof fn cards_ignore_the_ruled_out(
   require is_true_card(before, one, option) and is_true_card(after, other, option)
   claim before == after
 
+  // The scales are the only way in which one option bears on another's card.
   prove scales(one) == scales(other)
 }

@@ -101,7 +101,6 @@ pub fn Weights.moved(self, at: Size, target: Percent) -> Weights {
   from = if @slide is some(slide) and slide.at == at { slide.from } else { @all }
   proof same_locks_leave_the_same(from, @all)
   all = shifted(from, at, min(target, @unlocked_total()))
-  proof same_locks_leave_the_same(from, all)
   Weights { all, slide: Slide { at, from: copy from } }
 }
 
