@@ -24,33 +24,48 @@ Ctrl+Z undoes, until you reload, open another decision, or change anything in an
 
 ## The rules that it keeps
 
-These are proved for every decision, in any calculation that finishes. That none panics is only
-tested. Most of the claims are gathered in [outcomes.stet](site/src/outcomes.stet) and
-[weights.stet](site/src/weights.stet).
+These are proved for every decision, including any that comes from a link or storage. Most of the
+claims are in [outcomes.stet](site/src/outcomes.stet), [weights.stet](site/src/weights.stet) and
+[decisions.stet](site/src/decisions.stet).
 
 - **An option that fails a must-have never wins,** now or anywhere on a track. It isn't ranked, and
-  every other option is.
+  every other option is. It has no effect on the others' scores, or on which of them wins.
 - **An option that's worse than another on everything never outranks it.** Nor does one that's merely
   no better. It can't be in the running, or win anywhere on a track, unless the other is too.
-- **The weights are whole numbers that total 100,** including any that come from a link or storage.
+- **The weights are whole numbers that total 100.**
 - **A locked weight never moves,** whichever edit is made. An unlocked one goes just where it's
-  asked, as far as the locks allow. Undo isn't an edit: it brings back an earlier decision whole.
-- The winners are the options in the running with the highest weighted score.
+  asked, as far as the locks allow, and asking for where it already is changes no weight. Undo isn't
+  an edit: it brings back an earlier decision whole.
+- Each edit of an option, an entry, a criterion or a lock changes that one, and leaves the other
+  names, entries and locks alone.
+- No two criteria have the same name, and a name finds its own criterion.
+- Each entry gets the points that its place on the scale is due, rounded down to a billionth of the
+  scale. A score is the sum of those points at the present weights.
+- The ranking lists each option once, by score, and the winners are just those in first place.
 - Each position of a track holds the winners that moving its slider there would give, and the way
-  that the slider got there makes no difference.
-- The tipping point does overturn the result, and no smaller move of one slider does. If there's
+  that the slider got there makes no difference. If a slider can move, the position under its needle
+  holds the present winners. The bands spell out the track, and the marks are where it first tips.
+- The tipping point is a move that the locks allow, and does overturn the result. No smaller move of
+  one slider does, and of those as small it's the first criterion's, and then the lower. If there's
   none, no move of one slider does.
+- Working out the points, the ranking, the tracks and the tipping point always ends, and never panics.
 
-These are only tested:
+The proofs stop at those values. These are only tested:
 
-- The points that each amount gets. It's only proved that a worse amount never gets more. Winners,
-  tracks and tipping points are also compared with an exact model on generated decisions.
 - The short definitions that the claims share with the code, such as `meets_must_haves`,
-  `is_no_worse` and `can_move`. Read those as part of the claims.
+  `is_no_worse`, `can_move` and `is_same_name`. Read those as part of the claims.
+- That rounding doesn't change who wins. The points, places, tracks and tipping point are compared
+  with [an exact model](site/src/exact_model.tests), on decisions of every size and every kind of
+  entry. Their amounts are evenly spaced, so no two scores there differ by less than a tie's margin.
 - That the other weights make room in proportion.
-- All that's drawn and worded: the bands of color and their marks, the ranking, the chart and the
-  summary's sentences.
+- All that's drawn and worded: the sliders, the faint track of a locked one, the ranking, the chart
+  and the summary's sentences.
 - That each control makes the right edit, and reading numbers, saving, links and undo.
+- That nothing else panics.
+
+Each edit checks at run time that its option or criterion exists, and that an entry suits its
+criterion. A link or a saved decision is checked as it's read, and refused if its weights don't total
+100, its entries don't fit, or it repeats a color or a criterion's name.
 
 ## What the brief left open
 
@@ -59,14 +74,18 @@ These are only tested:
   new option can reorder the others. To prevent both, give the criterion a wide scale of its own.
   Stars always run from one to five.
 - **A blank** scores 0 and fails a must-have. The summary counts the blanks.
-- **Ties** share a place. Scores less than a ten-millionth of a point apart tie, so that rounding
-  can't pick a winner.
+- **Ties.** An option's place is one more than the number that beat it, so those that tie share one.
+  It takes a lead of a ten-millionth of a point to beat another, so that rounding can't pick a winner.
 - **Overturning** means that a winner stops being one. Being caught up doesn't count, and breaking a
-  tie does. Of two changes as small, the summary names the first criterion's, and then the lower.
+  tie does.
 - **Whole numbers** can make a close race change hands more than once near a crossing. The track
   shows that as it is.
 - **A locked slider** shows faintly what it would do if unlocked, and the summary never suggests it.
   A criterion can't be removed if its weight would have to pass a lock.
+- **Criteria's names** must differ by more than ASCII capitals or the spaces around them. If the first
+  release saved a repeated name from a link, the later one is read as "Cost again".
+- **A link remembers the last slide,** so that its tracks are the sender's. If that has been edited
+  and doesn't lead to the link's weights, it's forgotten and the weights are kept.
 - **Limits.** There can be 8 options and 16 criteria. Numbers have up to three decimals, after a
   point. `1,5` is refused, and not guessed at.
 
@@ -74,7 +93,7 @@ These are only tested:
 
 In site/src, the rules are plain functions: `weights`, `criteria` and `decisions` hold what's
 entered, and `scorecards`, `ranking`, `tracks` and `tipping` lead to `outcomes`. `session` has the
-state, and views/ draws it. Each file's tests are beside it.
+state, and views/ draws it. Each file's tests are beside it, and `samples` makes decisions for them.
 
 It uses Stet's look, data table, undo, dialogs, menus, toasts, tooltips, shortcuts and icons. It
 leaves out two parts that might have fitted. The data table's `grid` edits a record's fixed fields,
