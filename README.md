@@ -56,7 +56,7 @@ The proofs stop at those values. These are only tested:
   `is_no_worse`, `can_move` and `is_same_name`. Read those as part of the claims.
 - That rounding doesn't change who wins. The points, places, tracks and tipping point are compared
   with [an exact model](site/src/exact_model.tests), on decisions of every size and every kind of
-  entry. Their amounts are evenly spaced, so no two scores there differ by less than a tie's margin.
+  entry. Their amounts are evenly spaced, so scores there are either equal or well past a tie's margin.
 - That the other weights make room in proportion.
 - All that's drawn and worded: the sliders, the faint track of a locked one, the ranking, the chart
   and the summary's sentences.

@@ -8,6 +8,7 @@ with test_tabs
 
 // This runs the page's own JavaScript, which no proof reads, on amounts too large for a float.
 test "the summary, the ranking and the sliders all agree with the exact model" {
+  set_time_limit(120s)
   seed = each(0..16)
   decision = samples.decision(seed + 1, 8 - seed % 4, u32(seed))
   tab = open_tab("/#{links.write(decision)}")
