@@ -25,3 +25,15 @@ test "a link that was cut short says so, and changes nothing" {
   expect tab.is_visible("That link couldn't be read. It may have been cut short.")
   expect weights(tab) == [30, 25, 25, 20, 0]
 }
+
+test "opening your own link gives a copy, and editing that leaves the original alone" {
+  original = open_tab("/")
+  original.type("Your question", "Where should I live?")
+  original.click("Share")
+  (_, some(fragment)) = original.value("Link").cut('#') else panic("there's no link")
+
+  opened = open_tab("/#{fragment}")
+  opened.click("Remove Maple Street")
+  expect ranking_on(opened)[0] == "1 Harbor Loft 55.0"
+  expect ranking_on(original)[0] == "1 Maple Street 60.5"
+}
