@@ -8,6 +8,7 @@ pub data Saved { key id: Int, decision: Decision }
 pub type Shelf { pub readonly saved: List<Saved>, pub last_opened: Int, next_id: Int }
   // There's always something to show.
   claim @saved.size > 0
+  claim every it in @saved { it.id < @next_id }
 
 pub Shelf is Json { is_saved = true }
 
@@ -20,6 +21,11 @@ pub fn Shelf.find(self, id: Int) -> Saved { @saved.first_where(it => it.id == id
 
 // Returns its id. If the very same decision is already here, that's used instead of a copy.
 pub fn Shelf.add(edit self, decision: Decision) -> Int {
+  claim @saved == [Saved { id: result, decision }] + old @saved
+
+  // No edit of it can reach a decision that was already here.
+  claim every earlier in old @saved { earlier.id != result }
+
   if @saved.first_where(it => it.decision == decision) is some(same) { return same.id }
   @saved.insert(0, Saved { id: @next_id, decision })
   @next_id += 1
@@ -27,10 +33,16 @@ pub fn Shelf.add(edit self, decision: Decision) -> Int {
 }
 
 pub fn Shelf.update(edit self, id: Int, decision: Decision) {
+  claim @saved.size == old @saved.size
+  claim every at, other in old @saved { other.id == id or @saved[at] == other }
+  claim if old @find(id).id == id { @find(id).decision == decision }
+
   if edit @saved.first_where(it => it.id == id) is some(found) { found.decision = decision }
 }
 
 pub fn Shelf.delete(edit self, id: Int) {
+  claim every other in old @saved { @saved.has(other) == (other.id != id) }
+
   @saved.retain(it => it.id != id)
   if @saved.is_empty() {
     @saved.push(Saved { id: @next_id, decision: examples.blank() })
