@@ -69,6 +69,14 @@ pub fn open(id: Int) {
 
 pub fn start(fresh: Decision) { open(@shelf.change(it => it.add(fresh))) }
 
+// One that's still untouched is used again, so that they don't pile up.
+pub fn open_example(example: Decision) {
+  match @saved.first_where(it => it.decision == example)?.id {
+    some(id) => open(id)
+    none => start(example)
+  }
+}
+
 pub fn delete(id: Int) {
   @shelf.change(it => it.delete(id))
   open(@open_id)

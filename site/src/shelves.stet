@@ -19,14 +19,13 @@ pub fn Shelf.new(first: Decision) -> Shelf {
 // Gives the newest one instead if this one has been deleted, as another tab may have done.
 pub fn Shelf.find(self, id: Int) -> Saved { @saved.first_where(it => it.id == id) else @saved[0] }
 
-// Returns its id. If the very same decision is already here, that's used instead of a copy.
+// Returns its id.
 pub fn Shelf.add(edit self, decision: Decision) -> Int {
   claim @saved == [Saved { id: result, decision }] + old @saved
 
   // No edit of it can reach a decision that was already here.
   claim every earlier in old @saved { earlier.id != result }
 
-  if @saved.first_where(it => it.decision == decision) is some(same) { return same.id }
   @saved.insert(0, Saved { id: @next_id, decision })
   @next_id += 1
   @saved[0].id

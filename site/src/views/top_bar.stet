@@ -51,10 +51,10 @@ view DecisionsMenu() {
       </menus.RadioItem>
     }
     <hr/>
-    <menus.MenuItem on.click={session.start(examples.job_offers())}>
+    <menus.MenuItem on.click={session.open_example(examples.job_offers())}>
       "Example: job offers"
     </menus.MenuItem>
-    <menus.MenuItem on.click={session.start(examples.apartments())}>
+    <menus.MenuItem on.click={session.open_example(examples.apartments())}>
       "Example: apartments"
     </menus.MenuItem>
     <hr/>
@@ -65,7 +65,7 @@ view DecisionsMenu() {
 }
 
 fn start_blank() {
-  session.start(examples.blank())
+  session.open_example(examples.blank())
   Window.focus("question")
 }
 
