@@ -1,4 +1,5 @@
 import test_tabs { open_tab, role }
+import ../examples
 import ../helpers { choose, ranking_on, weights }
 
 with test_tabs
@@ -36,4 +37,10 @@ test "opening your own link gives a copy, and editing that leaves the original a
   opened.click("Remove Maple Street")
   expect ranking_on(opened)[0] == "1 Harbor Loft 55.0"
   expect ranking_on(original)[0] == "1 Maple Street 60.5"
+}
+
+test "opening a link keeps the page's address, wherever the page is served from" {
+  address = each("/", "/index.html", "/?from=mail", "/tools/tipping-point/", "/my%20tools/")
+  tab = open_tab("{address}#{each(links.write(examples.job_offers()), "decision=cut")}")
+  expect tab.address() == address
 }
