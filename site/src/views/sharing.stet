@@ -7,6 +7,9 @@ import widgets/toasts
 import ../links
 import ../session
 
+// The page may be served from any folder.
+fn page_address() -> Text { window.origin + router.url.cut('#').0 }
+
 task open_shared_decision {
   restart on router.fragment()
 
@@ -23,16 +26,13 @@ task open_shared_decision {
   }
 
   // Otherwise a reload would open the link again, in place of the copy that has been worked on.
-  router.replace("/")
+  router.replace(safe_href(page_address()) else panic("a page has an address"))
 }
 
 pub view ShareButton() {
   var link: Text? = none
 
-  fn make_link() {
-    (address, _) = router.url.cut('#')
-    @link = "{window.origin}{address}#{links.write(session.decision)}"
-  }
+  fn make_link() { @link = "{page_address()}#{links.write(session.decision)}" }
 
   <button class="ghost" aria-label="Share" on.click={make_link()}>
     <Icon name={icons.link}/><span class="wide-only">"Share"</span>

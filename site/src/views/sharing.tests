@@ -39,8 +39,10 @@ test "opening your own link gives a copy, and editing that leaves the original a
   expect ranking_on(original)[0] == "1 Maple Street 60.5"
 }
 
+// A test can't serve the site from a folder, so these are the other ways in which an address
+// varies.
 test "opening a link keeps the page's address, wherever the page is served from" {
-  address = each("/", "/index.html", "/?from=mail", "/tools/tipping-point/", "/my%20tools/")
+  address = each("/", "/index.html", "/?from=mail", "/tipping%20point.html")
   tab = open_tab("{address}#{each(links.write(examples.job_offers()), "decision=cut")}")
   expect tab.address() == address
 }
