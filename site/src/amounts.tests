@@ -24,3 +24,5 @@ test "what's written reads back" (amount: Amount) {
   unit = each("", "$", "%", "sq ft", "k")
   expect parse(write(amount, unit: unit), unit: unit) == amount
 }
+
+test "twelve euros fifty isn't read as 1,250" { expect parse("12€50", unit: "€") is none }
