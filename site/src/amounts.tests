@@ -26,3 +26,31 @@ test "what's written reads back" (amount: Amount) {
 }
 
 test "twelve euros fifty isn't read as 1,250" { expect parse("12€50", unit: "€") is none }
+
+test "digits with a sign or a unit between them are never joined" (before: u16, after: u16) {
+  between = each(currency_signs + ["k", "min", " "])
+  expect parse("{before}{between}{after}", unit: each("", between)) is none
+}
+
+test "a plain number is itself, whatever the unit" (amount: Amount) {
+  typed = write(amount)
+  for length in 0..=typed.size { expect parse(typed, unit: typed[length..]) == amount }
+}
+
+test "a sign is accepted at either end, unless the column is in another currency" {
+  (sign, own) = (each(currency_signs), each(currency_signs))
+  for typed in ["-{sign}5", "{sign}-5", "{sign} -5", "-5{sign}", "-5 {sign}"] {
+    expect parse(typed, unit: "a month") == some(-5)
+    expect parse(typed, unit: "{own} a month") == if sign == own { some(-5) } else { none }
+  }
+}
+
+test "a column that's in thousands never multiplies them again" (count: u16) {
+  unit = each("k", "K", "$k", "k$", "k USD", "$K/year")
+  read = parse(each("{count}k", "{count}K", "${count}k"), unit: unit)
+  expect read is none or read == Amount.units(Int(count) * 1000)
+}
+
+test "a comma after a lone zero never marks thousands" {
+  expect parse("{each("", "+", "-")}{each("", "$")}0,500") is none
+}
