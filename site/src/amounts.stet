@@ -7,22 +7,44 @@ const currency_signs: List<Text> = ["$", "€", "£", "¥", "₹", "₩"]
 
 // Reads a number as people write one, such as "1850", "$1,850.50", "120k" or "35 min".
 pub fn parse(typed: Str, unit: Str = "") -> Amount? {
-  var bare: Text = typed.trim().strip_suffix(unit) else typed
-  for sign in currency_signs { bare = bare.replace(sign, "") }
-
+  bare = try without_currency(without_unit(typed.trim(), unit), unit)
   digits = bare.trim().lower_ascii()
-  if digits.strip_suffix("k") is some(thousands) {
+  if digits.strip_suffix("k") is some(thousands) and not is_in_thousands(unit) {
     return Amount.read("{try without_commas(thousands.trim())}e3")
   }
 
   Amount.read(try without_commas(digits))
 }
 
+// A unit such as "000" could be the end of the number, so it only counts after a space.
+fn without_unit(typed: Str, unit: Str) -> Text {
+  is_numeric = unit.bytes.all(byte => byte.is_digit() or byte is ',' | '.' | '-')
+  typed.strip_suffix(if is_numeric { " {unit}" } else { unit }) else typed
+}
+
+// Returns none if a sign is among the digits, as in "12€50", or the unit is another currency.
+fn without_currency(typed: Str, unit: Str) -> Text? {
+  for sign in currency_signs {
+    (before, some(after)) = typed.cut_text(sign) else continue
+    if not unit.contains(sign) and currency_signs.any(own => unit.contains(own)) { return none }
+    return if (before is "" | "-" | "+") or after.is_blank() { "{before}{after}" } else { none }
+  }
+
+  typed
+}
+
+// In a column of "$k", whoever types "120k" doesn't mean 120,000 of them.
+fn is_in_thousands(unit: Str) -> Bool {
+  var words = unit.lower_ascii().replace("/", " ")
+  for sign in currency_signs { words = words.replace(sign, " ") }
+  words.split(' ').any(word => word == "k")
+}
+
 // Returns none if a comma doesn't mark thousands, since whoever types "1,5" doesn't mean 15.
 fn without_commas(number: Str) -> Text? {
   plain = number.replace(",", "")
   if plain == number { return plain }
-  if number.starts_with("0") or number.starts_with("-0") { return none }
+  if ["0", "-0", "+0"].any(zero => number.starts_with(zero)) { return none }
   if plain.with_commas() == number { plain } else { none }
 }
 
