@@ -96,3 +96,13 @@ test "criteria can be added and changed from the table too" {
   tab.click("Save")
   expect tab.texts(css(".column-name")) == ["Price", "Gut feeling", "Looks"]
 }
+
+test "a form keeps what was typed when another tab renames its criterion" {
+  (tab, other) = (open_tab("/"), open_tab("/"))
+  tab.click("Edit Rent")
+  tab.type("At most", "2000")
+  other.click("Edit Rent")
+  other.type("Name", "Price")
+  other.click("Save")
+  expect tab.is_visible("Save") and tab.value("At most") == "2000"
+}
