@@ -1,5 +1,7 @@
 import test_tabs { css, open_tab }
-import ../helpers { apartment_criteria, ranking_on, weights }
+import ../links
+import ../samples
+import ../helpers { apartment_criteria, choose, enter, ranking_on, weights }
 
 with test_tabs
 
@@ -105,4 +107,52 @@ test "a form keeps what was typed when another tab renames its criterion" {
   other.type("Name", "Price")
   other.click("Save")
   expect tab.is_visible("Save") and tab.value("At most") == "2000"
+}
+
+type Meanwhile = moves_a_weight | changes_it | renames_it | removes_it
+
+test "a form says what another tab has done to its criterion, and Save does as it says" {
+  meanwhile = each(Meanwhile.all)
+  (tab, other) = (open_tab("/"), open_tab("/"))
+  tab.click("Edit Rent")
+  tab.type("At most", "2000")
+
+  other.click(if meanwhile == :moves_a_weight { "Try it" } else { "Edit Rent" })
+  match meanwhile {
+    :moves_a_weight => {}
+    :changes_it => enter(other, "Scale to", "5000")
+    :renames_it => enter(other, "Name", "Price")
+    :removes_it => other.click("Remove")
+  }
+
+  gone = "Another tab has renamed or removed Rent. Saving will add this as a new criterion."
+  (warning, count) = match meanwhile {
+    :moves_a_weight => ("", 5)
+    :changes_it => ("Another tab has changed Rent. Saving will replace that change.", 5)
+    :renames_it => (gone, 6)
+    :removes_it => (gone, 5)
+  }
+
+  expect tab.texts(css("dialog .warning")).join(" ") == warning
+  tab.click("Save")
+  expect tab.is_visible("Must be at most $2,000") and tab.count(css(".weight")) == count
+}
+
+test "a form stays open if another tab has taken the last place" {
+  set_time_limit(120s)
+  (tab, other) = (open_tab("/#{links.write(samples.decision(15, 0, 0))}"), open_tab("/"))
+  tab.click(add_criterion)
+  other.click(add_criterion)
+  enter(other, "Name", "View")
+  enter(tab, "Name", "Quiet")
+  expect tab.is_visible("There's no room for another criterion.") and tab.value("Name") == "Quiet"
+}
+
+test "a form is never carried over to another decision" {
+  (tab, other) = (open_tab("/"), open_tab("/"))
+  tab.click(add_criterion)
+  expect tab.is_visible("Save")
+  choose(other, "Delete this decision")
+  other.click("Delete")
+  expect not tab.is_visible("Save")
 }
