@@ -19,6 +19,7 @@ pub table Problem | message: Str {
   name_taken      | "You already have one with that name."
   bad_limit       | "Type the must-have's limit as a number."
   bad_scale       | "Type the ends of the scale as numbers, or leave them blank."
+  no_room         | "There's no room for another criterion."
 }
 
 pub fn Form.new(criterion: Criterion) -> Form {

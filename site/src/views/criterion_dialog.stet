@@ -14,12 +14,15 @@ table describe(measure: Measure) -> (Str, Str) {
   :yes_or_no      => ("Yes or no", "Yes is better")
 }
 
-// One that's being changed is known by its name, since another tab may move it meanwhile.
-type Subject = new_criterion | named(Text)
+// One that's being changed is kept as it was, since another tab may move, change or remove it.
+type Subject = new_criterion | existing(Criterion)
 
 var subject: Subject? = none
 
-pub fn open_criterion(name: Str) { @subject = :named(name) }
+pub fn open_criterion(name: Str) {
+  at = session.decision.find_criterion(name) else panic("its button was drawn")
+  @subject = :existing(session.decision.criteria[at])
+}
 
 pub view AddCriterion(decision: Decision) {
   <button disabled={decision.criteria.size == max_criteria} on.click={@subject = :new_criterion}>
@@ -28,21 +31,22 @@ pub view AddCriterion(decision: Decision) {
 }
 
 pub view CriterionDialog(decision: Decision) {
+  // Each decision has a dialog of its own, which mustn't take over the last one's form.
+  task start_closed { @subject = none }
+
   match @subject {
     none => {}
-    some(:new_criterion) => <Editor decision={decision} at={none} on.close={@subject = none}/>
-    some(:named(name)) => {
-      at = decision.find_criterion(name) else return
-      <Editor decision={decision} at={at} on.close={@subject = none}/>
-    }
+    some(:new_criterion) => <Editor decision={decision} opened={none} on.close={@subject = none}/>
+    some(:existing(was)) => <Editor decision={decision} opened={was} on.close={@subject = none}/>
   }
 }
 
-// `at` is the criterion to change, or none for a new one.
-view Editor(decision: Decision, at: Size?, on.close) {
-  live existing: Criterion? = at.map(position => decision.criteria[position])
-  live title = if at is none { "Add something that matters" } else { "Change what matters" }
-  var form = @existing.map(criterion => Form(criterion)) else Form {}
+// `opened` is the criterion as it was when the form opened, or none for a new one.
+view Editor(decision: Decision, opened: Criterion?, on.close) {
+  live at: Size? = if opened is some(was) { decision.find_criterion(was.name) } else { none }
+  live existing: Criterion? = @at.map(position => decision.criteria[position])
+  live title = if opened is none { "Add something that matters" } else { "Change what matters" }
+  var form = opened.map(criterion => Form(criterion)) else Form {}
   var problem: Problem? = none
 
   fn save() {
@@ -52,7 +56,12 @@ view Editor(decision: Decision, at: Size?, on.close) {
       return
     }
 
-    match at {
+    if @at is none and decision.criteria.size == max_criteria {
+      @problem = :no_room
+      return
+    }
+
+    match @at {
       some(position) => session.change(it => it.replace_criterion(position, criterion))
       none => session.change(it => it.add_criterion(criterion))
     }
@@ -70,9 +79,18 @@ view Editor(decision: Decision, at: Size?, on.close) {
       }
       if @form.measure.is_number() { <NumberSettings form={edit @form}/> }
       <MustHave form={edit @form}/>
+      if opened is some(was) and @existing != opened {
+        <p class="alert warning" role="alert">
+          if @existing is none {
+            "Another tab has renamed or removed {was.name}. Saving will add this as a new criterion."
+          } else {
+            "Another tab has changed {was.name}. Saving will replace that change."
+          }
+        </p>
+      }
       if @problem is some(problem) { <p class="alert danger" role="alert">{problem.message}</p> }
       <footer>
-        if at is some(position) {
+        if @at is some(position) {
           <Removal decision={decision} at={position} on.remove={on.close()}/>
         }
         <button type="button" on.click={on.close()}>"Cancel"</button>
