@@ -110,3 +110,12 @@ test "Undo never reaches into another decision, or over another tab's work" {
   second.click("Delete")
   expect second.is_disabled("Undo")
 }
+
+test "a removed option can be brought back after another tab has opened another decision" {
+  (tab, other) = (open_tab("/"), open_tab("/"))
+  tab.click("Remove Maple Street")
+  choose(other, "Example: job offers")
+  expect tab.is_enabled("Undo")
+  tab.click("Undo")
+  expect ranking_on(tab)[0] == "1 Maple Street 60.5"
+}
