@@ -119,3 +119,22 @@ test "a removed option can be brought back after another tab has opened another 
   tab.click("Undo")
   expect ranking_on(tab)[0] == "1 Maple Street 60.5"
 }
+
+test "nothing that another tab does to other decisions disturbs this one" {
+  (tab, other) = (open_tab("/"), open_tab("/"))
+
+  // This tab may have chosen its decision, or been left with it.
+  if each(true, false) {
+    choose(other, "Delete this decision")
+    other.click("Delete")
+  }
+
+  tab.type("Your question", "Mine")
+  for control in [
+    "My decisions", "Example: job offers", "Try it", "Undo", "New decision", "Add an option",
+    "My decisions", "Delete this decision", "Delete",
+  ] {
+    other.click(control)
+    expect tab.value("Your question") == "Mine" and tab.is_enabled("Undo")
+  }
+}
