@@ -20,7 +20,7 @@ server.
 3. Set the weights, and lock those that you're sure of.
 
 Decisions are saved in the browser. **Share** makes a link that gives someone a copy of their own.
-Ctrl+Z undoes, until you reload, open another decision, or change anything in another tab.
+Ctrl+Z undoes, until you reload, open another decision, or change this one in another tab.
 
 ## The rules that it keeps
 

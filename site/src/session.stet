@@ -3,7 +3,7 @@ import storage
 import extra/undo
 import ./decisions { Decision }
 import ./examples
-import ./shelves { Shelf }
+import ./shelves { Saved, Shelf }
 
 // Something that makes many small changes, which Undo takes back as one.
 pub type Gesture =
@@ -15,8 +15,11 @@ pub type Gesture =
 var history = undo.History<Decision>.new()
 var last_gesture: Gesture? = none
 
+// Where the history leads. Undo is only safe while that's still what's saved.
+var last_saved: Saved? = none
+
 live shelf =
-  storage.slot("decisions", Shelf(examples.apartments()), on.outside_change: forget_history())
+  storage.slot("decisions", Shelf(examples.apartments()), on.outside_change: hear_other_tab())
 
 // Each tab has its own, so two decisions can be open side by side.
 var chosen_id = @shelf.value.last_opened
@@ -56,8 +59,17 @@ fn forget_history() {
   end_gesture()
 }
 
+fn hear_other_tab() {
+  found = @shelf.value.find(@chosen_id)
+  if @last_saved != found { forget_history() }
+
+  // If this tab's decision was deleted, it stays with the one that took its place.
+  @chosen_id = found.id
+}
+
 fn save(changed: Decision) {
   id = @open_id
+  @last_saved = Saved { id, decision: changed }
   @shelf.change(it => it.update(id, changed))
 }
 
