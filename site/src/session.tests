@@ -1,5 +1,6 @@
 import test_tabs { css, open_tab, role }
 import ./helpers { choose, enter, ranking_on, verdict_on, weights }
+import ./links
 
 with test_tabs
 
@@ -137,4 +138,13 @@ test "nothing that another tab does to other decisions disturbs this one" {
     other.click(control)
     expect tab.value("Your question") == "Mine" and tab.is_enabled("Undo")
   }
+}
+
+test "the warning about unreadable decisions outlasts the first save" {
+  tab = open_tab("/")
+  tab.store(:local, "decisions", "damaged")
+  tab.close()
+  later = open_tab(each("/#{links.write(examples.job_offers())}", "/"))
+  later.click("Try it")
+  expect later.texts(css("main > .alert")).any(text => text.contains("couldn't be read"))
 }
