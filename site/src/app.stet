@@ -33,7 +33,7 @@ view Page() {
     <TopBar/>
     <main>
       if session.is_unreadable {
-        <p class="alert warning">"Your saved decisions couldn't be read, so here's an example."</p>
+        <p class="alert warning">"Your saved decisions couldn't be read, so they aren't listed."</p>
       }
       <Question question={session.decision.question}/>
       <Board key={session.open_id} decision={session.decision}/>

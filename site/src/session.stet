@@ -24,8 +24,11 @@ live shelf =
 // Each tab has its own, so two decisions can be open side by side.
 var chosen_id = @shelf.value.last_opened
 
+// A save sets the unreadable text aside, and opening a link saves before anyone can read a warning.
+var was_unreadable = @shelf.is_unreadable
+
 pub live saved = @shelf.value.saved
-pub live is_unreadable = @shelf.is_unreadable
+pub live is_unreadable = @was_unreadable or @shelf.is_unreadable
 pub live open_id = @shelf.value.find(@chosen_id).id
 pub live decision = @shelf.value.find(@chosen_id).decision
 pub live can_undo = @history.can_undo()
