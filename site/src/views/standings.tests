@@ -1,5 +1,8 @@
 import test_tabs { css, open_tab }
+import ../criteria { Criterion, no, yes }
+import ../examples
 import ../helpers { ranking_on }
+import ../links
 
 with test_tabs
 
@@ -18,4 +21,20 @@ test "an option that's ruled out is listed with the reason" {
   tab = open_tab("/")
   expect tab.texts(css(".ruled-out .name")) == ["Sky Tower is ruled out"]
   expect tab.texts(css(".ruled-out small")) == ["Cats allowed: no, but it must be yes."]
+}
+
+// A has a third of 30 and a quarter of 55, and B has all of 10 and the same quarter.
+test "options that tie show the same score" {
+  decision = examples.from_table(
+    "",
+    [
+      (30, Criterion { name: "Rooms", measure: :more_is_better, stretch_to: [0, 3] }),
+      (55, Criterion { name: "Light", measure: :rating }),
+      (10, Criterion { name: "Garden", measure: :yes_or_no }),
+      (5, Criterion { name: "Garage", measure: :yes_or_no }),
+    ],
+    [("A", [1, 2, no, no]), ("B", [0, 2, yes, no])],
+  )
+
+  expect ranking_on(open_tab("/#{links.write(decision)}")).sorted() == ["1 A 23.8", "1 B 23.8"]
 }
