@@ -5,6 +5,7 @@ import ./exact_model
 import ./examples
 import ./samples { CriterionCount, OptionCount }
 import ./weights { Percent }
+import ./wording
 
 fn expect_as_in_the_model(decision: Decision) {
   outcome = work_out(decision)
@@ -19,6 +20,9 @@ fn expect_as_in_the_model(decision: Decision) {
     points = own.map(share => share * full_points / exact_model.whole)
     expect outcome.cards[option].points.map(it => Int(it)) == points
     expect standing.map(it => Int(it.score)) == exact_model.score(points, weights)
+
+    tenths = (exact_model.score(own, weights) * 10 + exact_model.whole / 2) / exact_model.whole
+    expect standing.map(it => wording.points(it.score)) == "{tenths / 10}.{tenths % 10}"
   }
 
   expect outcome.winners == exact_model.winners(shares, weights)
