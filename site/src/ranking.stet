@@ -5,7 +5,7 @@ import ./weights { Weight }
 
 // Rounding takes less than one unit from each criterion's points, and so less than this from a
 // score. Scores that are closer count as a tie, so that a third and two thirds equal a whole.
-const rounding_error = 100
+pub const rounding_error = 100
 
 // Options that tie share a place.
 pub data Standing { key option: Size, place: Int, score: Size }

@@ -2,6 +2,7 @@
 import ./amounts { Amount }
 import ./criteria { Criterion, Scale, full_points }
 import ./decisions { Decision }
+import ./ranking { rounding_error }
 
 // Gives "A", "A and B" or "A, B and C".
 pub fn listed(items: [Text]) -> Text {
@@ -37,9 +38,10 @@ pub fn span(criterion: Criterion, scale: Scale?) -> Text {
   "{entry(criterion, ends.worst())} → {entry(criterion, ends.best())}"
 }
 
-// Writes a score, or a part of one, on the scale of 0 to 100.
+// Writes a score, or a part of one, on the scale of 0 to 100. What rounding may have taken is put
+// back first, so that an exact 23.75 is always 23.8.
 pub fn points(score: Int) -> Text {
-  tenths = (score * 10 + full_points / 2) / full_points
+  tenths = ((score + rounding_error) * 10 + full_points / 2) / full_points
   "{tenths / 10}.{tenths % 10}"
 }
 
