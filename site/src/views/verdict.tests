@@ -21,3 +21,12 @@ test "the summary's change does overturn the result, and one short of it doesn't
   tab.click("Try it")
   expect verdict_on(tab)[0].starts_with("Maple Street wins")
 }
+
+// Lowering Rent by 8 would overturn it, as its faint track shows.
+test "a change that's only the smallest because of the locks says so" {
+  tab = open_tab("/")
+  expect tab.is_visible("No smaller change to one weight overturns the result.")
+  for name in ["Rent", "Commute"] { tab.click("Lock {name}") }
+  expect tab.texts(css(".verdict small"))
+    == ["With these locks, no smaller change to one weight overturns the result."]
+}
