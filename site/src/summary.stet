@@ -34,8 +34,13 @@ fn detail(decision: Decision, outcome: Outcome) -> Text {
   if outcome.standings.size == 1 { return "It's the only option in the running." }
   if outcome.tip is some(tip) { return describe_tip(decision, tip) }
   effect = if outcome.winners.size > 1 { "break the tie" } else { "overturn that" }
+  deny(decision, "change to one weight would {effect}")
+}
+
+// Says that there's no such change. Only the moves that the locks allow have been tried.
+pub fn deny(decision: Decision, change: Str) -> Text {
   has_locks = decision.weights.all.any(weight => weight.is_locked)
-  "{if has_locks { "With these locks, no" } else { "No" }} change to one weight would {effect}."
+  if has_locks { "With these locks, no {change}." } else { "No {change}." }
 }
 
 fn describe_tip(decision: Decision, tip: Tip) -> Text {

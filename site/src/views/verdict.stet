@@ -15,7 +15,7 @@ pub view Verdict(decision: Decision, outcome: Outcome) {
     </div>
     if outcome.tip is some(tip) {
       <footer>
-        <small>"No smaller change to one weight overturns the result."</small>
+        <small>{summary.deny(decision, "smaller change to one weight overturns the result")}</small>
         <button
           class="small"
           on.click={session.change(it => it.move_weight(tip.criterion, tip.to))}
