@@ -1,5 +1,8 @@
 import test_tabs { css, open_tab }
+import ../criteria { Criterion, no }
+import ../examples
 import ../helpers { enter, weights }
+import ../links
 
 with test_tabs
 
@@ -52,4 +55,13 @@ test "a typed weight is kept to a whole number from 0 to 100" {
 
 test "must-haves are shown beside their weights" {
   expect open_tab("/").texts(css(".weight .badge")) == ["Must be at most $2,600", "Must be yes"]
+}
+
+// The form can't make this, but an edited link can.
+test "a must-have that either answer meets doesn't say that it must be no" {
+  var decision = examples.apartments()
+  decision.replace_criterion(4, Criterion { name: "Cats", measure: :yes_or_no, must_have: no })
+  tab = open_tab("/#{links.write(decision)}")
+  expect tab.count(css(".ranked")) == 5
+  expect tab.texts(css(".weight .badge"))[1] == "Must be answered"
 }
