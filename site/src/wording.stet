@@ -49,7 +49,7 @@ pub fn points(score: Int) -> Text {
 pub fn requirement(criterion: Criterion) -> Text? {
   limit = entry(criterion, try criterion.must_have)
   match criterion.measure {
-    :yes_or_no => limit
+    :yes_or_no => if criterion.accepts(criteria.no) { "answered" } else { limit }
     :less_is_better => "at most {limit}"
     else => "at least {limit}"
   }
