@@ -65,3 +65,14 @@ test "a must-have that either answer meets doesn't say that it must be no" {
   expect tab.count(css(".ranked")) == 5
   expect tab.texts(css(".weight .badge"))[1] == "Must be answered"
 }
+
+test "the weights shown total 100 when a finger drags a slider just after one was typed" {
+  tab = open_tab("/")
+  tab.type("Rent weight", "40")
+  width = tab.bounding_box("Space slider").width
+  tab.finger_down("Space slider", width * 0.22, 10.0)
+  tab.finger_move("Space slider", width * 0.9, 10.0)
+  tab.finger_up()
+  expect weights(tab)[2] > 80
+  expect weights(tab).sum() == 100
+}
