@@ -76,3 +76,12 @@ test "the weights shown total 100 when a finger drags a slider just after one wa
   expect weights(tab)[2] > 80
   expect weights(tab).sum() == 100
 }
+
+test "a field that's being typed in follows its weight, whatever moves it" {
+  (tab, other) = (open_tab("/"), open_tab("/"))
+  typed = each("40", "040", "250", "", "lots")
+  tab.type("Rent weight", typed)
+  expect tab.value("Rent weight") == typed
+  other.type(each("Space slider", "Rent slider"), "90")
+  expect weights(tab) == weights(other)
+}
