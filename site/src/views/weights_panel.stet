@@ -70,12 +70,21 @@ view WeightField(decision: Decision, at: Size) {
   live percent = decision.weights.all[at].percent
   var typed: Text? = none
   var before_typing = 0
+  var after_typing = 0
+
+  // A finger on a slider, or another tab, can move the weight while this has the focus.
+  task give_way_to_other_moves {
+    restart on @percent
+
+    if @percent != @after_typing { @typed = none }
+  }
 
   fn hear_text(text: Str) {
     if @typed is none { @before_typing = @percent }
     @typed = text
     target = (text.trim().to_int() else @before_typing).clamp(0, 100)
     session.change(it => it.move_weight(at, target), gesture: :sliding(at))
+    @after_typing = session.decision.weights.all[at].percent
   }
 
   <input
