@@ -1,4 +1,4 @@
-import test_tabs { css, open_tab }
+import test_tabs { css, open_tab, role, wait }
 import ../criteria { Criterion, no, yes }
 import ../examples
 import ../helpers { ranking_on }
@@ -37,4 +37,15 @@ test "options that tie show the same score" {
   )
 
   expect ranking_on(open_tab("/#{links.write(decision)}")).sorted() == ["1 A 23.8", "1 B 23.8"]
+}
+
+test "the keyboard can find out what each criterion adds to a score" {
+  tab = open_tab("/")
+  tab.focus("Try it")
+  tab.press("tab")
+  wait(1s)
+  expect tab.texts(role(:tooltip)) == [
+    "Rent: 16.5 of 30, Commute: 15.0 of 25, Space: 14.0 of 25, Daylight: 15.0 of 20, "
+      + "Cats allowed: 0.0 of 0",
+  ]
 }
