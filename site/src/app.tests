@@ -56,3 +56,9 @@ test "random clicking and typing never breaks the page" {
   set_time_limit(5m)
   open_tab("/").run_random_steps(300)
 }
+
+test "every tooltip is on something that the keyboard can reach, or is a part of one that is" {
+  tab = open_tab("/")
+  reachable = "button[data-tip], [tabindex='0'][data-tip], [tabindex='0'][data-tip] > [data-tip]"
+  expect tab.count(css(reachable)) == tab.count(css("[data-tip]"))
+}
