@@ -25,21 +25,27 @@ pub view Standings(decision: Decision, outcome: Outcome) {
   if decision.options.is_empty() { <p class="muted">"Your options will be ranked here."</p> }
 }
 
-// The bar has a piece for what each criterion adds to the score.
+// What one criterion adds to a score.
+data Piece { part: Int, label: Text }
+
+// The pointer gets one piece's label, and the keyboard gets them all at one stop.
 view Ranked(decision: Decision, standing: Standing, card: Scorecard) {
   live option = decision.options[standing.option]
+  live pieces = List.filled_by(decision.criteria.size, at => {
+    percent = decision.weights.all[at].percent
+    part = percent * card.points[at]
+    Piece { part, label: "{decision.criteria[at].name}: {wording.points(part)} of {percent}" }
+  })
+
+  live breakdown = @pieces.map(piece => piece.label).join(", ")
 
   <li class="ranked option-{@option.color.name}">
     <span class="place">"{standing.place}"</span>
     <span class="name">{@option.label()}</span>
     <span class="score">{wording.points(standing.score)}</span>
-    <div class="bar" aria-hidden="true">
-      for at, weight in decision.weights.all key at {
-        part = weight.percent * card.points[at]
-        <div
-          style.width="{F64(part) / F64(full_points)}%"
-          data-tip="{decision.criteria[at].name}: {wording.points(part)} of {weight.percent}"
-        ></div>
+    <div class="bar" role="img" tabindex="0" aria-label={@breakdown} data-tip={@breakdown}>
+      for at, piece in @pieces key at {
+        <div style.width="{F64(piece.part) / F64(full_points)}%" data-tip={piece.label}></div>
       }
     </div>
     if summary.outclassed_by(decision, @option) is some(rival) {
