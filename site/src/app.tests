@@ -62,3 +62,17 @@ test "every tooltip is on something that the keyboard can reach, or is a part of
   reachable = "button[data-tip], [tabindex='0'][data-tip], [tabindex='0'][data-tip] > [data-tip]"
   expect tab.count(css(reachable)) == tab.count(css("[data-tip]"))
 }
+
+test "going back along a wide table never leaves the focus under the options' names" {
+  set_time_limit(120s)
+  tab = open_tab("/#{links.write(largest_decision())}")
+  tab.resize(each(900, 1280), 800)
+  tab.focus("Distance to the grandparents, route 11 for Maple Street")
+  for _ in 0..16 {
+    tab.press("shift+tab")
+    names = tab.bounding_box(css("td:has(.name-cell.option-blue)"))
+    expect tab.bounding_box(css(":focus")).x >= names.x + names.width
+  }
+
+  expect tab.is_focused("Rent for Maple Street")
+}
