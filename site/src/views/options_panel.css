@@ -4,6 +4,9 @@
 .options :global(td) { padding-block: 0.5rem; vertical-align: top }
 th { background: var(--card) }
 
+/* The focus is scrolled clear of the pinned names. */
+.options :global(.pin-first) { scroll-padding-inline-start: 16rem }
+
 .column-name { max-width: 9rem; white-space: normal; text-align: start }
 .column-name:hover { color: var(--foreground) }
 .column-name :global(svg) { display: inline; width: 0.75rem; height: 0.75rem; margin-left: 0.375rem }
