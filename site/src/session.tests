@@ -148,3 +148,10 @@ test "the warning about unreadable decisions outlasts the first save" {
   later.click("Try it")
   expect later.texts(css("main > .alert")).any(text => text.contains("couldn't be read"))
 }
+
+// A test can't kill its browser, so this asks for the one area that Stet keeps through a crash.
+test "an edit is saved where a crash can't take it" {
+  tab = open_tab("/")
+  tab.type("Your question", "Which bike?")
+  expect (tab.stored(:unsent, "decisions") else "").contains("Which bike?")
+}
