@@ -18,14 +18,18 @@ var last_gesture: Gesture? = none
 // Where the history leads. Undo is only safe while that's still what's saved.
 var last_saved: Saved? = none
 
+// Earlier releases saved here. It stands in until the first save, and is never written.
+live earlier = storage.slot("decisions", Shelf(examples.apartments()))
+
+// This is the one area that outlasts a browser's crash.
 live shelf =
-  storage.slot("decisions", Shelf(examples.apartments()), on.outside_change: hear_other_tab())
+  storage.slot("decisions", @earlier.value, area: :unsent, on.outside_change: hear_other_tab())
 
 // Each tab has its own, so two decisions can be open side by side.
 var chosen_id = @shelf.value.last_opened
 
 // A save sets the unreadable text aside, and opening a link saves before anyone can read a warning.
-var was_unreadable = @shelf.is_unreadable
+var was_unreadable = @shelf.is_unreadable or (@shelf.found is none and @earlier.is_unreadable)
 
 pub live saved = @shelf.value.saved
 pub live is_unreadable = @was_unreadable or @shelf.is_unreadable

@@ -1,3 +1,4 @@
+import json
 import test_tabs { css, open_tab, role }
 import ./helpers { choose, enter, ranking_on, verdict_on, weights }
 import ./links
@@ -62,8 +63,8 @@ test "a form stays with its criterion when another tab removes an earlier one" {
 test "saved weights that don't total 100 aren't used" {
   tab = open_tab("/")
   tab.click("Lock Rent")
-  text = tab.stored(:local, "decisions") else panic("nothing was saved")
-  tab.store(:local, "decisions", text.replace(`"percent":30`, `"percent":31`))
+  text = tab.stored(:unsent, "decisions") else panic("nothing was saved")
+  tab.store(:unsent, "decisions", text.replace(`"percent":30`, `"percent":31`))
   tab.reload()
   expect weights(tab) == [30, 25, 25, 20, 0]
   expect tab.has_text(css("main > .alert"), "couldn't be read")
@@ -72,8 +73,8 @@ test "saved weights that don't total 100 aren't used" {
 test "criteria that an earlier release saved under one name can each be edited" {
   tab = open_tab("/")
   tab.click("Lock Rent")
-  text = tab.stored(:local, "decisions") else panic("nothing was saved")
-  tab.store(:local, "decisions", text.replace(`"stet_version":2,`, "").replace("Space", "Rent"))
+  text = tab.stored(:unsent, "decisions") else panic("nothing was saved")
+  tab.store(:unsent, "decisions", text.replace(`"stet_version":2,`, "").replace("Space", "Rent"))
   tab.reload()
   tab.click("Edit Rent again")
   expect tab.value("Unit") == "sq ft"
@@ -142,7 +143,7 @@ test "nothing that another tab does to other decisions disturbs this one" {
 
 test "the warning about unreadable decisions outlasts the first save" {
   tab = open_tab("/")
-  tab.store(:local, "decisions", "damaged")
+  tab.store(each(test_tabs.TabStorageArea.local, :unsent), "decisions", "damaged")
   tab.close()
   later = open_tab(each("/#{links.write(examples.job_offers())}", "/"))
   later.click("Try it")
@@ -154,4 +155,22 @@ test "an edit is saved where a crash can't take it" {
   tab = open_tab("/")
   tab.type("Your question", "Which bike?")
   expect (tab.stored(:unsent, "decisions") else "").contains("Which bike?")
+}
+
+test "decisions that an earlier release saved are all carried over, and only once" {
+  var bikes = examples.blank()
+  bikes.question = "Which bike?"
+  var kept = Shelf(bikes)
+  kept.last_opened = kept.add(examples.job_offers())
+  tab = open_tab("/")
+  tab.store(:local, "decisions", json.encode(kept))
+  tab.reload()
+  tab.type("Salary slider", "5")
+  tab.reload()
+  expect tab.value("Salary weight") == "5"
+  choose(tab, "Delete this decision")
+  tab.click("Delete")
+  tab.reload()
+  tab.click("My decisions")
+  expect tab.texts(role(:menuitemradio)) == ["Which bike?"]
 }
