@@ -1,4 +1,5 @@
 // These compare the whole outcome with a plain model, which rounds nothing.
+import random
 import ./amounts { Amount }
 import ./criteria { Criterion, full_points }
 import ./exact_model
@@ -123,4 +124,36 @@ test "a close race matches the model" (
   for at, is_locked in locks { decision.set_lock(at, is_locked) }
   decision.move_weight(0, earlier_move)
   expect_as_in_the_model(decision)
+}
+
+// The model needs evenly spaced amounts. Here each option gains about as much on one scale as it
+// loses on the other, so the scores are within a few ties' margins of each other.
+test "with uneven amounts, the best option always wins, and only a near tie joins it" (
+  seed: u32,
+  nudges: [u8; 4],
+) {
+  var dice = random.new(seed)
+  spans = List.filled_by(2, _ => 10_000_000_000 + dice.below(10_000_000_000))
+  percents = [30, 70]
+  columns = List.filled_by(2, at => {
+    stretch_to: List<Amount> = [0, Amount.units(spans[at])]
+    (Percent(percents[at]), Criterion { name: "{at}", measure: :more_is_better, stretch_to })
+  })
+
+  rows = nudges.map(nudge => {
+    traded = dice.below(1000)
+    [spans[0] * traded / 1000 + nudge, spans[1] - spans[1] * traded * 3 / 7000]
+  })
+
+  decision =
+    examples.from_table("", columns, rows.map(row => ("", row.map(n => some(Amount.units(n))))))
+  won = work_out(decision).winners
+
+  one_point = i128(spans[0]) * spans[1]
+  exact = rows.map(row => i128(row[0]) * 30 * spans[1] + i128(row[1]) * 70 * spans[0])
+  best = exact.max() else panic("there are four")
+  for option, score in exact {
+    if score == best { expect won.has(option) }
+    if won.has(option) { expect (best - score) * 5_000_000 < one_point }
+  }
 }
