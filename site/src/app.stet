@@ -56,7 +56,7 @@ view Question(question: Str) {
       placeholder="What are you deciding?"
       value={question}
       on.keydown.enter={event.prevent_default()}
-      on.input={session.change(it => it.question = value.replace("\n", " "), gesture: :asking)}
+      on.input={session.change(it => it.set_question(value.replace("\n", " ")), gesture: :asking)}
     ></textarea>
   </h1>
 }

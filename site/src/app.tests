@@ -16,8 +16,9 @@ test "the page opens on an example" {
 // It has as many options and criteria as there can be, with long names.
 fn largest_decision() -> Decision {
   var decision = examples.apartments()
-  decision.question =
+  decision.set_question(
     "Where should the whole family live for the next ten years, all things considered?"
+  )
   for n in 1..=3 {
     decision.add_option("The converted lighthouse on the cape, {n}")
   }

@@ -19,7 +19,7 @@ pub fn Option.label(self) -> Text {
 }
 
 pub type Decision {
-  pub question: Text,
+  pub readonly question: Text,
   pub readonly criteria: List<Criterion>,
   pub readonly weights: Weights,
   pub readonly options: List<Option>,
@@ -27,6 +27,7 @@ pub type Decision {
   claim @criteria.size == @weights.all.size and @criteria.size <= max_criteria
   claim every option in @options { fits(option.entries, @criteria) }
   claim names_differ(@criteria)
+  claim every method except [set_question] { @question == old @question }
   // Each of the methods that are let off says for itself what becomes of a locked weight.
   claim every method except [move_weight, set_lock, add_criterion, remove_criterion] {
     @weights == old @weights
@@ -102,6 +103,12 @@ pub fn Decision.new(question: Str, criteria: [Criterion], weights: Weights) -> D
 
 pub fn Decision.title(self) -> Text {
   if @question.is_blank() { "Untitled decision" } else { @question.trim() }
+}
+
+pub fn Decision.set_question(edit self, question: Str) {
+  claim @question == question and @criteria == old @criteria and @options == old @options
+
+  @question = question
 }
 
 pub fn Decision.has_entries(self) -> Bool {
@@ -214,6 +221,7 @@ pub fn Decision.add_criterion(edit self, criterion: Criterion) {
   claim keeps_locks(old @weights.all, @weights.all[..old @criteria.size])
   spec is_added = old @criteria.size < max_criteria and not old @is_name_taken(criterion.name)
   claim if is_added { @criteria == old @criteria + [criterion] } else { self == old self }
+  claim if is_added { @weights == (old @weights).with_another() }
   claim keeps_options(old @options, @options)
   claim if is_added {
     every row, was in old @options { @options[row].entries == was.entries + [none] }

@@ -4,7 +4,7 @@ import ./samples { CriterionCount, OptionCount }
 
 test "a decision reads back from its link" (question: Text) {
   var decision = examples.job_offers()
-  decision.question = question
+  decision.set_question(question)
   decision.set_lock(1, true)
   decision.move_weight(0, 7)
   decision.add_option("")

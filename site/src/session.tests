@@ -159,7 +159,7 @@ test "an edit is saved where a crash can't take it" {
 
 test "decisions that an earlier release saved are all carried over, and only once" {
   var bikes = examples.blank()
-  bikes.question = "Which bike?"
+  bikes.set_question("Which bike?")
   var kept = Shelf(bikes)
   kept.last_opened = kept.add(examples.job_offers())
   tab = open_tab("/")

@@ -52,6 +52,12 @@ pub fn keeps_locks(before: [Weight], after: [Weight]) -> Bool {
   }
 }
 
+// Every claim about locks rests on `keeps_locks`, so this stops it from being weakened.
+pub proof fn a_kept_lock_has_not_moved(before: [Weight], after: [Weight], at: Size) {
+  require keeps_locks(before, after) and at < before.size and before[at].is_locked
+  claim after[at] == before[at]
+}
+
 // Returns none unless they total 100.
 pub fn Weights.from_list(take all: List<Weight>) -> Weights? {
   claim (result is none) == (all.sum(weight => weight.percent) != 100)
@@ -185,6 +191,7 @@ pub fn Weights.with_lock(self, at: Size, is_locked: Bool) -> Weights {
 // Adds a weight at the end, with an even share of whatever isn't locked.
 pub fn Weights.with_another(self) -> Weights {
   claim result.all.size == @all.size + 1 and keeps_locks(@all, result.all[..@all.size])
+  claim not result.all[@all.size].is_locked
 
   even_share = @unlocked_total() / (@all.count(weight => not weight.is_locked) + 1)
   Weights { all: copy @all + [Weight { percent: 0 }] }.moved(@all.size, even_share)
