@@ -19,7 +19,8 @@ server.
    or no, and any can be a must-have. Numbers can be typed as `1850`, `$1,850.50` or `120k`.
 3. Set the weights, and lock those that you're sure of.
 
-Decisions are saved in the browser. **Share** makes a link that gives someone a copy of their own.
+Decisions are saved in the browser, and outlast a crash. **Share** makes a link that gives a new copy
+each time that it's opened, even by you.
 Ctrl+Z undoes, until you reload, open another decision, or change this one in another tab.
 
 ## The rules that it keeps
@@ -36,8 +37,8 @@ claims are in [outcomes.stet](site/src/outcomes.stet), [weights.stet](site/src/w
 - **A locked weight never moves,** whichever edit is made. An unlocked one goes just where it's
   asked, as far as the locks allow, and asking for where it already is changes no weight. Undo isn't
   an edit: it brings back an earlier decision whole.
-- Each edit of an option, an entry, a criterion or a lock changes that one, and leaves the other
-  names, entries and locks alone.
+- Each edit of an option, an entry, a criterion or a lock changes that one, and leaves the question
+  and the other names, entries and locks alone. A new criterion is unlocked.
 - No two criteria have the same name, and a name finds its own criterion.
 - Each entry gets the points that its place on the scale is due, rounded down to a billionth of the
   scale. A score is the sum of those points at the present weights.
@@ -49,6 +50,8 @@ claims are in [outcomes.stet](site/src/outcomes.stet), [weights.stet](site/src/w
   one slider does, and of those as small it's the first criterion's, and then the lower. If there's
   none, no move of one slider does.
 - Working out the points, the ranking, the tracks and the tipping point always ends, and never panics.
+- A decision that's added to the saved ones gets an id of its own. Adding, saving or deleting one
+  leaves the others alone.
 
 The proofs stop at those values. These are only tested:
 
@@ -57,7 +60,9 @@ The proofs stop at those values. These are only tested:
 - That rounding doesn't change who wins. The points, places, tracks and tipping point are compared
   with [an exact model](site/src/exact_model.tests), on decisions of every size and every kind of
   entry. Their amounts are evenly spaced, so scores there are either equal or well past a tie's margin.
-- That the other weights make room in proportion.
+  A second test has uneven amounts, and scores within a few margins of each other.
+- That the other weights make room in proportion, when one is moved, added or removed. The claims
+  would allow any way of sharing among the unlocked ones.
 - All that's drawn and worded: the sliders, the faint track of a locked one, the ranking, the chart
   and the summary's sentences.
 - That each control makes the right edit, and reading numbers, saving, links and undo.
@@ -65,7 +70,10 @@ The proofs stop at those values. These are only tested:
 
 Each edit checks at run time that its option or criterion exists, and that an entry suits its
 criterion. A link or a saved decision is checked as it's read, and refused if its weights don't total
-100, its entries don't fit, or it repeats a color or a criterion's name.
+100, its entries don't fit, or it repeats a color or a criterion's name. If one saved decision is
+refused, they all are. The page says so, and at the next save sets their text aside in the browser.
+
+Serving from a folder and a browser's crash have only been tried by hand.
 
 ## What the brief left open
 
@@ -79,15 +87,19 @@ criterion. A link or a saved decision is checked as it's read, and refused if it
 - **Overturning** means that a winner stops being one. Being caught up doesn't count, and breaking a
   tie does.
 - **Whole numbers** can make a close race change hands more than once near a crossing. The track
-  shows that as it is.
+  shows that as it is. Near 100, the last few points can even pick a winner on a track where all
+  the options are equal, as on the example's "Cats allowed".
 - **A locked slider** shows faintly what it would do if unlocked, and the summary never suggests it.
   A criterion can't be removed if its weight would have to pass a lock.
-- **Criteria's names** must differ by more than ASCII capitals or the spaces around them. If the first
-  release saved a repeated name from a link, the later one is read as "Cost again".
+- **Criteria's names** must differ by more than ASCII capitals or the spaces around them. In a link or
+  a save from the first release, a repeated name isn't refused, and is read as "Cost again".
 - **A link remembers the last slide,** so that its tracks are the sender's. If that has been edited
   and doesn't lead to the link's weights, it's forgotten and the weights are kept.
 - **Limits.** There can be 8 options and 16 criteria. Numbers have up to three decimals, after a
-  point. `1,5` is refused, and not guessed at.
+  point. `1,5` and `12€50` are refused, and not guessed at. So are euros in a column of `$`, and
+  `120k` in a column of `$k`.
+- **Two tabs** share their edits. If one changes a criterion whose form is open in the other, the
+  form stays open and says what Save will do.
 
 ## The code
 
