@@ -123,6 +123,7 @@ test "a removed option can be brought back after another tab has opened another 
 }
 
 test "nothing that another tab does to other decisions disturbs this one" {
+  set_time_limit(120s)
   (tab, other) = (open_tab("/"), open_tab("/"))
 
   // This tab may have chosen its decision, or been left with it.

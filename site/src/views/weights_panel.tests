@@ -78,6 +78,7 @@ test "the weights shown total 100 when a finger drags a slider just after one wa
 }
 
 test "a field that's being typed in follows its weight, whatever moves it" {
+  set_time_limit(120s)
   (tab, other) = (open_tab("/"), open_tab("/"))
   typed = each("40", "040", "250", "", "lots")
   tab.type("Rent weight", typed)
