@@ -1,5 +1,5 @@
 import json
-import test_tabs { css, open_tab, role }
+import test_tabs { BrowserTab, TabStorageArea, css, open_tab, role }
 import ./helpers { choose, enter, ranking_on, verdict_on, weights }
 import ./links
 
@@ -63,7 +63,7 @@ test "a form stays with its criterion when another tab removes an earlier one" {
 test "saved weights that don't total 100 aren't used" {
   tab = open_tab("/")
   tab.click("Lock Rent")
-  text = tab.stored(:unsent, "decisions") else panic("nothing was saved")
+  text = saved_text(tab)
   tab.store(:unsent, "decisions", text.replace(`"percent":30`, `"percent":31`))
   tab.reload()
   expect weights(tab) == [30, 25, 25, 20, 0]
@@ -73,7 +73,7 @@ test "saved weights that don't total 100 aren't used" {
 test "criteria that an earlier release saved under one name can each be edited" {
   tab = open_tab("/")
   tab.click("Lock Rent")
-  text = tab.stored(:unsent, "decisions") else panic("nothing was saved")
+  text = saved_text(tab)
   tab.store(:unsent, "decisions", text.replace(`"stet_version":2,`, "").replace("Space", "Rent"))
   tab.reload()
   tab.click("Edit Rent again")
@@ -174,4 +174,40 @@ test "decisions that an earlier release saved are all carried over, and only onc
   tab.reload()
   tab.click("My decisions")
   expect tab.texts(role(:menuitemradio)) == ["Which bike?"]
+}
+
+fn listed_on(tab: BrowserTab) -> List<Text> {
+  tab.click("My decisions")
+  titles = tab.texts(role(:menuitemradio))
+  tab.press("escape")
+  titles
+}
+
+fn warning_on(tab: BrowserTab) -> Text { tab.texts(css("main > .alert")).join(" ") }
+
+fn saved_text(tab: BrowserTab) -> Text {
+  tab.stored(:unsent, "decisions") else panic("nothing was saved")
+}
+
+// The slot's ".replaced" doesn't count, since a later save may overwrite it.
+fn is_in_the_browser(tab: BrowserTab, text: Str) -> Bool {
+  [TabStorageArea.local, :unsent].any(area => {
+    keys = tab.stored_keys(area).filter(key => not key.ends_with(".replaced"))
+    keys.any(key => (tab.stored(area, key) else "").contains(text))
+  })
+}
+
+test "damaged apartments don't take the bikes with them" {
+  tab = open_tab("/")
+  tab.click("Lock Rent")
+  tab.click("New decision")
+  tab.type("Your question", "Which bike?")
+  choose(tab, "Which apartment should we take?")
+  tab.store(:unsent, "decisions", saved_text(tab).replace(`"percent":30`, `"percent":31`))
+  tab.reload()
+  expect tab.value("Your question") == "Which bike?" and listed_on(tab) == ["Which bike?"]
+  expect warning_on(tab) == "1 saved decision couldn't be read, so it isn't listed."
+  tab.type("Your question", "Which tandem?")
+  tab.reload()
+  expect tab.value("Your question") == "Which tandem?" and is_in_the_browser(tab, `"percent":31`)
 }
