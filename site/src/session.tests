@@ -1,4 +1,5 @@
 import json
+import random
 import test_tabs { BrowserTab, TabStorageArea, css, open_tab, role }
 import ./helpers { choose, enter, ranking_on, verdict_on, weights }
 import ./links
@@ -210,4 +211,94 @@ test "damaged apartments don't take the bikes with them" {
   tab.type("Your question", "Which tandem?")
   tab.reload()
   expect tab.value("Your question") == "Which tandem?" and is_in_the_browser(tab, `"percent":31`)
+}
+
+// A text to find in a saved decision, and what to put in its place.
+const damages: List<(Text, Text)> = [
+  (`"percent":50`, `"percent":51`),
+  (`"percent":50`, `"percent":"fifty"`),
+  (`"orange"`, `"blue"`),
+  (`"Gut feeling"`, `"cost"`),
+  (`[null,null]`, `[null]`),
+  (`"rating"`, `"mood"`),
+  (`"question":`, `"question":"","question":`),
+  (`"Option A"`, `"\ud800"`),
+  (`"options":`, `"lost":`),
+]
+
+// They're numbered from the oldest, and each one's number is its id.
+fn numbered_shelf(count: Int) -> Shelf {
+  numbered = List.filled_by(count, id => {
+    var one = examples.blank()
+    one.set_question("Number {id}")
+    one
+  })
+
+  var made = Shelf(numbered[0])
+  for one in numbered[1..] { _ = made.add(one) }
+  made
+}
+
+test "whichever decisions are damaged, and however, the rest work and no text is lost" {
+  set_time_limit(120s)
+  seed = each(0..18)
+  var dice = random.new(u32(seed))
+  var kept = numbered_shelf(dice.below(4) + 2)
+  kept.last_opened = dice.below(kept.saved.size)
+  var shuffled = copy kept.saved
+  dice.shuffle(edit shuffled)
+  hit = shuffled[..dice.below(shuffled.size - 1) + 1]
+  spared = kept.saved.filter(it => not hit.has(it))
+
+  var text = json.encode(kept), damaged = List<Text>()
+  for at, one in hit {
+    (was, now) = damages[(seed + at) % damages.size]
+    alone = json.encode(one.decision)
+    sound = alone[1..]  // On a shelf, its version comes after the brace.
+    damaged.push(sound.replace(was, now))
+    text = text.replace(sound, damaged[at])
+  }
+
+  tab = open_tab("/")
+  tab.store(if seed % 2 == 0 { :unsent } else { :local }, "decisions", text)
+  tab.reload()
+  opened = spared.first_where(it => it.id == kept.last_opened) else spared[0]
+  expect tab.value("Your question") == opened.decision.question
+  expect listed_on(tab) == spared.map(it => it.decision.question)
+
+  tab.type("Your question", "Mine")
+  choose(tab, "Example: job offers")
+  expect warning_on(tab) == match hit.size {
+    1 => "1 saved decision couldn't be read, so it isn't listed."
+    count => "{count} saved decisions couldn't be read, so they aren't listed."
+  }
+
+  tab.reload()
+  titles: List<Text> = spared.map(it => if it == opened { "Mine" } else { "Number {it.id}" })
+  expect listed_on(tab) == ["Which job offer should I accept?"] + titles
+  for lost in damaged { expect is_in_the_browser(tab, lost) }
+}
+
+test "damage to the ids hides no decision, and leaves each to be edited alone" {
+  set_time_limit(120s)
+  (was, now) = each(
+    (`"id":2`, `"id":1`),
+    (`"id":1`, `"id":3`),
+    (`"id":1`, `"id":9223372036854775807`),
+    (`"id":1`, `"id":"one"`),
+    (`"next_id":3`, `"next_id":0`),
+    (`"next_id"`, `"lost"`),
+    (`"last_opened":0`, `"last_opened":"none"`),
+  )
+
+  text = json.encode(numbered_shelf(3))
+  expect text.contains(was)
+  tab = open_tab("/")
+  tab.store(:unsent, "decisions", text.replace(was, now))
+  tab.reload()
+  expect listed_on(tab) == ["Number 2", "Number 1", "Number 0"] and warning_on(tab) == ""
+  tab.click("New decision")
+  choose(tab, "Number 1")
+  tab.type("Your question", "Mine")
+  expect listed_on(tab) == ["Untitled decision", "Number 2", "Mine", "Number 0"]
 }
