@@ -27,13 +27,22 @@ fn hear_key(key: KeyEvent) {
   }
 }
 
+fn unread_warning(is_unreadable: Bool, refused_count: Size) -> Text? {
+  if is_unreadable { return "Your saved decisions couldn't be read, so they aren't listed." }
+  match refused_count {
+    0 => none
+    1 => "1 saved decision couldn't be read, so it isn't listed."
+    count => "{count} saved decisions couldn't be read, so they aren't listed."
+  }
+}
+
 view Page() {
   <div class="page" on.keydown={hear_key(event)} on.focusout={session.end_gesture()}>
     <title>"{session.decision.title()} · Tipping Point"</title>
     <TopBar/>
     <main>
-      if session.is_unreadable {
-        <p class="alert warning">"Your saved decisions couldn't be read, so they aren't listed."</p>
+      if unread_warning(session.is_unreadable, session.refused_count) is some(warning) {
+        <p class="alert warning">{warning}</p>
       }
       <Question question={session.decision.question}/>
       <Board key={session.open_id} decision={session.decision}/>

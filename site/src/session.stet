@@ -19,17 +19,23 @@ var last_gesture: Gesture? = none
 var last_saved: Saved? = none
 
 // Earlier releases saved here. It stands in until the first save, and is never written.
-live earlier = storage.slot("decisions", Shelf(examples.apartments()))
+live earlier = storage.slot("decisions", Shelf(examples.apartments()), from_text: shelves.read)
 
 // This is the one area that outlasts a browser's crash.
-live shelf =
-  storage.slot("decisions", @earlier.value, area: :unsent, on.outside_change: hear_other_tab())
+live shelf = storage.slot(
+  "decisions",
+  @earlier.value,
+  from_text: shelves.read,
+  area: :unsent,
+  on.outside_change: hear_other_tab(),
+)
 
 // Each tab has its own, so two decisions can be open side by side.
-var chosen_id = @shelf.value.last_opened
+var chosen_id = @shelf.value.find(@shelf.value.last_opened).id
 
 // A save sets the unreadable text aside, and opening a link saves before anyone can read a warning.
 var was_unreadable = @shelf.is_unreadable or (@shelf.found is none and @earlier.is_unreadable)
+pub var refused_count = @shelf.value.just_refused
 
 pub live saved = @shelf.value.saved
 pub live is_unreadable = @was_unreadable or @shelf.is_unreadable
@@ -72,6 +78,7 @@ fn hear_other_tab() {
 
   // If this tab's decision was deleted, it stays with the one that took its place.
   @chosen_id = found.id
+  if @shelf.value.just_refused > 0 { @refused_count = @shelf.value.just_refused }
 }
 
 fn save(changed: Decision) {

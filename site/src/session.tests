@@ -222,7 +222,7 @@ const damages: List<(Text, Text)> = [
   (`[null,null]`, `[null]`),
   (`"rating"`, `"mood"`),
   (`"question":`, `"question":"","question":`),
-  (`"Option A"`, `"\ud800"`),
+  (`"Option A"`, `["Option A"]`),
   (`"options":`, `"lost":`),
 ]
 
@@ -301,4 +301,20 @@ test "damage to the ids hides no decision, and leaves each to be edited alone" {
   choose(tab, "Number 1")
   tab.type("Your question", "Mine")
   expect listed_on(tab) == ["Untitled decision", "Number 2", "Mine", "Number 0"]
+}
+
+test "two tabs both warn of a damaged decision, and each stays with the one that it opened" {
+  tab = open_tab("/")
+  tab.store(:unsent, "decisions", json.encode(numbered_shelf(3)).replace(`"Number 0"`, "404"))
+  other = open_tab("/")
+  choose(tab, "Example: job offers")
+  expect other.value("Your question") == "Number 2"
+  other.type("Your question", "Mine")
+  for either in [tab, other] {
+    expect listed_on(either) == ["Which job offer should I accept?", "Mine", "Number 1"]
+    expect warning_on(either) == "1 saved decision couldn't be read, so it isn't listed."
+  }
+
+  tab.reload()
+  expect warning_on(tab) == "" and is_in_the_browser(tab, `"question":404`)
 }
