@@ -1,5 +1,5 @@
 import test_tabs { css, open_tab }
-import ../helpers { verdict_on, weights }
+import ../helpers { ranking_on, verdict_on, weights }
 
 with test_tabs
 
@@ -29,4 +29,30 @@ test "a change that's only the smallest because of the locks says so" {
   for name in ["Rent", "Commute"] { tab.click("Lock {name}") }
   expect tab.texts(css(".verdict small"))
     == ["With these locks, no smaller change to one weight overturns the result."]
+}
+
+test "two options with one name are told apart by color, for as long as they share it" {
+  tab = open_tab("/")
+  tab.type("Name of option 2", "maple street ")
+  expect verdict_on(tab) == [
+    "Maple Street (blue) wins by 5.5 points",
+    "Lower the weight of Rent from 30 to 22, and maple street (orange) wins.",
+  ]
+
+  expect tab.value("Name of option 2") == "maple street "
+  expect ranking_on(tab)[2] == "3 Garden House 52.0"
+  tab.press("2")
+  expect ranking_on(tab)[..2] == ["1 Maple Street 60.5", "2 maple street 2 55.0"]
+}
+
+test "an option that would read like one of two twins gets its color too" {
+  tab = open_tab("/")
+  tab.type("Name of option 2", "Maple Street")
+  tab.type("Name of option 3", "Maple Street (blue)")
+  expect ranking_on(tab) == [
+    "1 Maple Street (blue) 60.5",
+    "2 Maple Street (orange) 55.0",
+    "3 Maple Street (blue) (green) 52.0",
+    "4 Corner Studio 47.5",
+  ]
 }
