@@ -1,5 +1,7 @@
+import random
 import test_tabs { css, open_tab }
 import ../exact_model
+import ../examples
 import ../helpers { verdict_on }
 import ../links
 import ../samples
@@ -52,4 +54,39 @@ test "the summary, the ranking and the sliders all agree with the exact model" {
     expect detail.contains(option.name) == won.has(row)
     expect verdict_on(tab)[0].contains(option.name) == won.has(row)
   }
+}
+
+// Any of these may read like another, with or without a color after it.
+const clashing_names: List<Text> = [
+  "Elm", " elm ", "Elm (blue)", "ELM (orange)", "Elm (blue) (green)", "", "the pink one",
+]
+
+test "whatever the options are named, each is called one thing everywhere, and no other is" {
+  set_time_limit(120s)
+  var dice = random.new(u32(each(0..10)))
+  var decision = examples.apartments()
+  decision.set_entry(3, 0, 2000)  // Now the first option beats the fourth on everything.
+  for at in 0..5 {
+    decision.rename_option(at, clashing_names[dice.below(clashing_names.size)])
+  }
+
+  tab = open_tab("/#{links.write(decision)}")
+
+  var called = List<Text>()
+  for at, option in decision.options {
+    own = ".option-{option.color.name}"
+    name = tab.name_of(css(".name-cell{own} button")).replace("Remove ", "")
+    expect not called.any(other => other.lower_ascii() == name.lower_ascii())
+    expect tab.value("Name of option {at + 1}") == option.name
+    expect tab.attribute("Name of option {at + 1}", "placeholder") == name
+    expect tab.name_of(css("td:nth-child(2) {own} input")) == "Rent for {name}"
+    expect tab.texts(css(".ranked{own} .name, .stripe{own} span")).all(text => text == name)
+    called.push(name)
+  }
+
+  expect verdict_on(tab)[0].starts_with("{called[0]} wins by")
+  expect tab.attribute("Rent slider", "aria-valuetext") == "30: {called[0]} wins"
+  expect tab.texts(css(".weight:first-of-type .tip-mark"))[0].starts_with("{called[1]} wins at")
+  expect tab.texts(css(".ranked small")) == ["{called[0]} matches or beats it on everything."]
+  expect tab.texts(css(".ruled-out .name")) == ["{called[4]} is ruled out"]
 }
