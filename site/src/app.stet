@@ -28,7 +28,10 @@ fn hear_key(key: KeyEvent) {
 }
 
 fn unread_warning(is_unreadable: Bool, refused_count: Size) -> Text? {
-  if is_unreadable { return "Your saved decisions couldn't be read, so they aren't listed." }
+  if is_unreadable {
+    return "Your saved decisions couldn't be read, so they aren't listed."
+  }
+
   match refused_count {
     0 => none
     1 => "1 saved decision couldn't be read, so it isn't listed."

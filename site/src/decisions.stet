@@ -13,11 +13,6 @@ pub const max_criteria = 16
 // `entries` has one for each criterion, which is none while it's blank.
 pub data Option { name: Text, key color: Color, entries: List<Amount?> }
 
-// An option whose name has been left blank goes by its color.
-pub fn Option.label(self) -> Text {
-  if @name.is_blank() { "The {@color.name} one" } else { @name.trim() }
-}
-
 pub type Decision {
   pub readonly question: Text,
   pub readonly criteria: List<Criterion>,

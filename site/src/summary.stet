@@ -74,8 +74,8 @@ pub fn objections(decision: Decision, option: Option) -> List<Text> {
 }
 
 // Finds an option that's no worse than this one on anything, and is better on something.
-pub fn outclassed_by(decision: Decision, option: Option) -> Option? {
-  decision.options.first_where(rival => {
+pub fn outclassed_by(decision: Decision, option: Option) -> Size? {
+  decision.options.find_where(rival => {
     covers(decision.criteria, rival, option) and not covers(decision.criteria, option, rival)
   })
 }

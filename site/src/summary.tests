@@ -43,8 +43,7 @@ test "a win that's only safe because of a lock says so" {
 test "an option is outclassed by a better one, and not by its twin" {
   decision =
     decision_of([("A", [5, 3]), ("Twin", [5, 3]), ("Smaller", [4, 3]), ("Prettier", [1, 4])])
-  expect decision.options.map(option => outclassed_by(decision, option)?.label())
-    == [none, none, "A", none]
+  expect decision.options.map(option => outclassed_by(decision, option)) == [none, none, 0, none]
 }
 
 test "blanks are counted, and objected to where there's a must-have" {

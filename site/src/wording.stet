@@ -2,6 +2,7 @@
 import ./amounts { Amount }
 import ./criteria { Criterion, Scale, full_points }
 import ./decisions { Decision }
+import ./naming
 import ./ranking { rounding_error }
 
 // Gives "A", "A and B" or "A, B and C".
@@ -11,7 +12,8 @@ pub fn listed(items: [Text]) -> Text {
 }
 
 pub fn names(decision: Decision, options: [Size]) -> Text {
-  listed(options.map(option => decision.options[option].label()))
+  labels = naming.labels(decision)
+  listed(options.map(option => labels[option]))
 }
 
 pub fn who_wins(decision: Decision, winners: [Size]) -> Text {

@@ -4,6 +4,7 @@ import icons { Icon }
 import extra/data_table { Column }
 import ../criteria { full_points }
 import ../decisions { Decision, Option }
+import ../naming
 import ../outcomes { Outcome }
 import ../scorecards { Scorecard }
 import ../session
@@ -34,6 +35,7 @@ fn add_option() {
 }
 
 pub view OptionsPanel(decision: Decision, outcome: Outcome) {
+  live labels = naming.labels(decision)
   live columns = columns_for(decision)
   live rows = rows_for(decision.options)
   live table = data_table.table(@rows, row => row.id, @columns)
@@ -63,9 +65,15 @@ pub view OptionsPanel(decision: Decision, outcome: Outcome) {
       view cell(row, field) {
         option = decision.options.get(row.at) else return
         if field.to_int() is some(column) {
-          <EntryCell decision={decision} card={outcome.cards[row.at]} row={row.at} column={column}/>
+          <EntryCell
+            decision={decision}
+            card={outcome.cards[row.at]}
+            label={@labels[row.at]}
+            row={row.at}
+            column={column}
+          />
         } else {
-          <NameCell option={option} at={row.at}/>
+          <NameCell option={option} label={@labels[row.at]} at={row.at}/>
         }
       }
     </data_table.Table>
@@ -85,7 +93,7 @@ view ColumnName(name: Str) {
   </button>
 }
 
-view NameCell(option: Option, at: Size) {
+view NameCell(option: Option, label: Str, at: Size) {
   <div class="name-cell option-{option.color.name}">
     <span class="swatch"></span>
     <input
@@ -93,13 +101,13 @@ view NameCell(option: Option, at: Size) {
       aria-label="Name of option {at + 1}"
       autocomplete="off"
       maxlength="40"
-      placeholder={option.label()}
+      placeholder={label}
       value={option.name}
       on.input={session.change(it => it.rename_option(at, value), gesture: :naming(at))}
     />
     <button
       class="ghost icon small"
-      aria-label="Remove {option.label()}"
+      aria-label="Remove {label}"
       data-tip="Remove this option"
       on.click={session.change(it => it.remove_option(at))}
     >
@@ -108,7 +116,7 @@ view NameCell(option: Option, at: Size) {
   </div>
 }
 
-view EntryCell(decision: Decision, card: Scorecard, row: Size, column: Size) {
+view EntryCell(decision: Decision, card: Scorecard, label: Str, row: Size, column: Size) {
   live option = decision.options[row]
   live criterion = decision.criteria[column]
 
@@ -116,7 +124,7 @@ view EntryCell(decision: Decision, card: Scorecard, row: Size, column: Size) {
     <EntryField
       criterion={@criterion}
       entry={@option.entries[column]}
-      label="{@criterion.name} for {@option.label()}"
+      label="{@criterion.name} for {label}"
       on.enter={session.change(
         it => it.set_entry(row, column, value),
         gesture: :entering(row, column),

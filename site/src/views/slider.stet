@@ -1,6 +1,7 @@
 // A weight's slider. The browser's own lies unseen over the painted track, and takes the pointer
 // and the keys.
 import ../decisions { Decision }
+import ../naming
 import ../outcomes { Outcome }
 import ../session
 import ../tipping
@@ -19,12 +20,13 @@ fn shown_track(decision: Decision, outcome: Outcome, at: Size) -> Track {
 pub view Slider(decision: Decision, outcome: Outcome, at: Size) {
   live percent = decision.weights.all[at].percent
   live track = shown_track(decision, outcome, at)
+  live labels = naming.labels(decision)
   live can_move = decision.weights.can_move(at)
 
   <div class="slider" class.held={not @can_move}>
     <div class="track" aria-hidden="true">
       for band in tracks.bands(@track) {
-        <Stretch decision={decision} band={band} needle={@percent}/>
+        <Stretch decision={decision} labels={@labels} band={band} needle={@percent}/>
       }
     </div>
     <input
@@ -63,16 +65,15 @@ fn label_margins(band: Band, needle: Int) -> (Int, Int) {
 }
 
 // Options that tie each get a stripe.
-view Stretch(decision: Decision, band: Band, needle: Int) {
+view Stretch(decision: Decision, labels: [Text], band: Band, needle: Int) {
   live margins = label_margins(band, needle)
 
   <div class="band" style.width="{across(band.to - band.from + 1)}%">
     for winner in band.winners {
-      option = decision.options[winner]
-      <div class="stripe option-{option.color.name}">
+      <div class="stripe option-{decision.options[winner].color.name}">
         if band.winners.size == 1 {
           <span style.margin-left="{@margins.0}%" style.margin-right="{@margins.1}%">
-            {option.label()}
+            {labels[winner]}
           </span>
         }
       </div>

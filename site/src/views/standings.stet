@@ -1,6 +1,7 @@
 import icons { Icon }
 import ../criteria { full_points }
 import ../decisions { Decision }
+import ../naming
 import ../outcomes { Outcome }
 import ../ranking { Standing }
 import ../scorecards { Scorecard }
@@ -8,16 +9,23 @@ import ../summary
 import ../wording
 
 pub view Standings(decision: Decision, outcome: Outcome) {
+  live labels = naming.labels(decision)
+
   <ol aria-label="Ranking">
     for standing in outcome.standings {
-      <Ranked decision={decision} standing={standing} card={outcome.cards[standing.option]}/>
+      <Ranked
+        decision={decision}
+        labels={@labels}
+        standing={standing}
+        card={outcome.cards[standing.option]}
+      />
     }
   </ol>
   <ul aria-label="Ruled out">
     for at, option in decision.options if not outcome.cards[at].is_eligible {
       <li class="ruled-out">
         <span class="place"><Icon name={icons.ban}/></span>
-        <span class="name">"{option.label()} is ruled out"</span>
+        <span class="name">"{@labels[at]} is ruled out"</span>
         <small>{summary.objections(decision, option).join(" ")}</small>
       </li>
     }
@@ -29,7 +37,7 @@ pub view Standings(decision: Decision, outcome: Outcome) {
 data Piece { part: Int, label: Text }
 
 // The pointer gets one piece's label, and the keyboard gets them all at one stop.
-view Ranked(decision: Decision, standing: Standing, card: Scorecard) {
+view Ranked(decision: Decision, labels: [Text], standing: Standing, card: Scorecard) {
   live option = decision.options[standing.option]
   live pieces = List.filled_by(decision.criteria.size, at => {
     percent = decision.weights.all[at].percent
@@ -41,7 +49,7 @@ view Ranked(decision: Decision, standing: Standing, card: Scorecard) {
 
   <li class="ranked option-{@option.color.name}">
     <span class="place">"{standing.place}"</span>
-    <span class="name">{@option.label()}</span>
+    <span class="name">{labels[standing.option]}</span>
     <span class="score">{wording.points(standing.score)}</span>
     <div class="bar" role="img" tabindex="0" aria-label={@breakdown} data-tip={@breakdown}>
       for at, piece in @pieces key at {
@@ -49,7 +57,7 @@ view Ranked(decision: Decision, standing: Standing, card: Scorecard) {
       }
     </div>
     if summary.outclassed_by(decision, @option) is some(rival) {
-      <small>"{rival.label()} matches or beats it on everything."</small>
+      <small>"{labels[rival]} matches or beats it on everything."</small>
     }
   </li>
 }
