@@ -1,7 +1,7 @@
 import test_tabs { css, open_tab }
 import ../links
 import ../samples
-import ../helpers { apartment_criteria, choose, enter, ranking_on, weights }
+import ../helpers { apartment_criteria, choose, enter, ranking_on, verdict_on, weights }
 
 with test_tabs
 
@@ -155,4 +155,19 @@ test "a form is never carried over to another decision" {
   choose(other, "Delete this decision")
   other.click("Delete")
   expect not tab.is_visible("Save")
+}
+
+test "a lone Scale to stays there, after a reload and through a link" {
+  tab = open_tab("/")
+  tab.click("Edit Space")
+  enter(tab, "Scale to", "1200")
+  tab.reload()
+  tab.click("Share")
+  (_, some(fragment)) = tab.value("Link").cut('#') else panic("there's no link")
+  tab.press("escape")
+  for either in [tab, open_tab("/#{fragment}", browser: "friend")] {
+    expect verdict_on(either)[0] == "Maple Street wins by 4.4 points"
+    either.click("Edit Space")
+    expect either.value("Scale from") == "" and either.value("Scale to") == "1,200"
+  }
 }
