@@ -1,4 +1,5 @@
 import ./examples
+import ./links
 
 test "a form that isn't touched gives back its criterion" {
   noise = Criterion { name: "Noise", measure: :less_is_better, unit: "dB", stretch_to: [30, 70.5] }
@@ -18,4 +19,23 @@ expect Form { ..price, scale_to: "lots" }.criterion([]) fails Problem.bad_scale
 test "fields that are out of sight are ignored" {
   form = Form { name: "Pets", measure: :yes_or_no, unit: "$", limit: "?", scale_to: "?" }
   expect form.criterion([]) == Criterion { name: "Pets", measure: :yes_or_no }
+}
+
+test "each number comes back in the field where it was typed" (
+  limit: Amount?,
+  from: Amount?,
+  to: Amount?,
+) {
+  typed = [limit, from, to].map(entry => entry.map(amount => amounts.write(amount)) else "")
+  form = Form {
+    ..price,
+    is_must_have: limit is not none,
+    limit: typed[0],
+    scale_from: typed[1],
+    scale_to: typed[2],
+  }
+
+  var decision = examples.blank()
+  decision.replace_criterion(0, form.criterion([]))
+  expect links.read(links.write(decision)).map(shared => Form(shared.criteria[0])) == form
 }
