@@ -30,8 +30,13 @@ pub fn Form.new(criterion: Criterion) -> Form {
     if criterion.measure.is_number() { form.limit = amounts.write(limit) }
   }
 
-  if criterion.stretch_to.get(0) is some(end) { form.scale_from = amounts.write(end) }
-  if criterion.stretch_to.get(1) is some(end) { form.scale_to = amounts.write(end) }
+  match criterion.stretch_to.map(end => amounts.write(end)) {
+    [] => {}
+    [to] if criterion.has_only_scale_to => form.scale_to = to
+    [from] => form.scale_from = from
+    [from, to, ..] => (form.scale_from, form.scale_to) = (from, to)
+  }
+
   form
 }
 
@@ -43,7 +48,14 @@ pub fn Form.criterion(self, taken: [Text]) -> Criterion {
 
   must_have = if @is_must_have { some(@read_limit()) } else { none }
   if not @measure.is_number() { return Criterion { name, measure: @measure, must_have } }
-  Criterion { name, measure: @measure, must_have, unit: @unit.trim(), stretch_to: @read_scale() }
+  Criterion {
+    name,
+    measure: @measure,
+    must_have,
+    unit: @unit.trim(),
+    stretch_to: @read_scale(),
+    has_only_scale_to: @scale_from.is_blank() and not @scale_to.is_blank(),
+  }
 }
 
 fn Form.read_limit(self) -> Amount {

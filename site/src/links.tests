@@ -1,4 +1,5 @@
 import ./criteria { Criterion }
+import ./criterion_form { Form }
 import ./examples
 import ./samples { CriterionCount, OptionCount }
 
@@ -70,4 +71,13 @@ test "a link that the first release made still opens" {
   var decision = examples.blank()
   decision.move_weight(0, 7)
   expect read("decision={codec.base64_url(text)}") == decision
+}
+
+test "a lone end of a scale in an older link is under Scale from" {
+  text = `{"question":"","weights":{"all":[{"percent":100,"is_locked":false}]},"options":[],`
+    + `"criteria":[{"name":"Space","measure":"more_is_better","unit":"","stretch_to":[1200.000]}]}`
+
+  decision = read("decision={codec.base64_url(text)}") else panic("it was refused")
+  expect Form(decision.criteria[0])
+    == Form { name: "Space", measure: :more_is_better, scale_from: "1,200" }
 }

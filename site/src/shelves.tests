@@ -1,3 +1,4 @@
+import ./criterion_form { Form }
 import ./outcomes
 import ./samples { CriterionCount, OptionCount }
 import ./summary
@@ -59,3 +60,11 @@ test "what's set aside outlasts a second damage, and is only counted once" {
 
 expect read(with_false_slide.replace(`"orange"`, `"blue"`)) is none
 expect read(with_false_slide[..200]) is none
+
+test "a lone end of a scale that the first release saved is under Scale from" {
+  lone = `"X","measure":"more_is_better","stretch_to":[1200.000]`
+  shelf =
+    read(with_false_slide.replace(`"X","measure":"rating"`, lone)) else panic("it was refused")
+  expect Form(shelf.saved[0].decision.criteria[0])
+    == Form { name: "X", measure: :more_is_better, scale_from: "1,200" }
+}
