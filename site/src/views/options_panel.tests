@@ -106,3 +106,14 @@ test "the largest and smallest numbers share a scale" {
   enter(tab, "Space for Harbor Loft", "-9,000,000,000,000,000")
   expect tab.texts(css("td:nth-child(4) .points")) == ["100", "0", "50", "50"]
 }
+
+test "money that isn't whole shows its cents, and other units don't" {
+  tab = open_tab("/")
+  for (typed, shown) in [("1850.5", "$1,850.50"), ("0.125", "$0.125"), ("1900.00", "$1,900")] {
+    enter(tab, "Rent for Maple Street", typed)
+    expect tab.value("Rent for Maple Street") == shown
+  }
+
+  enter(tab, "Commute for Maple Street", "26.5")
+  expect tab.value("Commute for Maple Street") == "26.5 min"
+}
