@@ -54,3 +54,12 @@ test "a column that's in thousands never multiplies them again" (count: u16) {
 test "a comma after a lone zero never marks thousands" {
   expect parse("{each("", "+", "-")}{each("", "$")}0,500") is none
 }
+
+test "an amount has as few decimals as it needs, but money never has just one" (count: i32) {
+  amount = Amount.units(Int(count) * each(1, 10, 100, 1000))
+  unit = each(currency_signs + ["", "%", "min", "$k"])
+  needed = [1000, 100, 10].count(step => amount.units % step != 0)
+  written = write(amount, unit: unit)
+  shown = (written.cut('.').1 else "").bytes.count(byte => byte.is_digit())
+  expect shown == if needed == 1 and currency_signs.has(unit) { 2 } else { needed }
+}

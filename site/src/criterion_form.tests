@@ -39,3 +39,16 @@ test "each number comes back in the field where it was typed" (
   decision.replace_criterion(0, form.criterion([]))
   expect links.read(links.write(decision)).map(shared => Form(shared.criteria[0])) == form
 }
+
+test "a form shows cents wherever its unit is money" {
+  (unit, zero) = each(("$", "0"), ("min", ""))
+  form = Form(Criterion {
+    name: "Price",
+    measure: :less_is_better,
+    unit,
+    must_have: 2600.5,
+    stretch_to: [-0.5, 3000],
+  })
+
+  expect [form.limit, form.scale_from, form.scale_to] == ["2,600.5{zero}", "-0.5{zero}", "3,000"]
+}
