@@ -48,8 +48,15 @@ fn without_commas(number: Str) -> Text? {
   if plain.with_commas() == number { plain } else { none }
 }
 
-pub fn write(amount: Amount, unit: Str = "") -> Text {
+// Writes an amount of this unit, for where the unit is shown apart.
+pub fn write_number(amount: Amount, unit: Str) -> Text {
   number = amount.text().without_trailing_zeros().with_commas()
+  has_one_decimal = number.cut('.').1 is some(decimals) and decimals.size == 1
+  if has_one_decimal and currency_signs.has(unit) { "{number}0" } else { number }
+}
+
+pub fn write(amount: Amount, unit: Str = "") -> Text {
+  number = write_number(amount, unit)
   if currency_signs.has(unit) {
     return if number.strip_prefix("-") is some(size) { "-{unit}{size}" } else { "{unit}{number}" }
   }

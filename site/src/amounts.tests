@@ -15,7 +15,7 @@ test "what could be misread is refused" {
 }
 
 expect write(1850, unit: "$") == "$1,850"
-expect write(-0.5, unit: "£") == "-£0.5"
+expect write(-0.5, unit: "£") == "-£0.50"
 expect write(100, unit: "min") == "100 min"
 expect write(4.25, unit: "%") == "4.25%"
 expect write(0) == "0"

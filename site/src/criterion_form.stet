@@ -27,10 +27,10 @@ pub fn Form.new(criterion: Criterion) -> Form {
   if criterion.must_have is some(limit) {
     form.is_must_have = true
     if criterion.measure == :rating { form.least_stars = limit }
-    if criterion.measure.is_number() { form.limit = amounts.write(limit) }
+    if criterion.measure.is_number() { form.limit = amounts.write_number(limit, criterion.unit) }
   }
 
-  match criterion.stretch_to.map(end => amounts.write(end)) {
+  match criterion.stretch_to.map(end => amounts.write_number(end, criterion.unit)) {
     [] => {}
     [to] if criterion.has_only_scale_to => form.scale_to = to
     [from] => form.scale_from = from
