@@ -117,3 +117,11 @@ test "money that isn't whole shows its cents, and other units don't" {
   enter(tab, "Commute for Maple Street", "26.5")
   expect tab.value("Commute for Maple Street") == "26.5 min"
 }
+
+test "a number with four decimals is refused for that reason" {
+  tab = open_tab("/")
+  enter(tab, "Rent for Maple Street", "1.2345")
+  expect tab.texts(css(".entry-cell small")) == ["At most three decimals. Still $1,900."]
+  enter(tab, "Rent for Maple Street", "abc")
+  expect tab.texts(css(".entry-cell small")) == ["Not a number. Still $1,900."]
+}
