@@ -52,3 +52,31 @@ test "a form shows cents wherever its unit is money" {
 
   expect [form.limit, form.scale_from, form.scale_to] == ["2,600.5{zero}", "-0.5{zero}", "3,000"]
 }
+
+fn complaint(form: Form) -> Text {
+  _ = form.criterion([]) catch problem { return problem.message }
+  ""
+}
+
+test "decimals are blamed just when they're all that's wrong, however a number is spelled" (
+  count: i32,
+  extra: u16,
+) {
+  exact = Amount.units(count).text()
+  too_fine = "{exact}{extra}1"
+  typed = each(too_fine, too_fine.with_commas(), " ${too_fine}", "{too_fine}00", "{too_fine}01k")
+  flaw = each("", "x", ".5", " €")
+  dollars = Form { ..price, unit: "$" }
+  for form in [
+    Form { ..dollars, is_must_have: true, limit: typed + flaw },
+    Form { ..dollars, scale_from: typed + flaw },
+    Form { ..dollars, scale_to: typed + flaw },
+  ] {
+    expect complaint(form).contains(if flaw == "" { "at most three decimals" } else { "number" })
+  }
+}
+
+test "a number that's too large isn't blamed on its decimals" {
+  typed = each("99999999999999999999", "9223372036854775.808", "1.2345e30")
+  expect Form { ..price, scale_to: typed }.criterion([]) fails Problem.bad_scale
+}
