@@ -6,14 +6,24 @@ pub type Amount = Decimal(3)
 const currency_signs: List<Text> = ["$", "€", "£", "¥", "₹", "₩"]
 
 // Reads a number as people write one, such as "1850", "$1,850.50", "120k" or "35 min".
-pub fn parse(typed: Str, unit: Str = "") -> Amount? {
+pub fn parse(typed: Str, unit: Str = "") -> Amount? { Amount.read(try bare_number(typed, unit)) }
+
+// Whether it's a number that `parse` only refuses because it would have to be rounded.
+pub fn has_too_many_decimals(typed: Str, unit: Str) -> Bool {
+  number = bare_number(typed, unit) else return false
+  Amount.read(number) is none
+    and number.to_float() is some(rough)
+    and Amount.from_float(rough, :down) is not none
+}
+
+fn bare_number(typed: Str, unit: Str) -> Text? {
   bare = try without_currency(without_unit(typed.trim(), unit), unit)
   digits = bare.trim().lower_ascii()
   if digits.strip_suffix("k") is some(thousands) and not is_in_thousands(unit) {
-    return Amount.read("{try without_commas(thousands.trim())}e3")
+    return "{try without_commas(thousands.trim())}e3"
   }
 
-  Amount.read(try without_commas(digits))
+  without_commas(digits)
 }
 
 // A unit such as "000" could be the end of the number, so it only counts after a space.

@@ -19,6 +19,8 @@ pub table Problem | message: Str {
   name_taken      | "You already have one with that name."
   bad_limit       | "Type the must-have's limit as a number."
   bad_scale       | "Type the ends of the scale as numbers, or leave them blank."
+  limit_too_fine  | "The must-have's limit can have at most three decimals."
+  scale_too_fine  | "The ends of the scale can have at most three decimals."
   no_room         | "There's no room for another criterion."
 }
 
@@ -62,12 +64,17 @@ fn Form.read_limit(self) -> Amount {
   match @measure {
     :rating => @least_stars
     :yes_or_no => yes
-    else => amounts.parse(@limit, unit: @unit.trim()) else fail Problem.bad_limit
+    else => @read_number(@limit, :limit_too_fine) else fail Problem.bad_limit
   }
 }
 
 fn Form.read_scale(self) -> List<Amount> {
   [@scale_from, @scale_to]
     .filter(typed => not typed.is_blank())
-    .map(typed => amounts.parse(typed, unit: @unit.trim()) else fail Problem.bad_scale)
+    .map(typed => @read_number(typed, :scale_too_fine) else fail Problem.bad_scale)
+}
+
+fn Form.read_number(self, typed: Str, too_fine: Problem) -> Amount? {
+  if amounts.has_too_many_decimals(typed, @unit.trim()) { fail too_fine }
+  amounts.parse(typed, unit: @unit.trim())
 }

@@ -29,6 +29,10 @@ fn Draft.entry(self) -> Amount? {
   if @is_readable() { amounts.parse(@text, unit: @unit) } else { @before }
 }
 
+fn Draft.complaint(self) -> Str {
+  if amounts.has_too_many_decimals(@text, @unit) { "At most three decimals." } else { "Not a number." }
+}
+
 // Each key takes effect at once. If that waited for the focus to leave, the results above would
 // change size in the middle of the next click, and make it miss. Text that can't be read stays to
 // be corrected, and meanwhile the entry is what it was before.
@@ -66,8 +70,8 @@ view NumberField(unit: Str, entry: Amount?, label: Str, on.enter: Amount?) {
     on.keydown.enter={finish()}
     on.keydown.escape={if @draft.take() is some(dropped) { on.enter(dropped.before) }}
   />
-  if @is_finished and @draft is not none {
-    <small class="danger" role="alert">"Not a number. Still {@written else "blank"}."</small>
+  if @is_finished and @draft is some(draft) {
+    <small class="danger" role="alert">"{draft.complaint()} Still {@written else "blank"}."</small>
   }
 }
 
