@@ -17,6 +17,7 @@ server.
 1. It opens on an example. Drag a slider into another color, or press **Try it** in the summary.
 2. Press **New decision**, name your options, and add criteria. Each is a number, a rating or a yes
    or no, and any can be a must-have. Numbers can be typed as `1850`, `$1,850.50` or `120k`.
+   To clear stars or an answer, click the chosen one again, or press Backspace or Delete.
 3. Set the weights, and lock those that you're sure of.
 
 Decisions are saved in the browser, and outlast a crash. **Share** makes a link that gives a new copy
@@ -70,8 +71,10 @@ The proofs stop at those values. These are only tested:
 
 Each edit checks at run time that its option or criterion exists, and that an entry suits its
 criterion. A link or a saved decision is checked as it's read, and refused if its weights don't total
-100, its entries don't fit, or it repeats a color or a criterion's name. If one saved decision is
-refused, they all are. The page says so, and at the next save sets their text aside in the browser.
+100, its entries don't fit, or it repeats a color or a criterion's name. A saved decision that's refused
+costs none of the others. The page says how many couldn't be read, and the next save sets their text
+aside in the browser, after which a reload ends the warning. That text is in `set_aside` under the
+key `decisions`, or under `decisions.unread` if none could be read.
 
 Serving from a folder and a browser's crash have only been tried by hand.
 
@@ -81,23 +84,32 @@ Serving from a folder and a browser's crash have only been tried by hand.
   if they're equal. Ruled-out options have no say in that. This makes a small gap look large, and a
   new option can reorder the others. To prevent both, give the criterion a wide scale of its own.
   Stars always run from one to five.
-- **A blank** scores 0 and fails a must-have. The summary counts the blanks.
+- **A blank** scores 0 and fails a must-have. The summary counts the blanks. Clearing stars or an
+  answer is always a step of its own for Undo. The stars that a must-have asks for can't be cleared.
 - **Ties.** An option's place is one more than the number that beat it, so those that tie share one.
   It takes a lead of a ten-millionth of a point to beat another, so that rounding can't pick a winner.
 - **Overturning** means that a winner stops being one. Being caught up doesn't count, and breaking a
   tie does.
 - **Whole numbers** can make a close race change hands more than once near a crossing. The track
   shows that as it is. Near 100, the last few points can even pick a winner on a track where all
-  the options are equal, as on the example's "Cats allowed".
+  the options are equal, as on the example's "Cats allowed". Such a slider has a note that says so,
+  if two or more are in the running and their entry isn't blank.
 - **A locked slider** shows faintly what it would do if unlocked, and the summary never suggests it.
   A criterion can't be removed if its weight would have to pass a lock.
 - **Criteria's names** must differ by more than ASCII capitals or the spaces around them. In a link or
   a save from the first release, a repeated name isn't refused, and is read as "Cost again".
+- **Options may share a name,** and then each is called by its color too, as in "Maple Street (blue)".
+  So is any other that would then read like one of them. Names are compared as those of criteria are,
+  so two that differ by a space in the middle count as different.
 - **A link remembers the last slide,** so that its tracks are the sender's. If that has been edited
   and doesn't lead to the link's weights, it's forgotten and the weights are kept.
 - **Limits.** There can be 8 options and 16 criteria. Numbers have up to three decimals, after a
   point. `1,5` and `12€50` are refused, and not guessed at. So are euros in a column of `$`, and
-  `120k` in a column of `$k`.
+  `120k` in a column of `$k`. If the unit is just a currency sign, an amount that isn't whole is shown
+  with at least two decimals.
+- **What's set aside can't be restored from the page.**
+- **A link that's opened first thing after a crash may have to be opened again,** since the recovered
+  work replaces it.
 - **Two tabs** share their edits. If one changes a criterion whose form is open in the other, the
   form stays open and says what Save will do.
 
