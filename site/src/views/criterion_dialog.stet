@@ -148,7 +148,11 @@ view MustHave(edit form: Form) {
     :less_is_better => <label>"At most" <input value={edit @form.limit}/></label>
     :rating => <div class="row">
       "At least"
-      <Stars entry={@form.least_stars} label="At least" on.enter={@form.least_stars = value}/>
+      <Stars
+        entry={@form.least_stars}
+        label="At least"
+        on.enter={if value is some(stars) { @form.least_stars = stars }}
+      />
     </div>
     :yes_or_no => {}
   }

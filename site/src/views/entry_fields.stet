@@ -30,7 +30,11 @@ fn Draft.entry(self) -> Amount? {
 }
 
 fn Draft.complaint(self) -> Str {
-  if amounts.has_too_many_decimals(@text, @unit) { "At most three decimals." } else { "Not a number." }
+  if amounts.has_too_many_decimals(@text, @unit) {
+    "At most three decimals."
+  } else {
+    "Not a number."
+  }
 }
 
 // Each key takes effect at once. If that waited for the focus to leave, the results above would
@@ -75,10 +79,22 @@ view NumberField(unit: Str, entry: Amount?, label: Str, on.enter: Amount?) {
   }
 }
 
-pub view Stars(entry: Amount?, label: Str, on.enter: Amount) {
+fn toggled(entry: Amount?, clicked: Amount) -> Amount? {
+  if entry == clicked { none } else { clicked }
+}
+
+fn is_erasing(press: KeyEvent) -> Bool { press.key is "Backspace" | "Delete" }
+
+// The chosen star gets no change event, so these hear clicks, which the arrow keys send too.
+pub view Stars(entry: Amount?, label: Str, on.enter: Amount?) {
   var group = page.uuid()
 
-  <div class="stars" role="radiogroup" aria-label={label}>
+  <div
+    class="stars"
+    role="radiogroup"
+    aria-label={label}
+    on.keydown={if is_erasing(event) { on.enter(none) }}
+  >
     for count in 1..=5 {
       amount = criteria.stars(count)
       <label class.lit={entry is some(given) and given >= amount}>
@@ -87,7 +103,7 @@ pub view Stars(entry: Amount?, label: Str, on.enter: Amount) {
           name="stars-{@group}"
           aria-label="{label}: {count.with_noun("star", "stars")}"
           checked={entry == amount}
-          on.change={on.enter(amount)}
+          on.click={on.enter(toggled(entry, amount))}
         />
         <Icon name={icons.star}/>
       </label>
@@ -96,13 +112,18 @@ pub view Stars(entry: Amount?, label: Str, on.enter: Amount) {
 }
 
 view YesOrNo(entry: Amount?, label: Str, on.enter: Amount?) {
-  <div class="segmented" role="group" aria-label={label}>
+  <div
+    class="segmented"
+    role="group"
+    aria-label={label}
+    on.keydown={if is_erasing(event) { on.enter(none) }}
+  >
     for (word, amount) in [("Yes", yes), ("No", no)] key word {
       <button
         class="small"
         aria-label="{label}: {word}"
         aria-pressed={entry == amount}
-        on.click={on.enter(amount)}
+        on.click={on.enter(toggled(entry, amount))}
       >
         {word}
       </button>

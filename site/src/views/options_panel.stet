@@ -2,6 +2,7 @@
 import fields
 import icons { Icon }
 import extra/data_table { Column }
+import ../amounts { Amount }
 import ../criteria { full_points }
 import ../decisions { Decision, Option }
 import ../naming
@@ -120,15 +121,19 @@ view EntryCell(decision: Decision, card: Scorecard, label: Str, row: Size, colum
   live option = decision.options[row]
   live criterion = decision.criteria[column]
 
+  // Clearing stars or an answer is a step of its own, so that Undo brings back what was cleared.
+  fn enter(entry: Amount?) {
+    is_own_step = entry is none and not @criterion.measure.is_number()
+    gesture: session.Gesture? = if is_own_step { none } else { :entering(row, column) }
+    session.change(it => it.set_entry(row, column, entry), gesture: gesture)
+  }
+
   <div class="entry-cell option-{@option.color.name}">
     <EntryField
       criterion={@criterion}
       entry={@option.entries[column]}
       label="{@criterion.name} for {label}"
-      on.enter={session.change(
-        it => it.set_entry(row, column, value),
-        gesture: :entering(row, column),
-      )}
+      on.enter={enter(value)}
     />
     <div class="standing">
       if card.is_eligible {
