@@ -19,8 +19,8 @@ pub data Criterion {
   name: Text,
   measure: Measure,
   unit: Text = "",
-  must_have: Amount? = none,      // The worst amount that's acceptable.
-  stretch_to: List<Amount> = [],  // Amounts that the scale covers even if no option has them.
+  must_have: Amount? = none,        // The worst amount that's acceptable.
+  stretch_to: List<Amount> = [],    // Amounts that the scale covers even if no option has them.
   has_only_scale_to: Bool = false,  // Whether a lone one of those was typed under "Scale to".
 } where measure.allows(must_have)
 

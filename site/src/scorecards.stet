@@ -44,6 +44,24 @@ pub spec fn in_the_running(decision: Decision) -> [Option] {
   decision.options.filter(option => meets_must_haves(decision.criteria, option))
 }
 
+// Whether two or more options are in the running, and all have the same amount for this criterion.
+pub fn are_all_equal(decision: Decision, at: Size) -> Bool {
+  require at < decision.criteria.size
+
+  // No weight comes into this, so no slider can change it.
+  spec running = in_the_running(decision)
+  claim result
+    == (running.size >= 2 and every one in running {
+      one.entries[at] is not none
+        and every other in running { other.entries[at] == one.entries[at] }
+    })
+
+  eligible = decision.options.filter(option => meets_must_haves(decision.criteria, option))
+  [first, _, ..] = eligible else return false
+  amount = first.entries[at] else return false
+  eligible.all(option => option.entries[at] == amount)
+}
+
 // The card says whether this option is in the running, and has the points that its entries are due.
 pub spec fn is_true_card(card: Scorecard, decision: Decision, option: Option) -> Bool {
   require option.entries.size == decision.criteria.size

@@ -3,6 +3,7 @@
 import ../decisions { Decision }
 import ../naming
 import ../outcomes { Outcome }
+import ../scorecards
 import ../session
 import ../tipping
 import ../tracks { Band, Track }
@@ -22,7 +23,17 @@ pub view Slider(decision: Decision, outcome: Outcome, at: Size) {
   live track = shown_track(decision, outcome, at)
   live labels = naming.labels(decision)
   live can_move = decision.weights.can_move(at)
+  live note_id: HtmlName? = if scorecards.are_all_equal(decision, at) {
+    "all-equal-{at}"
+  } else {
+    none
+  }
 
+  if @note_id is some(id) {
+    <p class="note" id={id}>
+      "All in the running are equal here, so this only shifts the other weights."
+    </p>
+  }
   <div class="slider" class.held={not @can_move}>
     <div class="track" aria-hidden="true">
       for band in tracks.bands(@track) {
@@ -35,6 +46,7 @@ pub view Slider(decision: Decision, outcome: Outcome, at: Size) {
       max="100"
       aria-label="{decision.criteria[at].name} slider"
       aria-valuetext="{@percent}: {wording.who_wins(decision, outcome.winners)}"
+      aria-describedby={@note_id}
       disabled={not @can_move}
       value={@percent}
       on.pointerdown={session.end_gesture()}
