@@ -8,7 +8,7 @@ small {
   height: 1.75rem;
   overflow: hidden;
   background: var(--card);
-  font-size: 0.75rem;
+  font-size: 0.6875rem;
   line-height: 0.875rem;
   white-space: normal;
 }
