@@ -41,6 +41,10 @@ claims are in [outcomes.stet](site/src/outcomes.stet), [weights.stet](site/src/w
 - Each edit of an option, an entry, a criterion or a lock changes that one, and leaves the question
   and the other names, entries and locks alone. A new criterion is unlocked.
 - No two criteria have the same name, and a name finds its own criterion.
+- **No two options get the same label.** One gets its color just if another has its name, or is called
+  by it. That the page uses these labels everywhere is only tested.
+- A criterion counts as equal just if two or more options are in the running, and all have the same
+  entry there, which isn't blank. The weights have no say in that.
 - Each entry gets the points that its place on the scale is due, rounded down to a billionth of the
   scale. A score is the sum of those points at the present weights.
 - The ranking lists each option once, by score, and the winners are just those in first place.
@@ -52,8 +56,10 @@ claims are in [outcomes.stet](site/src/outcomes.stet), [weights.stet](site/src/w
   none, no move of one slider does.
 - Working out the points, the ranking, the tracks and the tipping point always ends, and never panics.
 - A decision that's added to the saved ones gets an id of its own. Adding, saving or deleting one
-  leaves the others alone.
-
+  leaves the others alone, and all that's been set aside.
+- **Once a damaged save has been told apart into decisions, each that can be read is kept,** in its
+  order and with an id of its own. Every other is counted and set aside. Telling them apart, reading
+  one, and writing them back are only tested.
 The proofs stop at those values. These are only tested:
 
 - The short definitions that the claims share with the code, such as `meets_must_haves`,
@@ -116,8 +122,9 @@ Serving from a folder and a browser's crash have only been tried by hand.
 ## The code
 
 In site/src, the rules are plain functions: `weights`, `criteria` and `decisions` hold what's
-entered, and `scorecards`, `ranking`, `tracks` and `tipping` lead to `outcomes`. `session` has the
-state, and views/ draws it. Each file's tests are beside it, and `samples` makes decisions for them.
+entered, and `scorecards`, `ranking`, `tracks` and `tipping` lead to `outcomes`. `naming` labels the
+options, and `shelves` reads what's saved. `session` has the state, and views/ draws it. Each file's
+tests are beside it, and `samples` makes decisions for them.
 
 It uses Stet's look, data table, undo, dialogs, menus, toasts, tooltips, shortcuts and icons. It
 leaves out two parts that might have fitted. The data table's `grid` edits a record's fixed fields,
