@@ -63,7 +63,7 @@ claims are in [outcomes.stet](site/src/outcomes.stet), [weights.stet](site/src/w
 The proofs stop at those values. These are only tested:
 
 - The short definitions that the claims share with the code, such as `meets_must_haves`,
-  `is_no_worse`, `can_move` and `is_same_name`. Read those as part of the claims.
+  `is_no_worse`, `can_move`, `is_same_name` and `needs_color`. Read those as part of the claims.
 - That rounding doesn't change who wins. The points, places, tracks and tipping point are compared
   with [an exact model](site/src/exact_model.tests), on decisions of every size and every kind of
   entry. Their amounts are evenly spaced, so scores there are either equal or well past a tie's margin.
