@@ -19,10 +19,36 @@ server.
    or no, and any can be a must-have. Numbers can be typed as `1850`, `$1,850.50` or `120k`.
    To clear stars or an answer, click the chosen one again, or press Backspace or Delete.
 3. Set the weights, and lock those that you're sure of.
+4. Read the notes under the entries, such as "Wins at $2,160", and press one to try it out.
 
 Decisions are saved in the browser, and outlast a crash. **Share** makes a link that gives a new copy
 each time that it's opened, even by you.
 Ctrl+Z undoes, until you reload, open another decision, or change this one in another tab.
+
+## What would it take?
+
+An entry's note is its tipping point at the present weights, as if that one entry were retyped. For
+the sole winner, it's the nearest worse amount at which it stops being a winner. For any other option,
+it's the nearest better amount at which it wins alone, or for a blank, the worst that would do. The
+ranking gives each option's closest call, and the summary the closest of all. That's the one whose
+change is the smallest share of its entry's size, and a blank counts as no change.
+
+The notes have three limits:
+
+- **The reach.** A number's known amounts are its own, its column's entries for options in the running,
+  the must-have's limit and any given scale ends. Its size is the largest, ignoring signs. Amounts are
+  tried from zero to twice the size, and as far below zero if a known amount is negative. They go in
+  whole numbers, or with as many decimals as a known amount needs. With nothing known, there's no note.
+  Stars have size five, and answers size one.
+- **One entry at a time.** Two small changes together may do what no note shows.
+- **Only for its own option's sake.** An entry can stretch a scale, and so decide between two other
+  options. No note looks for that.
+
+Pressing a note starts a trial, in which the whole page shows the decision as if that entry were so.
+The tried amount is never saved, shared or seen by another tab until you press **Keep**. **Put back**
+and Undo end the trial without a trace. Changes to weights and locks are real, and it goes on. Any
+other edit puts it back first, and so do Redo, reloading, opening another decision, and a change to
+this one in another tab.
 
 ## The rules that it keeps
 
