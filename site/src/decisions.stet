@@ -179,6 +179,16 @@ pub fn Decision.set_entry(edit self, option: Size, criterion: Size, entry: Amoun
   @options[option].entries[criterion] = entry
 }
 
+// The decision as it would be if that entry were retyped.
+pub fn Decision.with_entry(self, option: Size, criterion: Size, entry: Amount?) -> Decision {
+  require option < @options.size and criterion < @criteria.size
+  require @criteria[criterion].measure.allows(entry)
+
+  var retyped = copy self
+  retyped.set_entry(option, criterion, entry)
+  retyped
+}
+
 pub fn Decision.move_weight(edit self, criterion: Size, target: Percent) {
   require criterion < @criteria.size
   claim keeps_locks(old @weights.all, @weights.all)

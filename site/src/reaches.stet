@@ -16,6 +16,15 @@ pub fn Reach.has(self, amount: Amount) -> Bool {
   @low <= amount <= @high and amount.units % @step == 0
 }
 
+// The step that's halfway between two others. Returns none if they have none between them.
+pub fn Reach.between(self, one: Amount, other: Amount) -> Amount? {
+  require @has(one) and @has(other)
+
+  (low, high) = (min(one, other).units / @step, max(one, other).units / @step)
+  middle = Int((i128(low) + high) / 2)
+  if low < middle < high { Amount.units(middle * @step) } else { none }
+}
+
 // Returns none if nothing is known to go by.
 pub fn of_entry(decision: Decision, option: Size, at: Size) -> Reach? {
   require option < decision.options.size and at < decision.criteria.size

@@ -10,14 +10,20 @@ import ./weights { Percent }
 pub type CriterionCount = Int where 1 <= it <= 16
 pub type OptionCount = Int where 0 <= it <= 8
 
-// It has some weights locked, and may be partway through a slide.
-pub fn decision(criteria: CriterionCount, options: OptionCount, seed: u32) -> Decision {
+// It has some weights locked, and may be partway through a slide. If it `is_coarse`, each number has
+// so few steps within reach that a test can try them all.
+pub fn decision(
+  criteria: CriterionCount,
+  options: OptionCount,
+  seed: u32,
+  is_coarse: Bool = false,
+) -> Decision {
   var dice = random.new(seed)
   var columns = List<(Percent, Criterion)>()
   var rows = List.filled_by(options, row => ("Option {row}", List<Amount?>()))
   for at, percent in shares_of_100(criteria, edit dice) {
     measure = Measure.all[dice.below(4)]
-    choices = amounts_for(measure, edit dice)
+    choices = amounts_for(measure, is_coarse, edit dice)
     var criterion = Criterion { name: "Criterion {at}", measure }
     if dice.below(criteria + 1) == 0 { criterion.must_have = pick(choices, edit dice) }
     if measure.is_number() {
@@ -47,9 +53,14 @@ fn shares_of_100(count: CriterionCount, edit dice: random.Rng) -> List<Percent> 
 
 // A number has up to nine evenly spaced amounts, so any fraction of its scale is a whole number of
 // 840ths. They may be a thousandth apart, or trillions.
-fn amounts_for(measure: Measure, edit dice: random.Rng) -> List<Amount> {
+fn amounts_for(measure: Measure, is_coarse: Bool, edit dice: random.Rng) -> List<Amount> {
   if measure == :rating { return List.filled_by(5, below => stars(below + 1)) }
   if measure == :yes_or_no { return [no, yes] }
+  if is_coarse {
+    (unit, least) = (10.pow(dice.below(4)), dice.below(8) - 3)
+    return List.filled_by(dice.below(9) + 1, notch => Amount.units((least + notch) * unit))
+  }
+
   reach = 10.pow(dice.below(18))
   (lowest, step) = (dice.below(8 * reach) - 4 * reach, dice.below(reach) + 1)
   List.filled_by(dice.below(9) + 1, notch => Amount.units(lowest + notch * step))
