@@ -19,6 +19,13 @@ pub fn ranking_on(tab: BrowserTab) -> List<Text> {
 
 pub fn verdict_on(tab: BrowserTab) -> List<Text> { tab.texts(css(".verdict h2, .verdict .detail")) }
 
+// One option's notes from left to right, with an empty text for an entry that has none.
+pub fn notes_on(tab: BrowserTab, color: Str) -> List<Text> {
+  List.filled_by(tab.count(css(".entry-cell.option-{color}")), at => {
+    tab.texts(css("td:nth-child({at + 2}) .option-{color} .entry-note > *")).join("")
+  })
+}
+
 pub fn choose(tab: BrowserTab, menu_item: Str) {
   tab.click("My decisions")
   tab.click(menu_item)

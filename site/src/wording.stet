@@ -3,6 +3,7 @@ import ./amounts { Amount }
 import ./criteria { Criterion, Scale, full_points }
 import ./decisions { Decision }
 import ./naming
+import ./notes { Note }
 import ./ranking { rounding_error }
 
 // Gives "A", "A and B" or "A, B and C".
@@ -31,6 +32,19 @@ pub fn entry(criterion: Criterion, entered: Amount?) -> Text {
     :yes_or_no => if amount == criteria.no { "no" } else { "yes" }
     else => amounts.write(amount, unit: criterion.unit)
   }
+}
+
+pub fn note(criterion: Criterion, found: Note) -> Text {
+  effect = if found.fate == :wins_alone {
+    "Wins"
+  } else if criterion.accepts(found.amount) {
+    "Loses"
+  } else {
+    "Ruled out"
+  }
+
+  link = if criterion.measure == :yes_or_no { "if" } else { "at" }
+  "{effect} {link} {entry(criterion, found.amount)}"
 }
 
 // A weight is the worth of going from one end of its scale to the other, so it's shown with them.

@@ -1,5 +1,6 @@
 // One decision's weights, results and table.
 import ../decisions { Decision }
+import ../notes
 import ../outcomes
 import ./criterion_dialog { CriterionDialog }
 import ./options_panel { OptionsPanel }
@@ -10,12 +11,13 @@ import ./weights_panel { WeightsPanel }
 
 pub view Board(decision: Decision) {
   live outcome = outcomes.work_out(decision)
+  live all_notes = notes.work_out(decision)
 
   // An empty decision begins with its table, which stays put while it's being filled in.
   var is_table_first = not decision.has_entries()
 
   <div class="board">
-    if @is_table_first { <OptionsPanel decision={decision} outcome={@outcome}/> }
+    if @is_table_first { <OptionsPanel decision={decision} outcome={@outcome} notes={@all_notes}/> }
     <div class="weighing">
       <WeightsPanel decision={decision} outcome={@outcome}/>
       <div class="results">
@@ -28,7 +30,7 @@ pub view Board(decision: Decision) {
         </section>
       </div>
     </div>
-    if not @is_table_first { <OptionsPanel decision={decision} outcome={@outcome}/> }
+    if not @is_table_first { <OptionsPanel decision={decision} outcome={@outcome} notes={@all_notes}/> }
   </div>
   <CriterionDialog decision={decision}/>
 }

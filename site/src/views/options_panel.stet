@@ -6,11 +6,13 @@ import ../amounts { Amount }
 import ../criteria { full_points }
 import ../decisions { Decision, Option }
 import ../naming
+import ../notes { Note }
 import ../outcomes { Outcome }
 import ../scorecards { Scorecard }
 import ../session
 import ./criterion_dialog { AddCriterion, open_criterion }
 import ./entry_fields { EntryField }
+import ./entry_note { EntryNote }
 
 pub data Row { at: Size, id: Text }
 pub Row is fields.Fields
@@ -35,7 +37,7 @@ fn add_option() {
   Window.focus("name-{color.name}")
 }
 
-pub view OptionsPanel(decision: Decision, outcome: Outcome) {
+pub view OptionsPanel(decision: Decision, outcome: Outcome, notes: [Note]) {
   live labels = naming.labels(decision)
   live columns = columns_for(decision)
   live rows = rows_for(decision.options)
@@ -69,6 +71,7 @@ pub view OptionsPanel(decision: Decision, outcome: Outcome) {
           <EntryCell
             decision={decision}
             card={outcome.cards[row.at]}
+            note={notes.first_where(it => it.option == row.at and it.criterion == column)}
             label={@labels[row.at]}
             row={row.at}
             column={column}
@@ -117,7 +120,14 @@ view NameCell(option: Option, label: Str, at: Size) {
   </div>
 }
 
-view EntryCell(decision: Decision, card: Scorecard, label: Str, row: Size, column: Size) {
+view EntryCell(
+  decision: Decision,
+  card: Scorecard,
+  note: Note?,
+  label: Str,
+  row: Size,
+  column: Size,
+) {
   live option = decision.options[row]
   live criterion = decision.criteria[column]
 
@@ -144,5 +154,6 @@ view EntryCell(decision: Decision, card: Scorecard, label: Str, row: Size, colum
         <span class="danger">"Fails the must-have"</span>
       }
     </div>
+    <EntryNote criterion={@criterion} note={note}/>
   </div>
 }
