@@ -19,6 +19,8 @@ pub fn ranking_on(tab: BrowserTab) -> List<Text> {
 
 pub fn verdict_on(tab: BrowserTab) -> List<Text> { tab.texts(css(".verdict h2, .verdict .detail")) }
 
+pub fn closest_call_on(tab: BrowserTab) -> Text { tab.texts(css(".verdict .closest")).join("") }
+
 // One option's notes from left to right, with an empty text for an entry that has none.
 pub fn notes_on(tab: BrowserTab, color: Str) -> List<Text> {
   List.filled_by(tab.count(css(".entry-cell.option-{color}")), at => {

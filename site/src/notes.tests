@@ -13,11 +13,24 @@ fn expect_as_in_the_model(decision: Decision) {
     fate: Fate = if notes_model.winners(decision) == [option] { :loses } else { :wins_alone }
     for criterion in 0..decision.criteria.size {
       amount = notes_model.note(decision, option, criterion) else continue
-      expected.push(Note { option, criterion, amount, fate })
+      own = decision.options[option].entries[criterion] else amount
+      size = notes_model.size(decision, option, criterion) else panic("an amount is known")
+      expected.push(Note {
+        option,
+        criterion,
+        amount,
+        fate,
+        change: (amount - own).units.abs(),
+        size,
+      })
     }
   }
 
   expect work_out(decision) == expected
+
+  // These sizes are so small that trillionths tell any two shares apart.
+  by_share = expected.sorted_by(it => Int(it.change * 1_000_000_000_000 / max(it.size, 1)))
+  expect closest(expected) == by_share.first()
 }
 
 type FewCriteria = Int where 1 <= it <= 5
@@ -66,10 +79,10 @@ fn one_column(criterion: Criterion, entries: [Amount?]) -> Decision {
   examples.from_table("", [(100, criterion)], entries.map(entry => ("", [entry])))
 }
 
-const size = Criterion { name: "Size", measure: :more_is_better }
+const area = Criterion { name: "Area", measure: :more_is_better }
 
 test "being caught up isn't losing, and catching up isn't winning" {
-  found = work_out(one_column(size, [10, 7]))
+  found = work_out(one_column(area, [10, 7]))
   expect found.map(note => note.amount) == [6, 11]
 }
 
@@ -79,17 +92,32 @@ test "a winner's blank has no note, and another's has the worst amount that woul
   decision.move_weight(1, 0)
   decision.set_entry(2, 2, none)
   expect winners_of(decision) == [0] and amount_for(work_out(decision), 0, 1) is none
-  expect amount_for(work_out(one_column(size, [10, none])), 1, 0) == some(11)
+  expect amount_for(work_out(one_column(area, [10, none])), 1, 0) == some(11)
 }
 
 test "an option that's alone loses only by failing a must-have" {
-  expect work_out(one_column(size, [10])) == []
-  expect work_out(one_column(Criterion { ..size, must_have: 4 }, [10])).map(it => it.amount) == [3]
+  expect work_out(one_column(area, [10])) == []
+  expect work_out(one_column(Criterion { ..area, must_have: 4 }, [10])).map(it => it.amount) == [3]
 }
 
 test "the search spans every number that can be typed" {
   (least, most) = (Amount.units(Int.min_value()), Amount.units(Int.max_value()))
-  expect work_out(one_column(size, [least, most])) == []
-  found = work_out(one_column(size, [least, 0, most]))
+  expect work_out(one_column(area, [least, most])) == []
+  found = work_out(one_column(area, [least, 0, most]))
   expect found.map(note => note.option) == [2] and found[0].amount < 0
+}
+
+fn with_share(option: Size, change: i128, size: i128) -> Note {
+  Note { option, criterion: 0, amount: 0, fate: :wins_alone, change, size }
+}
+
+expect closest([]) is none
+expect closest([with_share(0, 1, 5), with_share(1, 100, 501)])?.option == some(1)
+expect closest([with_share(0, 1, 5), with_share(1, 100, 500)])?.option == some(0)
+expect closest([with_share(0, 1, 500), with_share(1, 0, 0), with_share(2, 0, 5)])?.option == some(1)
+
+test "shares of the largest sizes are compared exactly" {
+  most = i128(Int.max_value())
+  expect closest([with_share(0, 2 * most + 1, most + 1), with_share(1, 2 * most, most + 1)])?.option
+    == some(1)
 }

@@ -1,5 +1,6 @@
 // The outcome in a few sentences.
 import ./decisions { Decision, Option }
+import ./notes { Note }
 import ./outcomes { Outcome }
 import ./scorecards { covers }
 import ./tipping { Tip }
@@ -47,6 +48,26 @@ fn describe_tip(decision: Decision, tip: Tip) -> Text {
   verb = if tip.to > tip.from { "Raise" } else { "Lower" }
   move = "the weight of {decision.criteria[tip.criterion].name} from {tip.from} to {tip.to}"
   "{verb} {move}, and {wording.who_wins(decision, tip.winners)}."
+}
+
+// Names the entry that's closest of all to its tipping point.
+pub fn closest_call(decision: Decision, all_notes: [Note]) -> Text? {
+  note = try notes.closest(all_notes)
+  criterion = decision.criteria[note.criterion]
+  winners = notes.winners_of(decision.with_entry(note.option, note.criterion, note.amount))
+  subject = "{criterion.name} for {wording.names(decision, [note.option])}"
+  amount = wording.entry(criterion, note.amount)
+  "If {subject} were {amount}, {wording.who_would_win(decision, winners)}."
+}
+
+// Names the closest of one option's entries, or says that it has none.
+pub fn own_closest_call(decision: Decision, outcome: Outcome, all_notes: [Note], option: Size) -> Text? {
+  if not decision.has_entries() { return none }
+  verb = if outcome.winners == [option] { "lose" } else { "win" }
+  note = notes.closest(all_notes.filter(it => it.option == option))
+    else return "No one entry within reach would make it {verb}."
+  criterion = decision.criteria[note.criterion]
+  "Would {verb} if {criterion.name} were {wording.entry(criterion, note.amount)}."
 }
 
 // A result that rests on blanks may not last, so the summary says so.

@@ -25,6 +25,14 @@ pub fn who_wins(decision: Decision, winners: [Size]) -> Text {
   }
 }
 
+pub fn who_would_win(decision: Decision, winners: [Size]) -> Text {
+  match winners.size {
+    0 => "nothing would win"
+    1 => "{names(decision, winners)} would win"
+    else => "{names(decision, winners)} would tie"
+  }
+}
+
 pub fn entry(criterion: Criterion, entered: Amount?) -> Text {
   amount = entered else return "blank"
   match criterion.measure {

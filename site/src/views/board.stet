@@ -21,9 +21,9 @@ pub view Board(decision: Decision) {
     <div class="weighing">
       <WeightsPanel decision={decision} outcome={@outcome}/>
       <div class="results">
-        <Verdict decision={decision} outcome={@outcome}/>
+        <Verdict decision={decision} outcome={@outcome} notes={@all_notes}/>
         <section class="panel" aria-label="Results">
-          <Standings decision={decision} outcome={@outcome}/>
+          <Standings decision={decision} outcome={@outcome} notes={@all_notes}/>
           if decision.has_entries() and @outcome.standings.size > 1 {
             <ScoreChart decision={decision} outcome={@outcome}/>
           }

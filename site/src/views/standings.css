@@ -24,8 +24,9 @@ li {
 }
 
 .name, .score { font-weight: 600; font-variant-numeric: tabular-nums }
-.bar, small { grid-column: 2 / -1 }
+.bar, small, .closest { grid-column: 2 / -1 }
 small { color: var(--muted-foreground) }
+.closest { color: var(--muted-foreground); font-size: 0.8125rem }
 
 .bar { display: flex; height: 0.625rem; overflow: hidden; border-radius: 0.2rem; background: var(--secondary) }
 .bar div { background: var(--option); box-shadow: inset -1px 0 var(--card); transition: width 0.12s }

@@ -2,14 +2,18 @@ import icons { Icon }
 import ../criteria { full_points }
 import ../decisions { Decision }
 import ../naming
+import ../notes { Note }
 import ../outcomes { Outcome }
 import ../ranking { Standing }
 import ../scorecards { Scorecard }
 import ../summary
 import ../wording
 
-pub view Standings(decision: Decision, outcome: Outcome) {
+pub view Standings(decision: Decision, outcome: Outcome, notes: [Note]) {
   live labels = naming.labels(decision)
+  live calls = List.filled_by(decision.options.size, option => {
+    summary.own_closest_call(decision, outcome, notes, option)
+  })
 
   <ol aria-label="Ranking">
     for standing in outcome.standings {
@@ -18,6 +22,7 @@ pub view Standings(decision: Decision, outcome: Outcome) {
         labels={@labels}
         standing={standing}
         card={outcome.cards[standing.option]}
+        call={@calls[standing.option]}
       />
     }
   </ol>
@@ -27,6 +32,7 @@ pub view Standings(decision: Decision, outcome: Outcome) {
         <span class="place"><Icon name={icons.ban}/></span>
         <span class="name">"{@labels[at]} is ruled out"</span>
         <small>{summary.objections(decision, option).join(" ")}</small>
+        if @calls[at] is some(call) { <p class="closest">{call}</p> }
       </li>
     }
   </ul>
@@ -37,7 +43,7 @@ pub view Standings(decision: Decision, outcome: Outcome) {
 data Piece { part: Int, label: Text }
 
 // The pointer gets one piece's label, and the keyboard gets them all at one stop.
-view Ranked(decision: Decision, labels: [Text], standing: Standing, card: Scorecard) {
+view Ranked(decision: Decision, labels: [Text], standing: Standing, card: Scorecard, call: Text?) {
   live option = decision.options[standing.option]
   live pieces = List.filled_by(decision.criteria.size, at => {
     percent = decision.weights.all[at].percent
@@ -59,5 +65,6 @@ view Ranked(decision: Decision, labels: [Text], standing: Standing, card: Scorec
     if summary.outclassed_by(decision, @option) is some(rival) {
       <small>"{labels[rival]} matches or beats it on everything."</small>
     }
+    if call is some(text) { <p class="closest">{text}</p> }
   </li>
 }

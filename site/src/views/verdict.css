@@ -13,6 +13,7 @@
 
 h2 { font: 700 clamp(1.3rem, 2.1vw, 1.65rem)/1.2 var(--font-heading) }
 .detail { margin-top: 0.375rem; font-size: 1.0625rem; line-height: 1.4 }
+.closest { font-size: 0.9375rem; line-height: 1.35 }
 
 footer { display: flex; gap: 0.75rem; align-items: center; justify-content: space-between }
 small, .caveat { color: inherit; font-size: 0.8125rem }

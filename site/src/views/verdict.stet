@@ -1,10 +1,11 @@
 import icons { Icon }
 import ../decisions { Decision }
+import ../notes { Note }
 import ../outcomes { Outcome }
 import ../session
 import ../summary
 
-pub view Verdict(decision: Decision, outcome: Outcome) {
+pub view Verdict(decision: Decision, outcome: Outcome, notes: [Note]) {
   live words = summary.summarize(decision, outcome)
   live color = if outcome.winners is [winner] { some(decision.options[winner].color) } else { none }
 
@@ -24,6 +25,7 @@ pub view Verdict(decision: Decision, outcome: Outcome) {
         </button>
       </footer>
     }
+    if summary.closest_call(decision, notes) is some(call) { <p class="closest">{call}</p> }
     if summary.caveat(decision) is some(caveat) {
       <p class="caveat"><Icon name={icons.triangle_alert}/>{caveat}</p>
     }

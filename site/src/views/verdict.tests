@@ -1,5 +1,8 @@
 import test_tabs { css, open_tab }
-import ../helpers { ranking_on, verdict_on, weights }
+import ../criteria { Criterion }
+import ../examples
+import ../links
+import ../helpers { closest_call_on, ranking_on, verdict_on, weights }
 
 with test_tabs
 
@@ -55,4 +58,17 @@ test "an option that would read like one of two twins gets its color too" {
     "3 Maple Street (blue) (green) 52.0",
     "4 Corner Studio 47.5",
   ]
+}
+
+test "the closest call may leave a tie, or no winner, or there may be none" {
+  area = Criterion { name: "Area", measure: :more_is_better, must_have: 4 }
+  decision = examples.from_table("", [(100, area)], [("A", [9]), ("B", [8]), ("B", [8])])
+  tab = open_tab("/#{links.write(decision)}")
+  expect closest_call_on(tab) == "If Area for A were 7, B (orange) and B (green) would tie."
+  for name in ["B (green)", "B"] { tab.click("Remove {name}") }
+  expect closest_call_on(tab) == "If Area for A were 3, nothing would win."
+  tab.click("Edit Area")
+  tab.click("It's a must-have")
+  tab.click("Save")
+  expect tab.texts(css(".closest")) == ["No one entry within reach would make it lose."]
 }
