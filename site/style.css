@@ -7,6 +7,7 @@
   --font-heading: "Iowan Old Style", Charter, "Palatino Linotype", Georgia, "Liberation Serif", serif;
   --paper: light-dark(#f7f4ee, #151311);
   --on-option: #1f1b16;
+  --room-for-bar: 7rem;
 }
 
 .option-blue { --option: #74aef2 }
@@ -19,12 +20,17 @@
 .option-brown { --option: #bba083 }
 
 html, body { background: var(--paper) }
+
+/* A trial's bar covers neither the focus nor a toast, and no toast covers it. */
+html:has(.trial-bar) { scroll-padding-bottom: var(--room-for-bar) }
+html:has(.trial-bar) .toasts { --toasts-inset: auto 1rem var(--room-for-bar) auto }
+
 h2 { font: 700 1.35rem/1.3 var(--font-heading) }
 
 .page {
   max-width: 78rem;
   margin-inline: auto;
-  padding: 0 clamp(0.75rem, 3vw, 2rem) 3rem;
+  padding: 0 clamp(0.75rem, 3vw, 2rem) var(--room-for-bar);
 }
 
 .panel {

@@ -7,6 +7,7 @@ import ./session
 import ./views/board { Board }
 import ./views/explanation { Explanation }
 import ./views/top_bar { TopBar }
+import ./views/trial_bar { TrialBar, hand_back_focus }
 
 const config = site.Config { base: "./" }
 
@@ -21,6 +22,7 @@ var listener = shortcuts.Listener()
 
 fn hear_key(key: KeyEvent) {
   shortcut = @listener.press(key, commands) else return
+  hand_back_focus()
   match shortcut {
     :undo => session.step_back()
     :redo => session.step_forward()
@@ -48,7 +50,8 @@ view Page() {
         <p class="alert warning">{warning}</p>
       }
       <Question question={session.decision.question}/>
-      <Board key={session.open_id} decision={session.decision}/>
+      <Board key={session.open_id} decision={session.shown}/>
+      <TrialBar/>
     </main>
     <Explanation/>
     <dialog.ConfirmDialog/>

@@ -3,7 +3,7 @@ import ./amounts { Amount }
 import ./criteria { Criterion }
 import ./decisions { Decision }
 import ./examples
-import ./helpers { ranking_on }
+import ./helpers { notes_on, ranking_on }
 import ./links
 
 with test_tabs
@@ -69,7 +69,9 @@ test "going back along a wide table never leaves the focus under the options' na
   tab = open_tab("/#{links.write(largest_decision())}")
   tab.resize(each(900, 1280), 800)
   tab.focus("Distance to the grandparents, route 11 for Maple Street")
-  for _ in 0..16 {
+
+  // Each note is a stop too, but the last column's comes after its field.
+  for _ in 0..16 + notes_on(tab, "blue")[..15].count(note => note != "") {
     tab.press("shift+tab")
     names = tab.bounding_box(css("td:has(.name-cell.option-blue)"))
     expect tab.bounding_box(css(":focus")).x >= names.x + names.width

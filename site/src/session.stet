@@ -1,9 +1,11 @@
 // The decision that's open, and the one way to change it.
 import storage
 import extra/undo
+import ./amounts { Amount }
 import ./decisions { Decision }
 import ./examples
 import ./shelves { Saved, Shelf }
+import ./weights { Percent }
 
 // Something that makes many small changes, which Undo takes back as one.
 pub type Gesture =
@@ -12,10 +14,14 @@ pub type Gesture =
   | entering(option: Size, criterion: Size)
   | asking
 
+// An amount that's being tried for one entry. It's no part of the decision until it's kept.
+pub data Trial { option: Size, criterion: Size, amount: Amount }
+
+pub var trial: Trial? = none
 var history = undo.History<Decision>.new()
 var last_gesture: Gesture? = none
 
-// Where the history leads. Undo is only safe while that's still what's saved.
+// Where the history leads. Undo and a trial are only safe while that's still what's saved.
 var last_saved: Saved? = none
 
 // Earlier releases saved here. It stands in until the first save, and is never written.
@@ -41,10 +47,28 @@ pub live saved = @shelf.value.saved
 pub live is_unreadable = @was_unreadable or @shelf.is_unreadable
 pub live open_id = @shelf.value.find(@chosen_id).id
 pub live decision = @shelf.value.find(@chosen_id).decision
-pub live can_undo = @history.can_undo()
+pub live can_undo = @trial is not none or @history.can_undo()
 pub live can_redo = @history.can_redo()
 
+// This is only for drawing. Edits, saves and links all go by `decision`.
+pub live shown = match @trial {
+  some(tried) => @decision.with_entry(tried.option, tried.criterion, tried.amount)
+  none => @decision
+}
+
 pub fn change(make_change: fn(edit Decision), gesture: Gesture? = none) {
+  put_back()
+  commit(make_change, gesture)
+}
+
+// A trial goes on through a move of a weight, or a change of its lock.
+pub fn move_weight(at: Size, target: Percent, gesture: Gesture? = none) {
+  commit(it => it.move_weight(at, target), gesture)
+}
+
+pub fn toggle_lock(at: Size) { commit(it => it.set_lock(at, not it.weights.all[at].is_locked), none) }
+
+fn commit(make_change: fn(edit Decision), gesture: Gesture?) {
   var changed = copy @decision
   make_change(edit changed)
   if changed == @decision { return }
@@ -55,26 +79,41 @@ pub fn change(make_change: fn(edit Decision), gesture: Gesture? = none) {
 
 pub fn end_gesture() { @last_gesture = none }
 
+pub fn try_out(tried: Trial) {
+  @last_saved = Saved { id: @open_id, decision: @decision }
+  @trial = tried
+}
+
+pub fn put_back() { @trial = none }
+
+pub fn keep() {
+  tried = @trial else return
+  change(it => it.set_entry(tried.option, tried.criterion, tried.amount))
+}
+
 pub fn step_back() {
+  if @trial is not none { return put_back() }
   var restored = copy @decision
   if @history.undo(edit restored) { save(restored) }
   end_gesture()
 }
 
 pub fn step_forward() {
+  put_back()
   var restored = copy @decision
   if @history.redo(edit restored) { save(restored) }
   end_gesture()
 }
 
-fn forget_history() {
+fn start_afresh() {
+  put_back()
   @history.clear()
   end_gesture()
 }
 
 fn hear_other_tab() {
   found = @shelf.value.find(@chosen_id)
-  if @last_saved != found { forget_history() }
+  if @last_saved != found { start_afresh() }
 
   // If this tab's decision was deleted, it stays with the one that took its place.
   @chosen_id = found.id
@@ -88,7 +127,7 @@ fn save(changed: Decision) {
 }
 
 pub fn open(id: Int) {
-  if id != @chosen_id { forget_history() }
+  if id != @chosen_id { start_afresh() }
   @chosen_id = id
   @shelf.change(it => it.last_opened = id)
 }

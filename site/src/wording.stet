@@ -55,6 +55,14 @@ pub fn note(criterion: Criterion, found: Note) -> Text {
   "{effect} {link} {entry(criterion, found.amount)}"
 }
 
+// Says what's being tried in place of one of the decision's entries.
+pub fn trial(decision: Decision, option: Size, at: Size, amount: Amount) -> Text {
+  criterion = decision.criteria[at]
+  real = decision.options[option].entries[at].map(it => entry(criterion, it)) else "a blank"
+  subject = "{criterion.name} for {names(decision, [option])}"
+  "Trying {entry(criterion, amount)} as {subject}, instead of {real}."
+}
+
 // A weight is the worth of going from one end of its scale to the other, so it's shown with them.
 pub fn span(criterion: Criterion, scale: Scale?) -> Text {
   ends = scale else return ""

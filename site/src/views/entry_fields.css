@@ -4,13 +4,14 @@ input { width: 100%; min-width: 0; font-variant-numeric: tabular-nums; text-over
 /* It lies over the line below the field, so that nothing moves when it appears. */
 small {
   position: absolute;
-  inset: auto 0 -0.5rem;
+  inset: 2.25rem 0 auto;
   height: 1.75rem;
   overflow: hidden;
   background: var(--card);
   font-size: 0.6875rem;
   line-height: 0.875rem;
   white-space: normal;
+  pointer-events: none;
 }
 
 .stars { display: flex; align-items: center; height: 2.25rem }

@@ -4,21 +4,36 @@ import page
 import ../amounts { Amount }
 import ../criteria { Criterion, no, yes }
 
-pub view EntryField(criterion: Criterion, entry: Amount?, label: Str, on.enter: Amount?) {
+// `entry` is what's shown. It's the same as `real`, except while an amount is being tried here.
+pub view EntryField(
+  criterion: Criterion,
+  entry: Amount?,
+  real: Amount?,
+  label: Str,
+  on.enter: Amount?,
+) {
+  is_tried = entry != real
+
   match criterion.measure {
-    :rating => <Stars entry={entry} label={label} on.enter={on.enter(value)}/>
-    :yes_or_no => <YesOrNo entry={entry} label={label} on.enter={on.enter(value)}/>
+    :rating => <Stars entry={entry} is_tried={is_tried} label={label} on.enter={on.enter(value)}/>
+    :yes_or_no => <YesOrNo
+      entry={entry}
+      is_tried={is_tried}
+      label={label}
+      on.enter={on.enter(value)}
+    />
     else => <NumberField
       key={criterion.name}
       unit={criterion.unit}
       entry={entry}
+      real={real}
       label={label}
       on.enter={on.enter(value)}
     />
   }
 }
 
-// What's in a number's field while it's being edited, and the entry from before that began.
+// What's in a number's field while it's being edited, and the real entry from before that began.
 data Draft { text: Text, unit: Text, before: Amount? }
 
 fn Draft.is_readable(self) -> Bool {
@@ -40,7 +55,7 @@ fn Draft.complaint(self) -> Str {
 // Each key takes effect at once. If that waited for the focus to leave, the results above would
 // change size in the middle of the next click, and make it miss. Text that can't be read stays to
 // be corrected, and meanwhile the entry is what it was before.
-view NumberField(unit: Str, entry: Amount?, label: Str, on.enter: Amount?) {
+view NumberField(unit: Str, entry: Amount?, real: Amount?, label: Str, on.enter: Amount?) {
   var draft: Draft? = none
   var is_finished = false
   live written = entry.map(amount => amounts.write(amount, unit: unit))
@@ -52,7 +67,7 @@ view NumberField(unit: Str, entry: Amount?, label: Str, on.enter: Amount?) {
   }
 
   fn hear_text(text: Str) {
-    typed = Draft { text, unit, before: if @draft is some(draft) { draft.before } else { entry } }
+    typed = Draft { text, unit, before: if @draft is some(draft) { draft.before } else { real } }
     (@draft, @is_finished) = (typed, false)
     on.enter(typed.entry())
   }
@@ -79,14 +94,15 @@ view NumberField(unit: Str, entry: Amount?, label: Str, on.enter: Amount?) {
   }
 }
 
-fn toggled(entry: Amount?, clicked: Amount) -> Amount? {
-  if entry == clicked { none } else { clicked }
+// What's only being tried hasn't been chosen, so a click on it doesn't clear the entry.
+fn toggled(entry: Amount?, is_tried: Bool, clicked: Amount) -> Amount? {
+  if entry == clicked and not is_tried { none } else { clicked }
 }
 
 fn is_erasing(press: KeyEvent) -> Bool { press.key is "Backspace" | "Delete" }
 
 // The chosen star gets no change event, so these hear clicks, which the arrow keys send too.
-pub view Stars(entry: Amount?, label: Str, on.enter: Amount?) {
+pub view Stars(entry: Amount?, label: Str, is_tried: Bool = false, on.enter: Amount?) {
   var group = page.uuid()
 
   <div
@@ -103,7 +119,7 @@ pub view Stars(entry: Amount?, label: Str, on.enter: Amount?) {
           name="stars-{@group}"
           aria-label="{label}: {count.with_noun("star", "stars")}"
           checked={entry == amount}
-          on.click={on.enter(toggled(entry, amount))}
+          on.click={on.enter(toggled(entry, is_tried, amount))}
         />
         <Icon name={icons.star}/>
       </label>
@@ -111,7 +127,7 @@ pub view Stars(entry: Amount?, label: Str, on.enter: Amount?) {
   </div>
 }
 
-view YesOrNo(entry: Amount?, label: Str, on.enter: Amount?) {
+view YesOrNo(entry: Amount?, label: Str, is_tried: Bool, on.enter: Amount?) {
   <div
     class="segmented"
     role="group"
@@ -123,7 +139,7 @@ view YesOrNo(entry: Amount?, label: Str, on.enter: Amount?) {
         class="small"
         aria-label="{label}: {word}"
         aria-pressed={entry == amount}
-        on.click={on.enter(toggled(entry, amount))}
+        on.click={on.enter(toggled(entry, is_tried, amount))}
       >
         {word}
       </button>

@@ -1,11 +1,21 @@
 /* It takes the same room whatever it says, so that no row or column changes size. */
-.entry-note {
-  contain: size;
-  height: 1.75rem;
+.entry-note { contain: size; display: flex; height: 1.75rem }
+
+button {
+  display: flex;
+  align-items: start;
+  width: auto;
+  min-height: 0;
+  padding: 0;
   color: var(--muted-foreground);
   font-size: 0.75rem;
   line-height: 0.875rem;
+  text-align: start;
 }
+
+button:enabled { text-decoration: underline dotted; text-underline-offset: 2px }
+button:enabled:hover { color: var(--foreground); text-decoration-style: solid }
+button:disabled { opacity: 1 }
 
 span {
   display: -webkit-box;
@@ -15,3 +25,6 @@ span {
   -webkit-box-orient: vertical;
   -webkit-line-clamp: 2;
 }
+
+/* This makes way for a complaint about what was typed, and leaves the button where it is. */
+:global(.entry-cell:has(small)) span { translate: 0 0.5rem }

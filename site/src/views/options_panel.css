@@ -23,6 +23,24 @@ th { background: var(--card) }
   min-width: 7.75rem;
 }
 
+.tried {
+  border-radius: 0.25rem;
+  background: color-mix(in srgb, var(--option) 22%, transparent);
+  outline: 2px dashed var(--foreground);
+  outline-offset: 2px;
+}
+
+.tried > strong {
+  position: absolute;
+  inset: -0.625rem 0.25rem auto auto;
+  padding-inline: 0.375rem;
+  border-radius: 0.25rem;
+  background: var(--foreground);
+  color: var(--card);
+  font-size: 0.6875rem;
+  line-height: 0.875rem;
+}
+
 .standing { display: flex; gap: 0.375rem; align-items: center; height: 1.25rem; font-size: 0.75rem }
 .meter { flex: 1; height: 4px; overflow: hidden; border-radius: 2px; background: var(--secondary) }
 .meter span { display: block; height: 100%; background: var(--option); transition: width 0.2s }

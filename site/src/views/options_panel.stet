@@ -12,7 +12,7 @@ import ../scorecards { Scorecard }
 import ../session
 import ./criterion_dialog { AddCriterion, open_criterion }
 import ./entry_fields { EntryField }
-import ./entry_note { EntryNote }
+import ./entry_note { EntryNote, note_id }
 
 pub data Row { at: Size, id: Text }
 pub Row is fields.Fields
@@ -130,6 +130,8 @@ view EntryCell(
 ) {
   live option = decision.options[row]
   live criterion = decision.criteria[column]
+  live is_tried = session.trial is some(tried) and tried.option == row and tried.criterion == column
+  live real = if @is_tried { session.decision.options[row].entries[column] } else { @option.entries[column] }
 
   // Clearing stars or an answer is a step of its own, so that Undo brings back what was cleared.
   fn enter(entry: Amount?) {
@@ -138,10 +140,12 @@ view EntryCell(
     session.change(it => it.set_entry(row, column, entry), gesture: gesture)
   }
 
-  <div class="entry-cell option-{@option.color.name}">
+  <div class="entry-cell option-{@option.color.name}" class.tried={@is_tried}>
+    if @is_tried { <strong>"Trying"</strong> }
     <EntryField
       criterion={@criterion}
       entry={@option.entries[column]}
+      real={@real}
       label="{@criterion.name} for {label}"
       on.enter={enter(value)}
     />
@@ -154,6 +158,6 @@ view EntryCell(
         <span class="danger">"Fails the must-have"</span>
       }
     </div>
-    <EntryNote criterion={@criterion} note={note}/>
+    <EntryNote id={note_id(row, column)} criterion={@criterion} note={note} label="{@criterion.name} for {label}"/>
   </div>
 }

@@ -50,7 +50,7 @@ pub view Slider(decision: Decision, outcome: Outcome, at: Size) {
       disabled={not @can_move}
       value={@percent}
       on.pointerdown={session.end_gesture()}
-      on.input={session.change(it => it.move_weight(at, value), gesture: :sliding(at))}
+      on.input={session.move_weight(at, value, gesture: :sliding(at))}
     />
     <div class="needle" style.left="{across(@percent)}%"></div>
     for position in tipping.tips_on_each_side(outcome.tracks[at], @percent, outcome.winners) {

@@ -19,7 +19,7 @@ pub view Verdict(decision: Decision, outcome: Outcome, notes: [Note]) {
         <small>{summary.deny(decision, "smaller change to one weight overturns the result")}</small>
         <button
           class="small"
-          on.click={session.change(it => it.move_weight(tip.criterion, tip.to))}
+          on.click={session.move_weight(tip.criterion, tip.to)}
         >
           "Try it"
         </button>

@@ -50,7 +50,7 @@ view Heading(decision: Decision, at: Size, scale: Scale?) {
       aria-label="Lock {@criterion.name}"
       aria-pressed={@weight.is_locked}
       data-tip={if @weight.is_locked { "Unlock this weight" } else { "Lock this weight" }}
-      on.click={session.change(it => it.set_lock(at, not it.weights.all[at].is_locked))}
+      on.click={session.toggle_lock(at)}
     >
       <Icon name={if @weight.is_locked { icons.lock } else { icons.lock_open }}/>
     </button>
@@ -83,7 +83,7 @@ view WeightField(decision: Decision, at: Size) {
     if @typed is none { @before_typing = @percent }
     @typed = text
     target = (text.trim().to_int() else @before_typing).clamp(0, 100)
-    session.change(it => it.move_weight(at, target), gesture: :sliding(at))
+    session.move_weight(at, target, gesture: :sliding(at))
     @after_typing = session.decision.weights.all[at].percent
   }
 

@@ -1,0 +1,36 @@
+// The bar that stays in view during a trial.
+import page
+import ../session
+import ../wording
+import ./entry_note { note_id }
+
+// Takes the keyboard back to the tried entry. For a pointer, that would only scroll the page.
+pub fn hand_back_focus() {
+  tried = session.trial else return
+  if page.exists(".trial-bar:focus-visible, .trial-bar :focus-visible") {
+    Window.focus(note_id(tried.option, tried.criterion))
+  }
+}
+
+fn end(is_kept: Bool) {
+  hand_back_focus()
+  if is_kept { session.keep() } else { session.put_back() }
+}
+
+// It takes the focus from the note that was pressed, which can't be pressed any more.
+pub view TrialBar() {
+  tried = session.trial else return
+
+  <section class="trial-bar" aria-labelledby="trial-text" tabindex="-1" autofocus>
+    <p id="trial-text">
+      {wording.trial(session.decision, tried.option, tried.criterion, tried.amount)}
+    </p>
+    <div class="row">
+      // The bar may appear under the pointer, in the middle of a double click on a note.
+      <button class="primary" on.click={if event.click_count < 2 { end(is_kept: true) }}>
+        "Keep"
+      </button>
+      <button on.click={end(is_kept: false)}>"Put back"</button>
+    </div>
+  </section>
+}

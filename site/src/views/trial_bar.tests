@@ -1,0 +1,197 @@
+import test_tabs { BrowserTab, css, open_tab }
+import ../helpers { choose, enter, notes_on, ranking_on, verdict_on, weights }
+
+with test_tabs
+
+const trying_rent = "Trying $2,160 as Rent for Harbor Loft, instead of $2,450."
+const rent = "Rent for Harbor Loft"
+
+fn bar_on(tab: BrowserTab) -> Text { tab.texts(css(".trial-bar p")).join("") }
+
+fn with_rent_tried() -> BrowserTab {
+  tab = open_tab("/")
+  tab.click("Wins at $2,160")
+  tab
+}
+
+fn studio_stars(tab: BrowserTab) -> Int { tab.count(css(".option-pink .stars .lit")) }
+
+test "a trial shows everywhere on the page, and a weight that's set meanwhile is real" {
+  tab = with_rent_tried()
+  expect bar_on(tab) == trying_rent and verdict_on(tab)[0] == "Harbor Loft wins by a hair"
+  expect tab.texts(css(".span"))[0] == "$2,160 → $1,450"
+  expect tab.value(css(".tried input")) == "$2,160"
+    and notes_on(tab, "orange")[0] == "Loses at $2,161"
+  expect tab.count(css(".entry-note button:enabled")) == 0
+
+  enter(tab, "Rent weight", "22")
+  tab.click("Share")
+  link = "/#{tab.value("Link").cut('#').1 else panic("a link has a fragment")}"
+  tab.click("Close")
+  for other in [open_tab("/"), open_tab(link, browser: "a friend's"), open_tab(link)] {
+    expect other.value("Rent weight") == "22" and other.value(rent) == "$2,450"
+    expect bar_on(other) == "" and bar_on(tab) == trying_rent
+  }
+
+  tab.click("Put back")
+  expect tab.value(rent) == "$2,450" and weights(tab) == [22, 28, 28, 22, 0]
+  expect verdict_on(tab)[0] == "Harbor Loft wins by 0.1 points" and tab.count(css(".tried")) == 0
+  tab.click("Undo")
+  expect weights(tab) == [30, 25, 25, 20, 0] and tab.value(rent) == "$2,450"
+  expect tab.is_disabled("Undo")
+}
+
+test "Undo and a reload end a trial, and Keep makes it an edit" {
+  tab = open_tab("/")
+  tab.click("Wins at 5 stars")
+  expect verdict_on(tab)[0] == "Corner Studio wins by 2.0 points" and studio_stars(tab) == 5
+  tab.press("ctrl+z")
+  expect studio_stars(tab) == 2 and bar_on(tab) == ""
+  expect tab.is_disabled("Undo") and tab.is_disabled("Redo")
+  tab.click("Wins at 5 stars")
+  tab.reload()
+  expect studio_stars(tab) == 2 and bar_on(tab) == ""
+  tab.click("Wins at 5 stars")
+  tab.click("Keep")
+  expect studio_stars(tab) == 5 and bar_on(tab) == ""
+  tab.click("Undo")
+  expect studio_stars(tab) == 2
+  tab.click("Redo")
+  expect studio_stars(tab) == 5
+  tab.reload()
+  expect studio_stars(tab) == 5
+}
+
+test "typing another entry puts the trial back first" {
+  tab = open_tab("/")
+  tab.click("Wins if yes")
+  expect verdict_on(tab)[0] == "Sky Tower wins by 13.8 points"
+  expect bar_on(tab) == "Trying yes as Cats allowed for Sky Tower, instead of no."
+  enter(tab, "Commute for Maple Street", "26.5")
+  expect bar_on(tab) == "" and tab.is_visible("Sky Tower is ruled out")
+  expect tab.value("Commute for Maple Street") == "26.5 min"
+  expect verdict_on(tab)[0] == "Maple Street wins by 5.2 points"
+}
+
+test "a blank can be tried, and keeping it is a step apart from clearing it" {
+  tab = open_tab("/")
+  enter(tab, rent, "")
+  tab.click(css("td:nth-child(2) .option-orange .entry-note button"))
+  expect bar_on(tab) == "Trying $2,160 as Rent for Harbor Loft, instead of a blank."
+  tab.click("Keep")
+  tab.click("Undo")
+  expect tab.value(rent) == ""
+}
+
+test "a trial outlasts each way of changing a weight or a lock" {
+  tab = with_rent_tried()
+  tab.type("Space slider", "40")
+  tab.click("Try it")
+  tab.click("Lock Commute")
+  expect bar_on(tab) == trying_rent
+  changed = weights(tab)
+  tab.click("Undo")
+  expect bar_on(tab) == "" and weights(tab) == changed and tab.is_disabled("Commute slider")
+  tab.reload()
+  expect weights(tab) == changed and tab.value(rent) == "$2,450"
+}
+
+test "a trial that's put back leaves Redo as it was, and Redo puts one back" {
+  tab = open_tab("/")
+  tab.click("Lock Rent")
+  tab.click("Undo")
+  tab.click("Wins at $2,160")
+  tab.click("Put back")
+  tab.click("Wins at $2,160")
+  tab.click("Redo")
+  expect bar_on(tab) == "" and tab.is_disabled("Rent slider") and tab.value(rent) == "$2,450"
+}
+
+test "any other edit puts a trial back, even one that changes nothing" {
+  set_time_limit(120s)
+  tab = with_rent_tried()
+  for control in each<List<Text>>(
+    ["Add an option"],
+    ["Remove Maple Street"],
+    ["Edit Space", "Save"],
+    ["Edit Space", "Remove"],
+    ["Daylight for Harbor Loft: 1 star"],
+    ["New decision", "My decisions", "Which apartment should we take?"],
+    ["My decisions", "Delete this decision", "Delete", "My decisions", "Example: apartments"],
+  ) {
+    tab.click(control)
+  }
+
+  expect bar_on(tab) == "" and tab.value(rent) == "$2,450"
+}
+
+test "another tab ends a trial by changing this decision, and in no other way" {
+  set_time_limit(120s)
+  (tab, other) = (open_tab("/"), open_tab("/"))
+  tab.click("Wins if yes")
+  for control in ["My decisions", "Example: job offers", "Try it"] { other.click(control) }
+  choose(other, "Which apartment should we take?")
+  expect bar_on(tab) != "" and other.is_visible("Sky Tower is ruled out")
+  for control in each<List<Text>>(
+    ["Lock Rent"],
+    ["Remove Sky Tower"],
+    ["Edit Cats allowed", "Remove"],
+    ["My decisions", "Delete this decision", "Delete"],
+  ) {
+    other.click(control)
+  }
+
+  expect bar_on(tab) == "" and ranking_on(tab) == ranking_on(other)
+}
+
+test "a mistake or Escape in the tried field goes back to the real entry" {
+  tab = with_rent_tried()
+  if each(true, false) {
+    enter(tab, rent, "lots")
+    expect tab.is_visible("Not a number. Still $2,450.")
+  } else {
+    tab.type(rent, "2000")
+    tab.press("escape")
+  }
+
+  expect bar_on(tab) == ""
+  tab.reload()
+  expect tab.value(rent) == "$2,450"
+}
+
+test "a click on the tried stars sets that many, and never clears the real ones" {
+  tab = open_tab("/")
+  tab.click("Wins at 5 stars")
+  star = "Daylight for Corner Studio: {each(2, 3, 5)} stars"
+  tab.click(star)
+  expect bar_on(tab) == "" and tab.is_checked(star)
+}
+
+test "the keyboard goes from a note to the bar, and then back to that entry" {
+  tab = open_tab("/")
+  tab.press_in(rent, "tab")
+  tab.press(each("enter", "space"))
+  expect bar_on(tab) == trying_rent
+  (keys, note) = each<(List<Text>, Text)>(
+    (["tab", "enter"], "Loses at $2,161"),
+    (["tab", "tab", "enter"], "Wins at $2,160"),
+    (["ctrl+z"], "Wins at $2,160"),
+  )
+
+  for key in keys { tab.press(key) }
+  expect bar_on(tab) == "" and tab.is_focused(note)
+}
+
+test "the bar stays in view, and putting back by pointer doesn't scroll the page" {
+  set_time_limit(120s)
+  tab = open_tab("/")
+  width = each(320, 1280)
+  tab.resize(width, 700)
+  tab.click("Wins at $2,160")
+  tab.click("Lock Rent")
+  (bar, lock) = (tab.bounding_box(css(".trial-bar")), tab.bounding_box("Lock Rent"))
+  expect 0.0 < bar.x and bar.x + bar.width < F64(width)
+  expect 500.0 < bar.y and bar.y + bar.height < 700.0
+  tab.click("Put back")
+  expect 0.0 <= tab.bounding_box("Lock Rent").y < 700.0 and 0.0 <= lock.y < 700.0
+}
