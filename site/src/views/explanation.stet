@@ -17,6 +17,14 @@ pub view Explanation() {
       </p>
     </div>
     <div>
+      <h2>"What would it take?"</h2>
+      <p>
+        "A note under an entry is the nearest amount at which its option would win, or the winner "
+        "would lose, if nothing else changed. It looks as far as twice the largest number that "
+        "counts there. Press one to try it out. That isn't saved unless you keep it."
+      </p>
+    </div>
+    <div>
       <h2>"It stays with you"</h2>
       <p>
         "Your decisions are saved in this browser, and aren't sent anywhere. To get a second opinion, "
