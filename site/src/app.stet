@@ -6,6 +6,7 @@ import widgets/tooltips
 import ./session
 import ./views/board { Board }
 import ./views/explanation { Explanation }
+import ./views/steady
 import ./views/top_bar { TopBar }
 import ./views/trial_bar { TrialBar, hand_back_focus }
 
@@ -23,6 +24,7 @@ var listener = shortcuts.Listener()
 fn hear_key(key: KeyEvent) {
   shortcut = @listener.press(key, commands) else return
   hand_back_focus()
+  steady.hold(".panel:focus-within")
   match shortcut {
     :undo => session.step_back()
     :redo => session.step_forward()
@@ -42,7 +44,13 @@ fn unread_warning(is_unreadable: Bool, refused_count: Size) -> Text? {
 }
 
 view Page() {
-  <div class="page" on.keydown={hear_key(event)} on.focusout={session.end_gesture()}>
+  <div
+    class="page"
+    style.margin-top="{steady.top_margin}px"
+    style.margin-bottom="{steady.bottom_margin}px"
+    on.keydown={hear_key(event)}
+    on.focusout={session.end_gesture()}
+  >
     <title>"{session.decision.title()} · Tipping Point"</title>
     <TopBar/>
     <main>

@@ -8,6 +8,6 @@
 @media (width < 56rem) {
   .results { display: contents }
 
-  /* This leaves room for longer wording, so that the sliders don't shift under a finger. */
-  .results > :global(.verdict) { order: -1; min-height: 11.5rem }
+  /* This leaves room for longer wording, so that the page seldom has to move under a slider. */
+  .results > :global(.verdict) { order: -1; min-height: 14.5rem }
 }

@@ -4,10 +4,12 @@ import ../criteria { Criterion }
 import ../notes { Note }
 import ../session { Trial }
 import ../wording
+import ./steady
 
 pub fn note_id(option: Size, criterion: Size) -> HtmlName { "note-{option}-{criterion}" }
 
 fn try_out(note: Note) {
+  steady.hold(".options")
   session.try_out(Trial { option: note.option, criterion: note.criterion, amount: note.amount })
 }
 

@@ -13,6 +13,7 @@ import ../session
 import ./criterion_dialog { AddCriterion, open_criterion }
 import ./entry_fields { EntryField }
 import ./entry_note { EntryNote, note_id }
+import ./steady
 
 pub data Row { at: Size, id: Text }
 pub Row is fields.Fields
@@ -107,7 +108,10 @@ view NameCell(option: Option, label: Str, at: Size) {
       maxlength="40"
       placeholder={label}
       value={option.name}
-      on.input={session.change(it => it.rename_option(at, value), gesture: :naming(at))}
+      on.input={
+        steady.hold(".options")
+        session.change(it => it.rename_option(at, value), gesture: :naming(at))
+      }
     />
     <button
       class="ghost icon small"
@@ -137,6 +141,7 @@ view EntryCell(
   fn enter(entry: Amount?) {
     is_own_step = entry is none and not @criterion.measure.is_number()
     gesture: session.Gesture? = if is_own_step { none } else { :entering(row, column) }
+    steady.hold(".options")
     session.change(it => it.set_entry(row, column, entry), gesture: gesture)
   }
 

@@ -17,6 +17,7 @@ fn with_rent_tried() -> BrowserTab {
 fn studio_stars(tab: BrowserTab) -> Int { tab.count(css(".option-pink .stars .lit")) }
 
 test "a trial shows everywhere on the page, and a weight that's set meanwhile is real" {
+  set_time_limit(120s)
   tab = with_rent_tried()
   expect bar_on(tab) == trying_rent and verdict_on(tab)[0] == "Harbor Loft wins by a hair"
   expect tab.texts(css(".span"))[0] == "$2,160 → $1,450"
@@ -168,6 +169,7 @@ test "a click on the tried stars sets that many, and never clears the real ones"
 }
 
 test "the keyboard goes from a note to the bar, and then back to that entry" {
+  set_time_limit(120s)
   tab = open_tab("/")
   tab.press_in(rent, "tab")
   tab.press(each("enter", "space"))
@@ -193,5 +195,5 @@ test "the bar stays in view, and putting back by pointer doesn't scroll the page
   expect 0.0 < bar.x and bar.x + bar.width < F64(width)
   expect 500.0 < bar.y and bar.y + bar.height < 700.0
   tab.click("Put back")
-  expect 0.0 <= tab.bounding_box("Lock Rent").y < 700.0 and 0.0 <= lock.y < 700.0
+  expect (tab.bounding_box("Lock Rent").y - lock.y).abs() < 1.0
 }

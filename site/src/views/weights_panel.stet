@@ -7,9 +7,10 @@ import ../session
 import ../wording
 import ./criterion_dialog { AddCriterion, open_criterion }
 import ./slider { Slider }
+import ./steady
 
 pub view WeightsPanel(decision: Decision, outcome: Outcome) {
-  <section class="panel weights">
+  <section class="panel weights" on.input={steady.hold(".weights")}>
     <header>
       <hgroup>
         <h2>"How much does each thing matter?"</h2>
@@ -50,7 +51,10 @@ view Heading(decision: Decision, at: Size, scale: Scale?) {
       aria-label="Lock {@criterion.name}"
       aria-pressed={@weight.is_locked}
       data-tip={if @weight.is_locked { "Unlock this weight" } else { "Lock this weight" }}
-      on.click={session.toggle_lock(at)}
+      on.click={
+        steady.hold(".weights")
+        session.toggle_lock(at)
+      }
     >
       <Icon name={if @weight.is_locked { icons.lock } else { icons.lock_open }}/>
     </button>
