@@ -22,8 +22,8 @@
 html, body { background: var(--paper) }
 
 /* A trial's bar covers neither the focus nor a toast, and no toast covers it. */
-html:has(.trial-bar) { scroll-padding-bottom: var(--room-for-bar) }
-html:has(.trial-bar) .toasts { --toasts-inset: auto 1rem var(--room-for-bar) auto }
+.trying :is(input, button, select) { scroll-margin-bottom: var(--room-for-bar) }
+.trying .toasts { --toasts-inset: auto 1rem var(--room-for-bar) auto }
 
 h2 { font: 700 1.35rem/1.3 var(--font-heading) }
 

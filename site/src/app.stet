@@ -46,6 +46,7 @@ fn unread_warning(is_unreadable: Bool, refused_count: Size) -> Text? {
 view Page() {
   <div
     class="page"
+    class.trying={session.trial is not none}
     style.margin-top="{steady.top_margin}px"
     style.margin-bottom="{steady.bottom_margin}px"
     on.keydown={hear_key(event)}

@@ -1,10 +1,12 @@
 /* It takes the same room whatever it says, so that no row or column changes size. */
-.entry-note { contain: size; display: flex; height: 1.75rem }
+.entry-note { contain: size layout; height: 1.75rem }
 
 button {
   display: flex;
   align-items: start;
   width: auto;
+  max-width: 100%;
+  height: 100%;
   min-height: 0;
   padding: 0;
   color: var(--muted-foreground);
@@ -27,4 +29,4 @@ span {
 }
 
 /* This makes way for a complaint about what was typed, and leaves the button where it is. */
-:global(.entry-cell:has(small)) span { translate: 0 0.5rem }
+:global(small) ~ .entry-note span { translate: 0 0.5rem }
