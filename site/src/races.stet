@@ -1,5 +1,5 @@
-// How an option would fare if one of its entries were retyped. That changes only one column's scale,
-// so the rest of each score is added up just once.
+// How an option would fare if one of its entries were retyped. That changes only one column's
+// scale, so the rest of each score is added up just once.
 import ./amounts { Amount }
 import ./criteria { Criterion, Scale }
 import ./decisions { Decision }

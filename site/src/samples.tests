@@ -10,8 +10,8 @@ import ./weights { Percent }
 pub type CriterionCount = Int where 1 <= it <= 16
 pub type OptionCount = Int where 0 <= it <= 8
 
-// It has some weights locked, and may be partway through a slide. If it `is_coarse`, each number has
-// so few steps within reach that a test can try them all.
+// It has some weights locked, and may be partway through a slide. If it `is_coarse`, each number
+// has so few steps within reach that a test can try them all.
 pub fn decision(
   criteria: CriterionCount,
   options: OptionCount,

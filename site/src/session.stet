@@ -66,7 +66,9 @@ pub fn move_weight(at: Size, target: Percent, gesture: Gesture? = none) {
   commit(it => it.move_weight(at, target), gesture)
 }
 
-pub fn toggle_lock(at: Size) { commit(it => it.set_lock(at, not it.weights.all[at].is_locked), none) }
+pub fn toggle_lock(at: Size) {
+  commit(it => it.set_lock(at, not it.weights.all[at].is_locked), none)
+}
 
 fn commit(make_change: fn(edit Decision), gesture: Gesture?) {
   var changed = copy @decision

@@ -61,7 +61,12 @@ pub fn closest_call(decision: Decision, all_notes: [Note]) -> Text? {
 }
 
 // Names the closest of one option's entries, or says that it has none.
-pub fn own_closest_call(decision: Decision, outcome: Outcome, all_notes: [Note], option: Size) -> Text? {
+pub fn own_closest_call(
+  decision: Decision,
+  outcome: Outcome,
+  all_notes: [Note],
+  option: Size,
+) -> Text? {
   if not decision.has_entries() { return none }
   verb = if outcome.winners == [option] { "lose" } else { "win" }
   note = notes.closest(all_notes.filter(it => it.option == option))

@@ -17,7 +17,9 @@ pub view Board(decision: Decision) {
   var is_table_first = not decision.has_entries()
 
   <div class="board">
-    if @is_table_first { <OptionsPanel decision={decision} outcome={@outcome} notes={@all_notes}/> }
+    if @is_table_first {
+      <OptionsPanel decision={decision} outcome={@outcome} notes={@all_notes}/>
+    }
     <div class="weighing">
       <WeightsPanel decision={decision} outcome={@outcome}/>
       <div class="results">
@@ -30,7 +32,9 @@ pub view Board(decision: Decision) {
         </section>
       </div>
     </div>
-    if not @is_table_first { <OptionsPanel decision={decision} outcome={@outcome} notes={@all_notes}/> }
+    if not @is_table_first {
+      <OptionsPanel decision={decision} outcome={@outcome} notes={@all_notes}/>
+    }
   </div>
   <CriterionDialog decision={decision}/>
 }

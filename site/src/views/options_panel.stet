@@ -135,7 +135,11 @@ view EntryCell(
   live option = decision.options[row]
   live criterion = decision.criteria[column]
   live is_tried = session.trial is some(tried) and tried.option == row and tried.criterion == column
-  live real = if @is_tried { session.decision.options[row].entries[column] } else { @option.entries[column] }
+  live real = if @is_tried {
+    session.decision.options[row].entries[column]
+  } else {
+    @option.entries[column]
+  }
 
   // Clearing stars or an answer is a step of its own, so that Undo brings back what was cleared.
   fn enter(entry: Amount?) {
@@ -163,6 +167,11 @@ view EntryCell(
         <span class="danger">"Fails the must-have"</span>
       }
     </div>
-    <EntryNote id={note_id(row, column)} criterion={@criterion} note={note} label="{@criterion.name} for {label}"/>
+    <EntryNote
+      id={note_id(row, column)}
+      criterion={@criterion}
+      note={note}
+      label="{@criterion.name} for {label}"
+    />
   </div>
 }

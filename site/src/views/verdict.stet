@@ -17,10 +17,7 @@ pub view Verdict(decision: Decision, outcome: Outcome, notes: [Note]) {
     if outcome.tip is some(tip) {
       <footer>
         <small>{summary.deny(decision, "smaller change to one weight overturns the result")}</small>
-        <button
-          class="small"
-          on.click={session.move_weight(tip.criterion, tip.to)}
-        >
+        <button class="small" on.click={session.move_weight(tip.criterion, tip.to)}>
           "Try it"
         </button>
       </footer>
