@@ -183,6 +183,16 @@ pub fn Decision.set_entry(edit self, option: Size, criterion: Size, entry: Amoun
 pub fn Decision.with_entry(self, option: Size, criterion: Size, entry: Amount?) -> Decision {
   require option < @options.size and criterion < @criteria.size
   require @criteria[criterion].measure.allows(entry)
+  claim result.criteria == @criteria and result.weights == @weights
+  claim result.options.size == @options.size
+  claim every row, was in @options {
+    every column, entered in was.entries {
+      result.options[row].entries[column]
+        == if row == option and column == criterion { entry } else { entered }
+    }
+  }
+
+  claim never panics
 
   var retyped = copy self
   retyped.set_entry(option, criterion, entry)

@@ -19,6 +19,10 @@ pub fn Reach.has(self, amount: Amount) -> Bool {
 // The step that's halfway between two others. Returns none if they have none between them.
 pub fn Reach.between(self, one: Amount, other: Amount) -> Amount? {
   require @has(one) and @has(other)
+  claim match result {
+    some(middle) => @has(middle) and min(one, other) < middle < max(one, other)
+    none => (one.units - other.units).abs() <= @step
+  }
 
   (low, high) = (min(one, other).units / @step, max(one, other).units / @step)
   middle = Int((i128(low) + high) / 2)
@@ -28,6 +32,7 @@ pub fn Reach.between(self, one: Amount, other: Amount) -> Amount? {
 // Returns none if nothing is known to go by.
 pub fn of_entry(decision: Decision, option: Size, at: Size) -> Reach? {
   require option < decision.options.size and at < decision.criteria.size
+  claim is_true_reach(result, decision, option, at)
 
   match decision.criteria[at].measure {
     :rating => Reach { low: stars(1), high: stars(5), step: 1000, size: stars(5).units }
@@ -36,20 +41,57 @@ pub fn of_entry(decision: Decision, option: Size, at: Size) -> Reach? {
   }
 }
 
+pub spec fn is_true_reach(found: Reach?, decision: Decision, option: Size, at: Size) -> Bool {
+  require option < decision.options.size and at < decision.criteria.size
+
+  match decision.criteria[at].measure {
+    :rating => found == some(Reach { low: 1, high: 5, step: 1000, size: 5000 })
+    :yes_or_no => found == some(Reach { low: 0, high: 1, step: 1000, size: 1000 })
+    else => is_around(found, known_amounts(decision, option, at))
+  }
+}
+
+// The size is the largest known amount, ignoring signs, and the step is the coarsest that they're
+// all on. It goes from zero to twice the size, and as far below zero if one of them is negative.
+spec fn is_around(found: Reach?, known: [Amount]) -> Bool {
+  reach = found else return known.is_empty()
+  bottom = if any amount in known { amount < 0 } { -2 * reach.size } else { 0 }
+  (every amount in known { amount.units.abs() <= reach.size and reach.has(amount) })
+    and (any amount in known { amount.units.abs() == reach.size })
+    and (reach.step == 1000 or any amount in known { amount.units % (10 * reach.step) != 0 })
+    and every amount: Amount {
+      reach.has(amount)
+        == (bottom <= amount.units <= 2 * reach.size and amount.units % reach.step == 0)
+    }
+}
+
 // Another option that's ruled out has no say here, just as it has none in the scales.
 fn known_amounts(decision: Decision, option: Size, at: Size) -> List<Amount> {
-  criterion = decision.criteria[at]
-  var known = copy criterion.stretch_to
-  if criterion.must_have is some(limit) { known.push(limit) }
-  for row, other in decision.options {
-    amount = other.entries[at] else continue
-    if row == option or meets_must_haves(decision.criteria, other) { known.push(amount) }
-  }
+  require option < decision.options.size and at < decision.criteria.size
+  claim every amount: Amount { result.has(amount) == is_known(decision, option, at, amount) }
 
+  criterion = decision.criteria[at]
+  running = decision.options.filter(other => meets_must_haves(decision.criteria, other))
+  var known = criterion.stretch_to + running.filter_map(other => other.entries[at])
+  if criterion.must_have is some(limit) { known.push(limit) }
+  if decision.options[option].entries[at] is some(own) { known.push(own) }
   known
 }
 
+spec fn is_known(decision: Decision, option: Size, at: Size, amount: Amount) -> Bool {
+  require option < decision.options.size and at < decision.criteria.size
+
+  decision.options[option].entries[at] == amount
+    or decision.criteria[at].must_have == amount
+    or decision.criteria[at].stretch_to.has(amount)
+    or any other in decision.options {
+      meets_must_haves(decision.criteria, other) and other.entries[at] == amount
+    }
+}
+
 fn around(known: [Amount]) -> Reach? {
+  claim is_around(result, known)
+
   (least, most) = (try known.min(), try known.max())
   size = max(i128(least.units).abs(), i128(most.units).abs())
   step = coarsest_step(known)
