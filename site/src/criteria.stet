@@ -131,3 +131,15 @@ pub proof fn worse_never_scores_more(scale: Scale, better: Amount?, worse: Amoun
   require scale.measure.is_no_worse(better, worse)
   claim scale.points_due(worse) <= scale.points_due(better)
 }
+
+// An entry that's on both scales gets no more points from the one whose ends are better.
+pub proof fn higher_ends_give_no_more(before: Scale, after: Scale, entry: Amount?) {
+  require before.measure == after.measure
+  require before.measure.is_no_worse(after.low, before.low)
+  require before.measure.is_no_worse(after.high, before.high)
+  require if entry is some(amount) {
+    before.low <= amount <= before.high and after.low <= amount <= after.high
+  }
+
+  claim after.points_due(entry) <= before.points_due(entry)
+}

@@ -4,7 +4,7 @@ import ./decisions { Decision }
 import ./races { Fate, Race }
 import ./ranking
 import ./reaches { Reach }
-import ./scorecards { Scorecard }
+import ./scorecards { Scorecard, are_true_cards }
 
 // With this amount for that entry, the option would lose if it's the sole winner, and otherwise
 // would win alone. The change to the entry and its size are in thousandths.
@@ -15,10 +15,6 @@ pub data Note {
   fate: Fate,
   change: i128,
   size: i128,
-}
-
-pub fn winners_of(decision: Decision) -> List<Size> {
-  ranking.winners(scorecards.fill_in(decision), decision.weights.all)
 }
 
 // They're in the table's order, row by row.
@@ -38,6 +34,9 @@ pub fn work_out(decision: Decision) -> List<Note> {
 }
 
 fn note_for(decision: Decision, cards: [Scorecard], option: Size, at: Size, fate: Fate) -> Note? {
+  require option < decision.options.size and at < decision.criteria.size
+  proved require are_true_cards(cards, decision)
+
   entry = decision.options[option].entries[at]
   if fate == :loses and entry is none { return none }
   race = try races.of_entry(decision, cards, option, at)

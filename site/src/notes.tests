@@ -91,7 +91,7 @@ test "a winner's blank has no note, and another's has the worst amount that woul
   decision.set_entry(0, 1, none)
   decision.move_weight(1, 0)
   decision.set_entry(2, 2, none)
-  expect winners_of(decision) == [0] and amount_for(work_out(decision), 0, 1) is none
+  expect notes_model.winners(decision) == [0] and amount_for(work_out(decision), 0, 1) is none
   expect amount_for(work_out(one_column(area, [10, none])), 1, 0) == some(11)
 }
 

@@ -168,3 +168,57 @@ pub spec fn is_fair_result(cards: [Scorecard], won: [Size]) -> Bool {
     }
   }) and (won.size > 0 or every card in cards { not card.is_eligible })
 }
+
+// They're the options in the running that nothing beats, in the order that they were listed.
+pub spec fn are_winners(won: [Size], cards: [Scorecard], weights: [Weight]) -> Bool {
+  (every card in cards { card.points.size == weights.size })
+    and (every winner in won { winner < cards.size })
+    and (every i in 1..won.size { won[i - 1] < won[i] })
+    and every option, card in cards {
+      won.has(option) == (card.is_eligible and is_unbeaten(card, cards, weights))
+    }
+}
+
+// A sole winner is just one that beats each of the others in the running.
+pub proof fn sole_winner_beats_all(
+  won: [Size],
+  cards: [Scorecard],
+  weights: [Weight],
+  option: Size,
+) {
+  require are_winners(won, cards, weights) and option < cards.size and cards[option].is_eligible
+
+  spec own = weighted_sum(cards[option], weights)
+  claim (won == [option]) == every row, card in cards {
+    row == option or not card.is_eligible or beats(own, weighted_sum(card, weights))
+  }
+
+  top = highest(cards, weights, cards.size, option)
+  prove won.has(top)
+  prove every winner in won {
+    cards[winner].is_eligible and is_unbeaten(cards[winner], cards, weights)
+  }
+
+  prove every winner in won { not beats(own, weighted_sum(cards[winner], weights)) }
+  if every winner in won { winner == option } {
+    prove won.size == 1 by {
+      if won.size > 1 { prove won[0] < won[1] }
+    }
+  }
+}
+
+// The first `count` options have none in the running that scores more than this one.
+spec fn highest(cards: [Scorecard], weights: [Weight], count: Size, start: Size) -> Size {
+  require count <= cards.size and start < cards.size and cards[start].is_eligible
+  require every card in cards { card.points.size == weights.size }
+  claim result < cards.size and cards[result].is_eligible
+  claim every row in 0..count {
+    not cards[row].is_eligible
+      or weighted_sum(cards[row], weights) <= weighted_sum(cards[result], weights)
+  }
+
+  if count == 0 { return start }
+  (best, last) = (highest(cards, weights, count - 1, start), cards[count - 1])
+  is_higher = last.is_eligible and weighted_sum(last, weights) > weighted_sum(cards[best], weights)
+  if is_higher { count - 1 } else { best }
+}

@@ -1,4 +1,5 @@
 // How each option does on each criterion. Nothing here depends on the weights.
+import ./amounts { Amount }
 import ./criteria { Criterion, Points, Scale, worse_never_scores_more }
 import ./decisions { Decision, Option }
 
@@ -75,6 +76,11 @@ pub spec fn is_true_card(card: Scorecard, decision: Decision, option: Option) ->
     }
 }
 
+pub spec fn are_true_cards(cards: [Scorecard], decision: Decision) -> Bool {
+  cards.size == decision.options.size
+    and every i, option in decision.options { is_true_card(cards[i], decision, option) }
+}
+
 pub fn fill_in(decision: Decision) -> List<Scorecard> {
   spec options = decision.options
   claim result.size == options.size
@@ -133,4 +139,63 @@ pub proof fn cards_ignore_the_ruled_out(
 
   // The scales are the only way in which one option bears on another's card.
   prove scales(one) == scales(other)
+}
+
+// An entry as far as the scales are concerned, to which it's blank if its option is ruled out.
+pub spec fn counted(decision: Decision, row: Size, at: Size) -> Amount? {
+  require row < decision.options.size and at < decision.criteria.size
+
+  option = decision.options[row]
+  if meets_must_haves(decision.criteria, option) { option.entries[at] } else { none }
+}
+
+// A scale just covers its given ends, and the entries that count in its column.
+pub spec fn is_true_scale(found: Scale?, decision: Decision, at: Size) -> Bool {
+  require at < decision.criteria.size
+
+  criterion = decision.criteria[at]
+  if not criterion.measure.is_number() { return criterion.has_scale(found, []) }
+  (every end in criterion.stretch_to { spans(found, end) })
+    and (every row in 0..decision.options.size { spans(found, counted(decision, row, at)) })
+    and if found is some(scale) {
+      scale.measure == criterion.measure
+        and is_given(decision, at, scale.low)
+        and is_given(decision, at, scale.high)
+    } else {
+      true
+    }
+}
+
+pub spec fn spans(found: Scale?, entry: Amount?) -> Bool {
+  amount = entry else return true
+  found is some(scale) and scale.low <= amount <= scale.high
+}
+
+spec fn is_given(decision: Decision, at: Size, amount: Amount) -> Bool {
+  require at < decision.criteria.size
+
+  decision.criteria[at].stretch_to.has(amount)
+    or any row in 0..decision.options.size { counted(decision, row, at) == amount }
+}
+
+pub proof fn scale_is_true(decision: Decision, at: Size) {
+  require at < decision.criteria.size
+  claim is_true_scale(scales(decision)[at], decision, at)
+}
+
+pub proof fn one_scale_is_true(decision: Decision, at: Size, found: Scale?) {
+  require at < decision.criteria.size and is_true_scale(found, decision, at)
+  claim found == scales(decision)[at]
+
+  scale_is_true(decision, at)
+}
+
+pub proof fn scale_follows_its_column(one: Decision, other: Decision, at: Size) {
+  require one.criteria == other.criteria and at < one.criteria.size
+  require one.options.size == other.options.size
+  require every row in 0..one.options.size { counted(one, row, at) == counted(other, row, at) }
+  claim scales(one)[at] == scales(other)[at]
+
+  scale_is_true(one, at)
+  one_scale_is_true(other, at, scales(one)[at])
 }

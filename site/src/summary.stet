@@ -2,6 +2,7 @@
 import ./decisions { Decision, Option }
 import ./notes { Note }
 import ./outcomes { Outcome }
+import ./races
 import ./scorecards { covers }
 import ./tipping { Tip }
 import ./wording
@@ -54,7 +55,7 @@ fn describe_tip(decision: Decision, tip: Tip) -> Text {
 pub fn closest_call(decision: Decision, all_notes: [Note]) -> Text? {
   note = try notes.closest(all_notes)
   criterion = decision.criteria[note.criterion]
-  winners = notes.winners_of(decision.with_entry(note.option, note.criterion, note.amount))
+  winners = races.winners_if(decision, note.option, note.criterion, note.amount)
   subject = "{criterion.name} for {wording.names(decision, [note.option])}"
   amount = wording.entry(criterion, note.amount)
   "If {subject} were {amount}, {wording.who_would_win(decision, winners)}."
