@@ -1,10 +1,14 @@
 // The tipping points of the entries: what each would have to be, to change its own option's fate.
 import ./amounts { Amount }
+import ./criteria { Measure }
 import ./decisions { Decision }
-import ./races { Fate, Race }
+import ./races { Fate, Race, fate_among, winners_if }
 import ./ranking
 import ./reaches { Reach }
 import ./scorecards { Scorecard, are_true_cards }
+
+// No amount is further from zero, so a change times a size always fits an i128.
+const largest_size = -i128(Int.min_value())
 
 // With this amount for that entry, the option would lose if it's the sole winner, and otherwise
 // would win alone. The change to the entry and its size are in thousandths.
@@ -15,10 +19,29 @@ pub data Note {
   fate: Fate,
   change: i128,
   size: i128,
-}
+} where 0 <= change < 2 * largest_size and 0 <= size <= largest_size
 
 // They're in the table's order, row by row.
 pub fn work_out(decision: Decision) -> List<Note> {
+  spec won = ranking.winners(scorecards.fill_in(decision), decision.weights.all)
+  claim decision.has_entries() or result.is_empty()
+  claim every note in result {
+    note.fate == goal(won, note.option) and is_true_note(note, decision)
+  }
+
+  claim every i in 1..result.size {
+    result[i - 1].is_before(result[i].option, result[i].criterion)
+  }
+
+  // An entry goes without a note only if it has no tipping point.
+  claim if decision.has_entries() {
+    every option in 0..decision.options.size {
+      every at in 0..decision.criteria.size {
+        is_settled(result, decision, option, at, goal(won, option))
+      }
+    }
+  }
+
   var found = List<Note>()
   if not decision.has_entries() { return found }
   cards = scorecards.fill_in(decision)
@@ -33,9 +56,101 @@ pub fn work_out(decision: Decision) -> List<Note> {
   found
 }
 
+spec fn goal(won: [Size], option: Size) -> Fate {
+  if won == [option] { :loses } else { :wins_alone }
+}
+
+spec fn Note.is_before(self, option: Int, at: Int) -> Bool {
+  @option < option or (@option == option and @criterion < at)
+}
+
+spec fn is_settled(notes: [Note], decision: Decision, option: Size, at: Size, fate: Fate) -> Bool {
+  require option < decision.options.size and at < decision.criteria.size
+
+  (any note in notes { note.option == option and note.criterion == at })
+    or has_no_tipping_point(decision, option, at, fate)
+}
+
+// Typing its amount gives the fate that it names, and no nearer amount within reach does.
+pub spec fn is_true_note(note: Note, decision: Decision) -> Bool {
+  opaque
+
+  (option, at, fate) = (note.option, note.criterion, note.fate)
+  if option >= decision.options.size or at >= decision.criteria.size { return false }
+  (measure, entry) = (decision.criteria[at].measure, decision.options[option].entries[at])
+  reach = reaches.of_entry(decision, option, at) else return false
+  is_tried(measure, reach, entry, fate, note.amount)
+    and (if winners_if(decision, option, at, note.amount) returns won {
+      fate_among(won, option) == fate
+    })
+    and (every amount: Amount {
+      if is_tried(measure, reach, entry, fate, amount)
+          and not is_as_far(measure, fate, amount, note.amount) {
+        falls_short(decision, option, at, amount, fate)
+      }
+    })
+    and note.size == reach.size
+    and note.change == if entry is some(own) { (note.amount.units - own.units).abs() } else { 0 }
+}
+
+spec fn has_no_tipping_point(decision: Decision, option: Size, at: Size, fate: Fate) -> Bool {
+  opaque
+
+  require option < decision.options.size and at < decision.criteria.size
+
+  (measure, entry) = (decision.criteria[at].measure, decision.options[option].entries[at])
+  reach = reaches.of_entry(decision, option, at) else return true
+  every amount: Amount {
+    if is_tried(measure, reach, entry, fate, amount) {
+      falls_short(decision, option, at, amount, fate)
+    }
+  }
+}
+
+spec fn falls_short(
+  decision: Decision,
+  option: Size,
+  at: Size,
+  amount: Amount,
+  fate: Fate,
+) -> Bool {
+  require option < decision.options.size and at < decision.criteria.size
+  require decision.criteria[at].measure.allows(amount)
+
+  if winners_if(decision, option, at, amount) returns won { fate_among(won, option) != fate }
+}
+
+// Losing is looked for among the worse amounts, of which a blank has none, and winning among the
+// better ones.
+spec fn is_tried(
+  measure: Measure,
+  reach: Reach,
+  entry: Amount?,
+  fate: Fate,
+  amount: Amount,
+) -> Bool {
+  reach.has(amount) and measure.allows(amount) and is_as_far(measure, fate, amount, entry)
+}
+
+spec fn is_as_far(measure: Measure, fate: Fate, amount: Amount?, other: Amount?) -> Bool {
+  if fate == :loses {
+    measure.is_no_worse(other, amount)
+  } else {
+    measure.is_no_worse(amount, other)
+  }
+}
+
 fn note_for(decision: Decision, cards: [Scorecard], option: Size, at: Size, fate: Fate) -> Note? {
   require option < decision.options.size and at < decision.criteria.size
-  proved require are_true_cards(cards, decision)
+  proved require are_true_cards(cards, decision) and fate != :ties
+  proved require fate == :wins_alone or cards[option].is_eligible
+  claim match result {
+    some(note) => note.option == option
+      and note.criterion == at
+      and note.fate == fate
+      and is_true_note(note, decision)
+    none => has_no_tipping_point(decision, option, at, fate)
+  }
 
   entry = decision.options[option].entries[at]
   if fate == :loses and entry is none { return none }
@@ -50,28 +165,95 @@ fn note_for(decision: Decision, cards: [Scorecard], option: Size, at: Size, fate
 
 // A better amount never makes an option fare worse, so the search can go by halves.
 fn nearest(race: Race, reach: Reach, start: Amount, end: Amount, fate: Fate) -> Amount? {
+  spec measure = race.criterion.measure
+  proved require reach.has(start) and reach.has(end)
+  proved require fate != :ties and is_as_far(measure, fate, end, start)
+  claim if result is some(found) {
+    reach.has(found) and is_as_far(measure, fate, found, start) and race.fate(found) == fate
+  }
+
+  claim every amount: Amount {
+    if reach.has(amount)
+        and min(start, end) <= amount <= max(start, end)
+        and race.fate(amount) == fate {
+      result is some(found) and is_as_far(measure, fate, amount, found)
+    }
+  }
+
+  claim terminates
+
+  proof fate_lasts(race, fate)
   var near = start, far = end
   if race.fate(far) != fate { return none }
   if race.fate(near) == fate { return near }
   while reach.between(near, far) is some(middle) {
+    invariant reach.has(near) and race.fate(near) != fate and is_as_far(measure, fate, near, start)
+    invariant reach.has(far) and race.fate(far) == fate and is_as_far(measure, fate, far, near)
+    decreases (far.units - near.units).abs()
+
     if race.fate(middle) == fate { far = middle } else { near = middle }
   }
 
   far
 }
 
-// Whether its change is the smaller share of its size. No change is no share, even of a size of
-// zero.
+proof fn fate_lasts(race: Race, fate: Fate) {
+  require fate != :ties
+  claim every near: Amount {
+    every far: Amount {
+      if is_as_far(race.criterion.measure, fate, far, near) and race.fate(near) == fate {
+        race.fate(far) == fate
+      }
+    }
+  } by {
+    if fate == :loses {
+      races.better_never_fares_worse(race, near, far)
+    } else {
+      races.better_never_fares_worse(race, far, near)
+    }
+  }
+}
+
+// Whether its change is the smaller share of its size. An entry of size zero can only be a blank,
+// which has no change.
 fn Note.is_closer_than(self, other: Note) -> Bool {
-  other.change > 0 and (@change == 0 or @change * other.size < other.change * @size)
+  @change * max(other.size, 1) < other.change * max(@size, 1)
 }
 
 // Of two that are as close, it's the first.
 pub fn closest(notes: [Note]) -> Note? {
-  var found = try notes.first()
-  for note in notes {
-    if note.is_closer_than(found) { found = note }
+  claim match result {
+    none => notes.is_empty()
+    some(found) => any at, note in notes { note == found and is_first_closest(notes, at) }
   }
 
-  found
+  if notes.is_empty() { return none }
+  var best: Size = 0
+  for at, note in notes {
+    invariant best < notes.size
+      and (at == 0 and best == 0 or best < at and is_first_closest(notes[..at], best))
+
+    if note.is_closer_than(notes[best]) {
+      prove every earlier in notes[..at] { note.is_closer_than(earlier) } by {
+        closer_than_the_closest(note, notes[best], earlier)
+      }
+
+      best = at
+    }
+  }
+
+  notes[best]
+}
+
+spec fn is_first_closest(notes: [Note], best: Size) -> Bool {
+  require best < notes.size
+
+  every at, note in notes {
+    if at < best { notes[best].is_closer_than(note) } else { not note.is_closer_than(notes[best]) }
+  }
+}
+
+proof fn closer_than_the_closest(new: Note, best: Note, other: Note) {
+  require new.is_closer_than(best) and not other.is_closer_than(best)
+  claim new.is_closer_than(other)
 }

@@ -39,7 +39,11 @@ pub type Race {
 pub fn of_entry(decision: Decision, cards: [Scorecard], option: Size, at: Size) -> Race? {
   require option < decision.options.size and at < decision.criteria.size
   proved require are_true_cards(cards, decision)
-  claim if result is some(race) { race.criterion == decision.criteria[at] }
+  claim if result is some(race) {
+    race.criterion == decision.criteria[at]
+  } else {
+    not cards[option].is_eligible
+  }
 
   // The shortcut gives just what retyping the entry would.
   claim every amount: Amount {
