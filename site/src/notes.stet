@@ -5,7 +5,7 @@ import ./decisions { Decision }
 import ./races { Fate, Race, fate_among, winners_if }
 import ./ranking
 import ./reaches { Reach }
-import ./scorecards { Scorecard, are_true_cards }
+import ./scorecards { Scorecard, are_true_cards, fill_in, meets_must_haves }
 
 // No amount is further from zero, so a change times a size always fits an i128.
 const largest_size = -i128(Int.min_value())
@@ -23,7 +23,7 @@ pub data Note {
 
 // They're in the table's order, row by row.
 pub fn work_out(decision: Decision) -> List<Note> {
-  spec won = ranking.winners(scorecards.fill_in(decision), decision.weights.all)
+  spec won = ranking.winners(fill_in(decision), decision.weights.all)
   claim decision.has_entries() or result.is_empty()
   claim every note in result {
     note.fate == goal(won, note.option) and is_true_note(note, decision)
@@ -32,6 +32,9 @@ pub fn work_out(decision: Decision) -> List<Note> {
   claim every i in 1..result.size {
     result[i - 1].is_before(result[i].option, result[i].criterion)
   }
+
+  // No note holds out a win to an option that would still be ruled out.
+  claim every note in result { note.fate == :loses or is_let_in(note, decision) }
 
   // An entry goes without a note only if it has no tipping point.
   claim if decision.has_entries() {
@@ -44,7 +47,7 @@ pub fn work_out(decision: Decision) -> List<Note> {
 
   var found = List<Note>()
   if not decision.has_entries() { return found }
-  cards = scorecards.fill_in(decision)
+  cards = fill_in(decision)
   winners = ranking.winners(cards, decision.weights.all)
   for option in 0..decision.options.size {
     fate: Fate = if winners == [option] { :loses } else { :wins_alone }
@@ -58,6 +61,13 @@ pub fn work_out(decision: Decision) -> List<Note> {
 
 spec fn goal(won: [Size], option: Size) -> Fate {
   if won == [option] { :loses } else { :wins_alone }
+}
+
+spec fn is_let_in(note: Note, decision: Decision) -> Bool {
+  note.option < decision.options.size and every at, criterion in decision.criteria {
+    entry = decision.options[note.option].entries[at]
+    criterion.accepts(if at == note.criterion { note.amount } else { entry })
+  }
 }
 
 spec fn Note.is_before(self, option: Int, at: Int) -> Bool {
@@ -151,6 +161,8 @@ fn note_for(decision: Decision, cards: [Scorecard], option: Size, at: Size, fate
       and is_true_note(note, decision)
     none => has_no_tipping_point(decision, option, at, fate)
   }
+
+  claim if result is some(note) { fate == :loses or is_let_in(note, decision) }
 
   entry = decision.options[option].entries[at]
   if fate == :loses and entry is none { return none }
@@ -256,4 +268,106 @@ spec fn is_first_closest(notes: [Note], best: Size) -> Bool {
 proof fn closer_than_the_closest(new: Note, best: Note, other: Note) {
   require new.is_closer_than(best) and not other.is_closer_than(best)
   claim new.is_closer_than(other)
+}
+
+// A note goes by nothing but its entry, its reach, who wins now, and who would win if it were
+// retyped. The entries of another option that's ruled out have no say in any of those.
+pub proof fn ruled_out_entries_have_no_say(
+  one: Decision,
+  other: Decision,
+  out: Size,
+  option: Size,
+  at: Size,
+) {
+  require differ_only_in_ruled_out(one, other, out)
+  require option != out and option < one.options.size and at < one.criteria.size
+  claim if reaches.of_entry(one, option, at) returns before
+      and reaches.of_entry(other, option, at) returns after {
+    before == after
+  } by {
+    reaches.same_known_same_reach(one, other, option, at)
+  }
+
+  claim if winners_of(one) returns before and winners_of(other) returns after {
+    before == after
+  } by {
+    same_winners(one, other, out, fill_in(one), fill_in(other), winners_of(one), winners_of(other))
+  }
+
+  claim every amount: Amount {
+    if one.criteria[at].measure.allows(amount)
+        and winners_if(one, option, at, amount) returns before
+        and winners_if(other, option, at, amount) returns after {
+      before == after
+    }
+  } by {
+    (a, b) = (one.with_entry(option, at, amount), other.with_entry(option, at, amount))
+    prove differ_only_in_ruled_out(a, b, out)
+    same_winners(
+      a,
+      b,
+      out,
+      fill_in(a),
+      fill_in(b),
+      winners_if(one, option, at, amount),
+      winners_if(other, option, at, amount),
+    )
+  }
+}
+
+fn winners_of(decision: Decision) -> List<Size> {
+  ranking.winners(fill_in(decision), decision.weights.all)
+}
+
+spec fn differ_only_in_ruled_out(one: Decision, other: Decision, out: Size) -> Bool {
+  one.criteria == other.criteria
+    and one.weights.all == other.weights.all
+    and out < one.options.size
+    and one.options.size == other.options.size
+    and not meets_must_haves(one.criteria, one.options[out])
+    and not meets_must_haves(other.criteria, other.options[out])
+    and every row in 0..one.options.size {
+      every at in 0..one.criteria.size {
+        row == out or one.options[row].entries[at] == other.options[row].entries[at]
+      }
+    }
+}
+
+proof fn same_winners(
+  one: Decision,
+  other: Decision,
+  out: Size,
+  before: [Scorecard],
+  after: [Scorecard],
+  won: [Size],
+  wins: [Size],
+) {
+  require differ_only_in_ruled_out(one, other, out)
+  require are_true_cards(before, one) and are_true_cards(after, other)
+  require ranking.are_winners(won, before, one.weights.all)
+    and ranking.are_winners(wins, after, one.weights.all)
+  claim won == wins
+
+  prove every row in 0..one.options.size { before[row].is_eligible == after[row].is_eligible }
+  prove every at in 0..one.criteria.size {
+    scorecards.scales(one)[at] == scorecards.scales(other)[at]
+  } by {
+    scorecards.scale_follows_its_column(one, other, at)
+  }
+
+  prove every row in 0..one.options.size { row == out or before[row] == after[row] }
+  prove every row in 0..one.options.size { won.has(row) == wins.has(row) }
+
+  prove (every winner in won { wins.has(winner) }) and every winner in wins { won.has(winner) }
+
+  rising_lists_agree(won, wins)
+}
+
+proof fn rising_lists_agree(one: [Size], other: [Size]) {
+  require every i in 1..one.size { one[i - 1] < one[i] }
+  require every i in 1..other.size { other[i - 1] < other[i] }
+  require (every item in one { other.has(item) }) and every item in other { one.has(item) }
+  claim one == other
+
+  same_members_sorted(one, other, (a, b) => a < b)
 }

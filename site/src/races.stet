@@ -45,6 +45,10 @@ pub fn of_entry(decision: Decision, cards: [Scorecard], option: Size, at: Size) 
     not cards[option].is_eligible
   }
 
+  claim result is none or every column, entry in decision.options[option].entries {
+    column == at or decision.criteria[column].accepts(entry)
+  }
+
   // The shortcut gives just what retyping the entry would.
   claim every amount: Amount {
     if decision.criteria[at].measure.allows(amount)

@@ -2,7 +2,7 @@
 import ./amounts { Amount }
 import ./criteria { no, stars, yes }
 import ./decisions { Decision }
-import ./scorecards { meets_must_haves }
+import ./scorecards { counted, meets_must_haves }
 
 // In thousandths, so 1000 goes in whole numbers.
 pub type Step = Int where it is 1 | 10 | 100 | 1000
@@ -106,4 +106,37 @@ fn coarsest_step(known: [Amount]) -> Step {
   if known.all(amount => amount.units % 1000 == 0) { return 1000 }
   if known.all(amount => amount.units % 100 == 0) { return 100 }
   if known.all(amount => amount.units % 10 == 0) { 10 } else { 1 }
+}
+
+pub proof fn same_known_same_reach(one: Decision, other: Decision, option: Size, at: Size) {
+  require one.criteria == other.criteria and one.options.size == other.options.size
+  require option < one.options.size and at < one.criteria.size
+  require one.options[option].entries[at] == other.options[option].entries[at]
+  require every row in 0..one.options.size { counted(one, row, at) == counted(other, row, at) }
+  claim if of_entry(one, option, at) returns before and of_entry(other, option, at) returns after {
+    before == after
+  } by {
+    prove every amount: Amount {
+      is_known(one, option, at, amount) == is_known(other, option, at, amount)
+    }
+
+    if one.criteria[at].measure.is_number() {
+      (known, same) = (known_amounts(one, option, at), known_amounts(other, option, at))
+      one_reach_is_around(of_entry(one, option, at), of_entry(other, option, at), known, same)
+    }
+  }
+}
+
+proof fn one_reach_is_around(before: Reach?, after: Reach?, known: [Amount], same: [Amount]) {
+  require is_around(before, known) and is_around(after, same)
+  require (every amount in known { same.has(amount) })
+    and every amount in same { known.has(amount) }
+  claim before == after
+
+  if before is some(one) and after is some(other) {
+    prove one.size == other.size
+    prove one.step == other.step
+    prove (any amount in known { amount < 0 }) == any amount in same { amount < 0 }
+    prove one.has(other.low) and one.has(other.high) and other.has(one.low) and other.has(one.high)
+  }
 }
