@@ -82,6 +82,8 @@ fn commit(make_change: fn(edit Decision), gesture: Gesture?) {
 pub fn end_gesture() { @last_gesture = none }
 
 pub fn try_out(tried: Trial) {
+  claim never uses Storage
+
   @last_saved = Saved { id: @open_id, decision: @decision }
   @trial = tried
 }

@@ -2,9 +2,11 @@ import random
 import test_tabs { css, open_tab }
 import ../exact_model
 import ../examples
-import ../helpers { verdict_on }
+import ../helpers { enter, verdict_on }
 import ../links
+import ../notes
 import ../samples
+import ../wording
 
 with test_tabs
 
@@ -53,6 +55,35 @@ test "the summary, the ranking and the sliders all agree with the exact model" {
   for row, option in decision.options {
     expect detail.contains(option.name) == won.has(row)
     expect verdict_on(tab)[0].contains(option.name) == won.has(row)
+  }
+}
+
+fn note_on_a_number(decision: Decision) -> Size? {
+  notes.work_out(decision)
+    .find_last_where(note => decision.criteria[note.criterion].measure.is_number())
+}
+
+// The notes are compared with those of the native build, whose search is proved.
+test "the page's notes are right for amounts of any size, and typing one does what it says" {
+  set_time_limit(120s)
+  shape = each(0..6)
+  candidates = List.filled_by(20, seed => samples.decision(2 * shape + 2, 8 - shape, u32(seed)))
+  decision = candidates.first_where(it => note_on_a_number(it) is not none)
+    else panic("none of these has a note on a number")
+  tab = open_tab("/#{links.write(decision)}")
+  all_notes = notes.work_out(decision)
+  shown = tab.texts(css(".entry-note button"))
+  expect shown == all_notes.map(note => wording.note(decision.criteria[note.criterion], note))
+
+  at = note_on_a_number(decision) else panic("it was chosen for that")
+  name = decision.options[all_notes[at].option].name
+  (effect, amount) = shown[at].cut_text(" at ")
+  enter(tab, "Criterion {all_notes[at].criterion} for {name}", amount else panic("it has one"))
+  headline = verdict_on(tab)[0]
+  expect if effect == "Wins" {
+    headline.starts_with("{name} wins")
+  } else {
+    not headline.contains(name)
   }
 }
 

@@ -1,4 +1,7 @@
+import random
 import test_tabs { BrowserTab, css, open_tab }
+import ../examples
+import ../shelves
 import ../helpers { choose, enter, notes_on, ranking_on, verdict_on, weights }
 
 with test_tabs
@@ -196,4 +199,38 @@ test "the bar stays in view, and putting back by pointer doesn't scroll the page
   expect 500.0 < bar.y and bar.y + bar.height < 700.0
   tab.click("Put back")
   expect (tab.bounding_box("Lock Rent").y - lock.y).abs() < 1.0
+}
+
+test "whatever is pressed in two tabs, no tried amount is saved or shown in the other" {
+  set_time_limit(5m)
+  var dice = random.new(u32(each(0..2)))
+  tabs = [open_tab("/"), open_tab("/")]
+  tabs[0].click("Lock Cats allowed")
+  var trials = 0
+  for _ in 0..30 {
+    turn = dice.below(2)
+    (tab, other) = (tabs[turn], tabs[1 - turn])
+    if bar_on(tab) == "" {
+      (row, column) = (dice.below(5) + 1, dice.below(5) + 2)
+      note = css("tr:nth-child({row}) td:nth-child({column}) .entry-note button")
+      if tab.count(note) == 0 { continue }
+      tab.click(note)
+      trials += 1
+    }
+
+    match dice.below(6) {
+      0 => tab.type("Rent slider", "{dice.below(101)}")
+      1 => tab.click("Lock Space")
+      2 => tab.press("ctrl+z")
+      3 => tab.press("ctrl+shift+z")
+      4 => tab.type("Your question", "Number {dice.below(100)}")
+      else => {}
+    }
+
+    shelf = shelves.read(tab.stored(:unsent, "decisions") else "") else panic("nothing was saved")
+    expect shelf.saved[0].decision.options == examples.apartments().options
+    expect other.count(css(".tried")) == if bar_on(other) == "" { 0 } else { 1 }
+  }
+
+  expect trials > 5
 }
