@@ -221,6 +221,7 @@ proof fn fate_lasts(race: Race, fate: Fate) {
     if fate == :loses {
       races.better_never_fares_worse(race, near, far)
     } else {
+      // For a win, the farther amount is the better one.
       races.better_never_fares_worse(race, far, near)
     }
   }
@@ -245,13 +246,7 @@ pub fn closest(notes: [Note]) -> Note? {
     invariant best < notes.size
       and (at == 0 and best == 0 or best < at and is_first_closest(notes[..at], best))
 
-    if note.is_closer_than(notes[best]) {
-      prove every earlier in notes[..at] { note.is_closer_than(earlier) } by {
-        closer_than_the_closest(note, notes[best], earlier)
-      }
-
-      best = at
-    }
+    if note.is_closer_than(notes[best]) { best = at }
   }
 
   notes[best]
@@ -263,11 +258,6 @@ spec fn is_first_closest(notes: [Note], best: Size) -> Bool {
   every at, note in notes {
     if at < best { notes[best].is_closer_than(note) } else { not note.is_closer_than(notes[best]) }
   }
-}
-
-proof fn closer_than_the_closest(new: Note, best: Note, other: Note) {
-  require new.is_closer_than(best) and not other.is_closer_than(best)
-  claim new.is_closer_than(other)
 }
 
 // A note goes by nothing but its entry, its reach, who wins now, and who would win if it were

@@ -156,10 +156,7 @@ pub proof fn better_never_fares_worse(race: Race, better: Amount, worse: Amount)
   } by {
     if found is some(rival) {
       (after, before) = (race.scale_with(better), race.scale_with(worse))
-      prove spans(race.rivals_scale, rival.entry)
-      prove before.points_due(worse) <= after.points_due(better) by {
-        criteria.worse_never_scores_more(after, better, worse)
-      }
+      prove before.points_due(worse) <= after.points_due(better)
 
       criteria.higher_ends_give_no_more(before, after, rival.entry)
     }
@@ -289,8 +286,6 @@ proof fn fate_agrees(
   }
 
   ranking.sole_winner_beats_all(won, cards, weights, option)
-  prove (race.fate(amount) == :wins_alone) == (won == [option])
-  prove (race.fate(amount) == :loses) == not won.has(option)
 }
 
 proof fn every_retyping_agrees(

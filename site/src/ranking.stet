@@ -193,32 +193,7 @@ pub proof fn sole_winner_beats_all(
     row == option or not card.is_eligible or beats(own, weighted_sum(card, weights))
   }
 
-  top = highest(cards, weights, cards.size, option)
-  prove won.has(top)
   prove every winner in won {
     cards[winner].is_eligible and is_unbeaten(cards[winner], cards, weights)
   }
-
-  prove every winner in won { not beats(own, weighted_sum(cards[winner], weights)) }
-  if every winner in won { winner == option } {
-    prove won.size == 1 by {
-      if won.size > 1 { prove won[0] < won[1] }
-    }
-  }
-}
-
-// The first `count` options have none in the running that scores more than this one.
-spec fn highest(cards: [Scorecard], weights: [Weight], count: Size, start: Size) -> Size {
-  require count <= cards.size and start < cards.size and cards[start].is_eligible
-  require every card in cards { card.points.size == weights.size }
-  claim result < cards.size and cards[result].is_eligible
-  claim every row in 0..count {
-    not cards[row].is_eligible
-      or weighted_sum(cards[row], weights) <= weighted_sum(cards[result], weights)
-  }
-
-  if count == 0 { return start }
-  (best, last) = (highest(cards, weights, count - 1, start), cards[count - 1])
-  is_higher = last.is_eligible and weighted_sum(last, weights) > weighted_sum(cards[best], weights)
-  if is_higher { count - 1 } else { best }
 }
