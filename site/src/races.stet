@@ -4,7 +4,7 @@ import ./amounts { Amount }
 import ./criteria { Criterion, Scale }
 import ./decisions { Decision }
 import ./ranking { rounding_error, weighted_sum }
-import ./scorecards { Scorecard, are_true_cards, counted, fill_in, spans }
+import ./scorecards { Scorecard, are_true_cards, counted, fill_in }
 import ./weights { Percent, Weight }
 
 // From worst to best. An option that's ruled out loses.

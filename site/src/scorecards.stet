@@ -166,7 +166,7 @@ pub spec fn is_true_scale(found: Scale?, decision: Decision, at: Size) -> Bool {
     }
 }
 
-pub spec fn spans(found: Scale?, entry: Amount?) -> Bool {
+spec fn spans(found: Scale?, entry: Amount?) -> Bool {
   amount = entry else return true
   found is some(scale) and scale.low <= amount <= scale.high
 }
@@ -178,7 +178,7 @@ spec fn is_given(decision: Decision, at: Size, amount: Amount) -> Bool {
     or any row in 0..decision.options.size { counted(decision, row, at) == amount }
 }
 
-pub proof fn scale_is_true(decision: Decision, at: Size) {
+proof fn scale_is_true(decision: Decision, at: Size) {
   require at < decision.criteria.size
   claim is_true_scale(scales(decision)[at], decision, at)
 }

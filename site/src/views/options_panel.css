@@ -23,6 +23,9 @@ th { background: var(--card) }
   min-width: 7.75rem;
 }
 
+/* The table would cut off a tried entry's outline in the last column. */
+.options :global(td:last-child) { padding-inline-end: 0.25rem }
+
 .tried {
   border-radius: 0.25rem;
   background: color-mix(in srgb, var(--option) 22%, transparent);
@@ -32,7 +35,7 @@ th { background: var(--card) }
 
 .tried > strong {
   position: absolute;
-  inset: -0.625rem 0.25rem auto auto;
+  inset: auto 0.25rem -0.375rem auto;
   padding-inline: 0.375rem;
   border-radius: 0.25rem;
   background: var(--foreground);
