@@ -8,7 +8,7 @@ It's written in Stet, whose pages are experimental, and has only been tried in C
 server.
 
     stet run --watch    # serves it, with Node 22.15 or later
-    stet test           # some of the tests need Chromium
+    stet test           # many of the tests need Chromium
     stet prove
     stet release        # writes the site to site/dist
 
@@ -53,8 +53,8 @@ this one in another tab.
 ## The rules that it keeps
 
 These are proved for every decision, including any that comes from a link or storage. Most of the
-claims are in [outcomes.stet](site/src/outcomes.stet), [weights.stet](site/src/weights.stet) and
-[decisions.stet](site/src/decisions.stet).
+claims are in [outcomes.stet](site/src/outcomes.stet), [notes.stet](site/src/notes.stet),
+[weights.stet](site/src/weights.stet) and [decisions.stet](site/src/decisions.stet).
 
 - **An option that fails a must-have never wins,** now or anywhere on a track. It isn't ranked, and
   every other option is. It has no effect on the others' scores, or on which of them wins.
@@ -81,15 +81,26 @@ claims are in [outcomes.stet](site/src/outcomes.stet), [weights.stet](site/src/w
   one slider does, and of those as small it's the first criterion's, and then the lower. If there's
   none, no move of one slider does.
 - Working out the points, the ranking, the tracks and the tipping point always ends, and never panics.
+- **With a note's amount for its entry, its option wins alone or stops being a winner, as the note
+  says.** No nearer amount on its steps does that, and an entry goes without a note only if no amount
+  within reach does, or there's nothing to compare. The reach is as it's given above. No note holds
+  out a win to an option that would still be ruled out. Writing the amount, and reading it back when
+  it's typed, are only tested.
+- **A ruled-out option's entries have no say in another option's notes:** not in their reach, nor in
+  who wins now or would win with any amount. They do count as something to compare.
+- Of the notes that it's chosen from, the closest call has the smallest share, and is the first of
+  its equals. That each sentence chooses from the right notes is only tested.
 - A decision that's added to the saved ones gets an id of its own. Adding, saving or deleting one
   leaves the others alone, and all that's been set aside.
 - **Once a damaged save has been told apart into decisions, each that can be read is kept,** in its
   order and with an id of its own. Every other is counted and set aside. Telling them apart, reading
   one, and writing them back are only tested.
+
 The proofs stop at those values. These are only tested:
 
 - The short definitions that the claims share with the code, such as `meets_must_haves`,
-  `is_no_worse`, `can_move`, `is_same_name` and `needs_color`. Read those as part of the claims.
+  `is_no_worse`, `can_move`, `is_same_name`, `needs_color`, `has_entries`, `Reach.has` and
+  `is_closer_than`. Read those as part of the claims.
 - That rounding doesn't change who wins. The points, places, tracks and tipping point are compared
   with [an exact model](site/src/exact_model.tests), on decisions of every size and every kind of
   entry. Their amounts are evenly spaced, so scores there are either equal or well past a tie's margin.
@@ -97,9 +108,11 @@ The proofs stop at those values. These are only tested:
 - That the other weights make room in proportion, when one is moved, added or removed. The claims
   would allow any way of sharing among the unlocked ones.
 - All that's drawn and worded: the sliders, the faint track of a locked one, the ranking, the chart
-  and the summary's sentences.
+  and the wording of the notes and the summary. So is that a slider or field stays put while it's used.
+- **That a tried amount is never saved, shared or seen by another tab until it's kept,** and what
+  ends a trial. The compiler only checks that starting one stores nothing.
 - That each control makes the right edit, and reading numbers, saving, links and undo.
-- That nothing else panics.
+- That nothing else panics, including the search for notes.
 
 Each edit checks at run time that its option or criterion exists, and that an entry suits its
 criterion. A link or a saved decision is checked as it's read, and refused if its weights don't total
@@ -135,6 +148,16 @@ Serving from a folder and a browser's crash have only been tried by hand.
   so two that differ by a space in the middle count as different.
 - **A link remembers the last slide,** so that its tracks are the sender's. If that has been edited
   and doesn't lead to the link's weights, it's forgotten and the weights are kept.
+- **Nothing to compare** means that no entry at all is filled in, as in the summary. So an option
+  that's alone can have notes, and a ruled-out option's entry is enough for the others' to show.
+- **A note's reach** stops at the largest number that can be typed, about nine quadrillion. $1,850.50
+  needs one decimal, so its column goes in steps of $0.10. A note gets two lines, and the end of a
+  longer one is cut off, but its trial's bar has it all.
+- **During a trial,** the notes are those of the tried decision. Editing the tried entry is an ordinary
+  edit of the real one. So Escape or a typing mistake goes back to the real amount, and a click on the
+  tried stars or answer chooses them, and doesn't clear the entry.
+- **When sentences above the slider or field in use change length,** the page scrolls by as much. At
+  the very top or bottom, it gains a little margin instead.
 - **Limits.** There can be 8 options and 16 criteria. Numbers have up to three decimals, after a
   point. `1,5` and `12€50` are refused, and not guessed at. So are euros in a column of `$`, and
   `120k` in a column of `$k`. If the unit is just a currency sign, an amount that isn't whole is shown
@@ -148,11 +171,12 @@ Serving from a folder and a browser's crash have only been tried by hand.
 ## The code
 
 In site/src, the rules are plain functions: `weights`, `criteria` and `decisions` hold what's
-entered, and `scorecards`, `ranking`, `tracks` and `tipping` lead to `outcomes`. `naming` labels the
-options, and `shelves` reads what's saved. `session` has the state, and views/ draws it. Each file's
-tests are beside it, and `samples` makes decisions for them.
+entered, and `scorecards`, `ranking`, `tracks` and `tipping` lead to `outcomes`. `reaches` and `races`
+lead to `notes`. `naming` labels the options, and `shelves` reads what's saved. `session` has the state,
+including any trial, and views/ draws it. Each file's tests are beside it, and `samples` makes
+decisions for them.
 
 It uses Stet's look, data table, undo, dialogs, menus, toasts, tooltips, shortcuts and icons. It
-leaves out two parts that might have fitted. The data table's `grid` edits a record's fixed fields,
+leaves out three parts that might have fitted. The data table's `grid` edits a record's fixed fields,
 and here the columns are made as the page runs. `extra/sortable` doesn't suit a table's rows, and
-their order has no effect on who wins.
+their order has no effect on who wins. A trial's bar isn't a toast, since that has only one button.
