@@ -18,12 +18,31 @@ server.
 2. Press **New decision**, name your options, and add criteria. Each is a number, a rating or a yes
    or no, and any can be a must-have. Numbers can be typed as `1850`, `$1,850.50` or `120k`.
    To clear stars or an answer, click the chosen one again, or press Backspace or Delete.
-3. Set the weights, and lock those that you're sure of.
+3. Set the weights, and lock those that you're sure of. To type them in one go, press
+   **Set all weights**.
 4. Read the notes under the entries, such as "Wins at $2,160", and press one to try it out.
 
 Decisions are saved in the browser, and outlast a crash. **Share** makes a link that gives a new copy
 each time that it's opened, even by you.
 Ctrl+Z undoes, until you reload, open another decision, or change this one in another tab.
+
+## Setting all the weights
+
+**Set all weights** opens a form with a box for each criterion, which starts at its present weight.
+Type how much each matters, on any scale: points out of 100, marks out of ten, or all ones. **Apply**,
+or Enter, sets the weights in proportion, so 4, 3, 2, 1 and 0 means 40, 30, 20, 10 and 0. That's one
+step for Undo, or none if no weight changes. Until then nothing changes, and Cancel or Escape drops it.
+
+- **The numbers** are whole ones from 0 to 999, and at least one is above 0. Otherwise the form stays
+  open and says what's wrong.
+- **Rounding.** Each exact share is rounded down, and the points left over go to those that lost most
+  by that, and among equals to the first. So 1, 1 and 1 means 34, 33 and 33.
+- **A locked weight stays.** Its box shows it and can't be typed in, and the others share what the locks
+  leave. With Rent locked at 30, typing 4, 3, 2 and 1 for the rest gives them 28, 21, 14 and 7. If the
+  locks leave nothing, every number may be 0.
+- **If another tab changes the criteria or their locks,** the form follows and says so. Each number stays
+  with its own criterion. One that's new, renamed or just unlocked gets an empty box, and so does one
+  that the form can't be sure is the same. If the decision is deleted, the form closes.
 
 ## What would it take?
 
@@ -48,7 +67,8 @@ Pressing a note starts a trial, in which the whole page shows the decision as if
 The tried amount is never saved, shared or seen by another tab until you press **Keep**. **Put back**
 and Undo end the trial without a trace. Changes to weights and locks are real, and it goes on. Any
 other edit puts it back first, and so do Redo, reloading, opening another decision, and a change to
-this one in another tab.
+this one in another tab. If the trial's bar would cover the tried entry, the page scrolls just far
+enough to show both.
 
 ## The rules that it keeps
 
