@@ -2,6 +2,7 @@
 import json { Json }
 import ./amounts { Amount }
 import ./criteria { Criterion, is_same_name }
+import ./proportions { Importance }
 import ./weights { Percent, Weights, keeps_locks }
 
 // Each option has a color to itself, so there can only be as many options as there are colors.
@@ -24,7 +25,7 @@ pub type Decision {
   claim names_differ(@criteria)
   claim every method except [set_question] { @question == old @question }
   // Each of the methods that are let off says for itself what becomes of a locked weight.
-  claim every method except [move_weight, set_lock, add_criterion, remove_criterion] {
+  claim every method except [move_weight, set_weights, set_lock, add_criterion, remove_criterion] {
     @weights == old @weights
   }
   // allow(slow-guard): However long the list is, a color repeats by the ninth option.
@@ -211,6 +212,15 @@ pub fn Decision.move_weight(edit self, criterion: Size, target: Percent) {
   claim @criteria == old @criteria and @options == old @options
 
   @weights = @weights.moved(criterion, target)
+}
+
+pub fn Decision.set_weights(edit self, numbers: [Importance]) {
+  require @weights.can_follow(numbers)
+  claim keeps_locks(old @weights.all, @weights.all)
+  claim @weights == (old @weights).in_proportion_to(numbers)
+  claim @criteria == old @criteria and @options == old @options
+
+  @weights = @weights.in_proportion_to(numbers)
 }
 
 pub fn Decision.set_lock(edit self, criterion: Size, is_locked: Bool) {

@@ -1,5 +1,6 @@
 // The weights, and how the others make room when one of them moves.
 import json { Json }
+import ./proportions { Importance }
 
 pub type Percent = Int where 0 <= it <= 100
 pub data Weight { percent: Percent, is_locked: Bool = false }
@@ -174,6 +175,30 @@ fn can_trade(weight: Weight, must_give: Bool) -> Bool {
 fn priority(start: Percent, now: Percent) -> Int {
   traded = (now - start).abs()
   start * 10_000_000 / (2 * traded + 1) - traded
+}
+
+// Whether there's a number for each weight, and somewhere for the unlocked points to go.
+pub fn Weights.can_follow(self, numbers: [Importance]) -> Bool {
+  numbers.size == @all.size
+    and (@unlocked_total() == 0
+      or any i, weight in @all { not weight.is_locked and numbers[i] > 0 })
+}
+
+// Shares what isn't locked in proportion to the numbers. That of a locked weight has no say.
+pub fn Weights.in_proportion_to(self, numbers: [Importance]) -> Weights {
+  require @can_follow(numbers)
+
+  counted: List<Importance> =
+    List.filled_by(@all.size, i => if @all[i].is_locked { 0 } else { numbers[i] })
+  shares = proportions.share_out(@unlocked_total(), counted)
+  var all = copy @all
+  for i, share in shares {
+    if not all[i].is_locked { all[i].percent = share }
+  }
+
+  // Forgetting the last slide would repaint its track, and leave Undo a step with nothing to show.
+  if all == @all { return self }
+  Weights { all }
 }
 
 pub fn Weights.with_lock(self, at: Size, is_locked: Bool) -> Weights {

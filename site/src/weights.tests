@@ -76,3 +76,25 @@ test "with any number of weights and locks, every two others share a change in p
     }
   }
 }
+
+test "numbers for all the weights share just what the locks leave" {
+  weights = weights_of([30, 25, 25, 20, 0]).with_lock(0, true)
+  expect percents(weights.in_proportion_to([each(0, 999), 4, 3, 2, 1])) == [30, 28, 21, 14, 7]
+  expect not weights.can_follow([5, 0, 0, 0, 0]) and not weights.can_follow([1, 1])
+}
+
+test "if the locks leave nothing, any numbers change nothing" {
+  weights = weights_of([100, 0, 0]).with_lock(0, true)
+  expect weights.in_proportion_to([0, each(0, 9), 0]) == weights
+}
+
+test "the last slide is forgotten only if the numbers change a weight" {
+  slid = weights_of([40, 40, 20]).moved(0, 70)
+  expect slid.in_proportion_to([7, 2, 1]) == slid
+  expect slid.in_proportion_to([7, 1, 2]) == weights_of([70, 10, 20])
+}
+
+test "typing the present weights changes none of them" (count: CriterionCount, seed: u32) {
+  weights = samples.decision(count, 0, seed).weights
+  expect weights.in_proportion_to(weights.all.map(it => Importance(it.percent))) == weights
+}
