@@ -1,0 +1,75 @@
+// What's typed into the form for all the weights, and the checks that turn it into numbers.
+import ./decisions { Decision }
+import ./proportions { Importance }
+
+// It has a text for each criterion of the decision as that was last seen.
+pub type Form {
+  pub readonly decision: Decision,
+  pub readonly texts: List<Text>,
+  pub readonly is_disturbed: Bool = false,  // Whether the names or locks have changed under it.
+}
+  claim @texts.size == @decision.criteria.size
+
+pub type Problem = bad_number(at: Size) | all_zero
+
+// A locked weight has no text, since it wouldn't be on the person's scale if it came unlocked.
+pub fn Form.new(decision: Decision) -> Form {
+  texts = decision.weights.all.map(weight => if weight.is_locked { "" } else { "{weight.percent}" })
+  Form { decision, texts }
+}
+
+pub fn Form.enter(edit self, name: Str, text: Str) {
+  if @decision.find_criterion(name) is some(at) { @texts[at] = text }
+}
+
+// The form for the decision as it is now. A criterion that it doesn't know gets an empty box.
+pub fn Form.following(self, now: Decision) -> Form {
+  texts = List.filled_by(now.criteria.size, at => match origin(@decision, now, at) {
+    some(from) => copy @texts[from]
+    none => ""
+  })
+
+  is_disturbed =
+    @is_disturbed or not has_same_names(@decision, now) or not has_same_locks(@decision, now)
+  Form { decision: now, texts, is_disturbed }
+}
+
+// Where a criterion was before. A tab that has been asleep hears of many changes as one, and a name
+// may have passed to another criterion meanwhile. So if any name has changed, a name isn't enough.
+fn origin(before: Decision, now: Decision, at: Size) -> Size? {
+  require at < now.criteria.size
+
+  from = try before.find_criterion(now.criteria[at].name)
+  if has_same_names(before, now) or has_same_column(before, from, now, at) { from } else { none }
+}
+
+fn has_same_names(before: Decision, now: Decision) -> Bool {
+  before.criteria.size == now.criteria.size
+    and every at, criterion in now.criteria { criterion.name == before.criteria[at].name }
+}
+
+fn has_same_locks(before: Decision, now: Decision) -> Bool {
+  before.weights.all.map(it => it.is_locked) == now.weights.all.map(it => it.is_locked)
+}
+
+fn has_same_column(before: Decision, from: Size, now: Decision, at: Size) -> Bool {
+  require from < before.criteria.size and at < now.criteria.size
+
+  before.criteria[from] == now.criteria[at]
+    and before.options.size == now.options.size
+    and every row, option in now.options { option.entries[at] == before.options[row].entries[from] }
+}
+
+fn read_number(text: Str) -> Importance? { Importance.of(try text.trim().bytes.parse_digits(10)) }
+
+// A locked weight's box isn't read, and counts as 0.
+pub fn Form.numbers(self) -> List<Importance> {
+  var numbers = List<Importance>()
+  for at, weight in @decision.weights.all {
+    number = if weight.is_locked { some(Importance(0)) } else { read_number(@texts[at]) }
+    numbers.push(number else fail Problem.bad_number(at))
+  }
+
+  if not @decision.weights.can_follow(numbers) { fail Problem.all_zero }
+  numbers
+}
