@@ -4,6 +4,7 @@ import extra/undo
 import ./amounts { Amount }
 import ./decisions { Decision }
 import ./examples
+import ./proportions { Importance }
 import ./shelves { Saved, Shelf }
 import ./weights { Percent }
 
@@ -61,10 +62,12 @@ pub fn change(make_change: fn(edit Decision), gesture: Gesture? = none) {
   commit(make_change, gesture)
 }
 
-// A trial goes on through a move of a weight, or a change of its lock.
+// A trial goes on through any change of the weights or their locks.
 pub fn move_weight(at: Size, target: Percent, gesture: Gesture? = none) {
   commit(it => it.move_weight(at, target), gesture)
 }
+
+pub fn set_weights(numbers: [Importance]) { commit(it => it.set_weights(numbers), none) }
 
 pub fn toggle_lock(at: Size) {
   commit(it => it.set_lock(at, not it.weights.all[at].is_locked), none)

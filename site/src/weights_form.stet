@@ -73,3 +73,17 @@ pub fn Form.numbers(self) -> List<Importance> {
   if not @decision.weights.can_follow(numbers) { fail Problem.all_zero }
   numbers
 }
+
+pub fn Form.problem(self) -> Problem? {
+  _ = @numbers() catch problem { return problem }
+  none
+}
+
+pub fn Form.complaint(self, problem: Problem) -> Text {
+  match problem {
+    :bad_number(at) => "Type a whole number from 0 to 999 for {@decision.criteria[at].name}."
+    :all_zero if @decision.weights.all.any(weight => weight.is_locked) =>
+      "At least one unlocked number must be above 0."
+    :all_zero => "At least one number must be above 0."
+  }
+}

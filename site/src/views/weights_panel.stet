@@ -8,6 +8,7 @@ import ../wording
 import ./criterion_dialog { AddCriterion, open_criterion }
 import ./slider { Slider }
 import ./steady
+import ./weights_dialog { SetAllWeights }
 
 pub view WeightsPanel(decision: Decision, outcome: Outcome) {
   <section class="panel weights" on.input={steady.hold(".weights")}>
@@ -16,6 +17,7 @@ pub view WeightsPanel(decision: Decision, outcome: Outcome) {
         <h2>"How much does each thing matter?"</h2>
         <p>"Drag a slider. Its colors show who would win at each weight."</p>
       </hgroup>
+      <SetAllWeights/>
       <AddCriterion decision={decision}/>
     </header>
     for at, scale in scorecards.scales(decision) key at {

@@ -1,0 +1,164 @@
+import test_tabs { BrowserTab, css, open_tab }
+import ../helpers { apartment_criteria, choose, verdict_on, weights }
+
+with test_tabs
+
+const open = "Set all weights"
+const job_criteria: List<Text> = ["Salary", "Room to grow", "Work week", "The team", "Remote"]
+
+fn names_on(tab: BrowserTab) -> List<Text> { tab.texts(css(".boxes label > span")) }
+
+fn boxes_on(tab: BrowserTab) -> List<Text> { names_on(tab).map(name => tab.value(name)) }
+
+fn complaint_on(tab: BrowserTab) -> Text { tab.texts(css("dialog .danger")).join("") }
+
+fn is_open(tab: BrowserTab) -> Bool { tab.is_visible("Apply") }
+
+fn fill_in(tab: BrowserTab, numbers: [Int]) {
+  tab.click(open)
+  for at, name in names_on(tab) { tab.type(name, "{numbers[at]}") }
+}
+
+fn apply(tab: BrowserTab, numbers: [Int]) {
+  fill_in(tab, numbers)
+  tab.click("Apply")
+  expect not is_open(tab)
+}
+
+test "nothing changes before Apply, which is one step for Undo, and is saved" {
+  set_time_limit(120s)
+  tab = open_tab("/")
+  tab.click(open)
+  expect names_on(tab) == apartment_criteria and boxes_on(tab) == ["30", "25", "25", "20", "0"]
+  for at, number in [40, 30, 20, 10, 0] { tab.type(apartment_criteria[at], "{number}") }
+  expect weights(tab) == [30, 25, 25, 20, 0] and tab.stored(:unsent, "decisions") is none
+  tab.click("Apply")
+  expect weights(tab) == [40, 30, 20, 10, 0]
+    and verdict_on(tab) == [
+      "Maple Street wins by 1.2 points",
+      "Raise the weight of Rent from 40 to 42, and Corner Studio wins.",
+    ]
+
+  tab.click("Undo")
+  expect weights(tab) == [30, 25, 25, 20, 0] and tab.is_disabled("Undo")
+  tab.click("Redo")
+  expect weights(tab) == [40, 30, 20, 10, 0]
+  tab.reload()
+  expect weights(tab) == [40, 30, 20, 10, 0]
+}
+
+test "Enter applies numbers on any scale, and the form opens again on the weights" {
+  set_time_limit(120s)
+  tab = open_tab("/")
+  fill_in(tab, [8, 6, 4, 2, 0])
+  tab.press("enter")
+  expect weights(tab) == [40, 30, 20, 10, 0] and not is_open(tab)
+  tab.click(open)
+  expect boxes_on(tab) == ["40", "30", "20", "10", "0"]
+  for name in apartment_criteria { tab.type(name, "999") }
+  tab.click("Apply")
+  expect weights(tab) == [20, 20, 20, 20, 20]
+  expect verdict_on(tab)[1] == "Lower the weight of Rent from 20 to 18, and Harbor Loft wins."
+}
+
+test "the form is for the decision that's open" {
+  tab = open_tab("/")
+  choose(tab, "Example: job offers")
+  apply(tab, [5, 2, 1, 1, 1])
+  expect weights(tab, names: job_criteria) == [50, 20, 10, 10, 10]
+  expect verdict_on(tab)[0] == "Northwind Bank wins by 2.7 points"
+}
+
+test "a lone number gets all of the weight" {
+  tab = open_tab("/")
+  apply(tab, [0, 7, 0, 0, 0])
+  expect weights(tab) == [0, 100, 0, 0, 0]
+  expect verdict_on(tab)[0] == "Harbor Loft wins by 40.0 points"
+}
+
+test "a mistake keeps the form open, and neither leaving nor the same weights is a step" {
+  set_time_limit(120s)
+  tab = open_tab("/")
+  tab.click(open)
+  for text in ["1000", "-1", "2.5", "lots", ""] {
+    tab.type("Rent", text)
+    expect complaint_on(tab) == ""
+    tab.click("Apply")
+    expect complaint_on(tab) == "Type a whole number from 0 to 999 for Rent."
+    expect boxes_on(tab) == [text, "25", "25", "20", "0"] and tab.is_focused("Rent")
+    expect weights(tab) == [30, 25, 25, 20, 0]
+  }
+
+  for name in apartment_criteria { tab.type(name, "0") }
+  tab.click("Apply")
+  expect complaint_on(tab) == "At least one number must be above 0."
+  expect boxes_on(tab) == ["0", "0", "0", "0", "0"] and weights(tab) == [30, 25, 25, 20, 0]
+  tab.press("escape")
+  tab.click(open)
+  expect boxes_on(tab) == ["30", "25", "25", "20", "0"] and complaint_on(tab) == ""
+  tab.type("Rent", "90")
+  tab.click("Cancel")
+  apply(tab, [6, 5, 5, 4, 0])
+  expect weights(tab) == [30, 25, 25, 20, 0] and tab.is_disabled("Undo")
+}
+
+test "after a slide, Apply is a step of its own, or none if no weight changes" {
+  set_time_limit(120s)
+  tab = open_tab("/")
+  tab.type("Rent slider", "72")
+  apply(tab, [36, 5, 5, 4, 0])
+  apply(tab, [1, 1, 1, 0, 0])
+  expect weights(tab) == [34, 33, 33, 0, 0]
+  tab.click("Undo")
+  expect weights(tab) == [72, 10, 10, 8, 0]
+  tab.click("Undo")
+  expect weights(tab) == [30, 25, 25, 20, 0]
+}
+
+test "a trial goes on through Apply, and only the weights are shared" {
+  set_time_limit(120s)
+  tab = open_tab("/")
+  tab.click("Wins if yes")
+  apply(tab, [4, 3, 2, 1, 0])
+  expect tab.is_visible("Put back") and verdict_on(tab)[0] == "Sky Tower wins by 9.8 points"
+  tab.click("Share")
+  link = "/#{tab.value("Link").cut('#').1 else panic("a link has a fragment")}"
+  tab.click("Close")
+  others = [open_tab("/"), open_tab(link, browser: "a friend's")]
+  tab.click("Put back")
+  for any_tab in [tab, others[0], others[1]] {
+    expect weights(any_tab) == [40, 30, 20, 10, 0]
+    expect verdict_on(any_tab)[0] == "Maple Street wins by 1.2 points"
+  }
+}
+
+test "a locked weight is shown and stays, and the others share the rest" {
+  set_time_limit(120s)
+  tab = open_tab("/")
+  tab.click("Lock Rent")
+  tab.click(open)
+  expect tab.is_disabled("Rent") and tab.value("Rent") == "30" and tab.is_focused("Commute")
+  expect tab.has_text(css("dialog"), "Locked weights stay, and leave 70 for the others to share.")
+  for name in apartment_criteria[1..] { tab.type(name, "0") }
+  tab.click("Apply")
+  expect complaint_on(tab) == "At least one unlocked number must be above 0."
+  for at in 1..5 { tab.type(apartment_criteria[at], "{5 - at}") }
+  tab.click("Apply")
+  expect weights(tab) == [30, 28, 21, 14, 7] and tab.is_disabled("Rent slider")
+}
+
+test "with every weight locked, Apply just closes the form" {
+  set_time_limit(120s)
+  tab = open_tab("/")
+  for name in apartment_criteria { tab.click("Lock {name}") }
+  tab.click(open)
+  tab.click("Apply")
+  expect not is_open(tab) and weights(tab) == [30, 25, 25, 20, 0]
+}
+
+test "the keyboard alone opens the form, replaces each number, and gets back to the button" {
+  tab = open_tab("/")
+  tab.press_in(open, "enter")
+  for key in ["4", "tab", "3", "tab", "2", "tab", "1", "enter"] { tab.press(key) }
+  expect weights(tab) == [40, 30, 20, 10, 0] and tab.is_focused(open)
+}
