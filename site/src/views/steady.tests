@@ -1,5 +1,6 @@
 import test_tabs { BrowserTab, css, open_tab }
 import ../examples
+import ../helpers { enter }
 import ../links
 
 with test_tabs
@@ -93,4 +94,15 @@ test "an entry stays put when its note is pressed" {
   y = tab.bounding_box("Cats allowed for Elm: Yes").y
   tab.click("Ruled out if no")
   expect_at(tab, "Cats allowed for Elm: Yes", y)
+}
+
+test "the sliders stay put when all the weights are set" {
+  set_time_limit(4m)
+  tab = open_wordy()
+  tab.resize(320, 900)
+  tab.click("Set all weights")
+  (y, summary) = (tab.bounding_box("Rent slider").y, tab.bounding_box(css(".verdict")))
+  enter(tab, "Commute", "100")
+  expect_at(tab, "Rent slider", y)
+  expect tab.bounding_box(css(".verdict")).height != summary.height
 }

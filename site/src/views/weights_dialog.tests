@@ -1,5 +1,7 @@
 import test_tabs { BrowserTab, css, open_tab }
-import ../helpers { apartment_criteria, choose, verdict_on, weights }
+import ../helpers { apartment_criteria, choose, enter, verdict_on, weights }
+import ../links
+import ../samples
 
 with test_tabs
 
@@ -161,4 +163,97 @@ test "the keyboard alone opens the form, replaces each number, and gets back to 
   tab.press_in(open, "enter")
   for key in ["4", "tab", "3", "tab", "2", "tab", "1", "enter"] { tab.press(key) }
   expect weights(tab) == [40, 30, 20, 10, 0] and tab.is_focused(open)
+}
+
+test "sixteen criteria fit a phone, with the box in use, a complaint and the buttons in view" {
+  set_time_limit(4m)
+  var decision = samples.decision(16, 8, 0)
+  for at in 0..16 { decision.set_lock(at, false) }
+  tab = open_tab("/#{links.write(decision)}")
+  tab.reload()  // The link's toast would be in the way.
+  (width, height) = each((320, 568), (390, 800))
+  tab.resize(width, height)
+  tab.click(open)
+  for key in List.filled(15, ["1", "tab"]).flat_map(keys => keys) + ["x", "enter"] {
+    tab.press(key)
+    (box, list) = (tab.bounding_box(css(":focus")), tab.bounding_box(css(".boxes")))
+    expect list.y <= box.y and box.y + box.height <= list.y + list.height
+  }
+
+  expect complaint_on(tab) == "Type a whole number from 0 to 999 for Criterion 15."
+  for part in [css(".boxes"), css("dialog .danger"), "Cancel", "Apply"] {
+    box = tab.bounding_box(part)
+    expect 0.0 < box.x and box.x + box.width < F64(width)
+    expect 0.0 < box.y and box.y + box.height < F64(height)
+  }
+
+  tab.type("Criterion 15", "1")
+  tab.click("Apply")
+  expect weights(tab, names: decision.criteria.map(it => it.name))
+    == List.filled(4, 7) + List.filled(12, 6)
+}
+
+fn is_warned(tab: BrowserTab) -> Bool { tab.has_text(css("dialog"), "Another tab has changed") }
+
+// Returns the tab with the form open, and another.
+fn two_tabs() -> (BrowserTab, BrowserTab) {
+  (tab, other) = (open_tab("/"), open_tab("/"))
+  fill_in(tab, [4, 9, 3, 2, 1])
+  (tab, other)
+}
+
+test "another tab's weights and entries leave the form alone, and its entries outlast Apply" {
+  set_time_limit(120s)
+  (tab, other) = two_tabs()
+  other.type("Rent slider", "80")
+  enter(other, "Rent for Maple Street", "2000")
+  expect boxes_on(tab) == ["4", "9", "3", "2", "1"] and not is_warned(tab)
+  tab.click("Apply")
+  expect weights(other) == [21, 47, 16, 11, 5] and other.value("Rent for Maple Street") == "$2,000"
+}
+
+test "each number stays with its criterion when another tab removes one" {
+  set_time_limit(120s)
+  (tab, other) = two_tabs()
+  enter(other, "Rent for Maple Street", "2000")
+  for control in ["Edit Commute", "Remove"] { other.click(control) }
+  expect boxes_on(tab) == ["4", "3", "2", "1"] and is_warned(tab) and tab.is_focused("Cats allowed")
+  tab.click("Apply")
+  expect weights(other, names: ["Rent", "Space", "Daylight", "Cats allowed"]) == [40, 30, 20, 10]
+}
+
+test "a criterion that takes over another's name in another tab doesn't get its number" {
+  set_time_limit(120s)
+  (tab, other) = two_tabs()
+  for control in ["Edit Cats allowed", "Remove"] { other.click(control) }
+  is_new = each(true, false)
+  other.click(
+    if is_new { css(".weights button", text: "Add a criterion") } else { "Edit Daylight" }
+  )
+  enter(other, "Name", "Cats allowed")
+  before = weights(other, names: names_on(tab))
+  tab.click("Apply")
+  expect boxes_on(tab) == if is_new { ["4", "9", "3", "2", ""] } else { ["4", "9", "3", ""] }
+  expect complaint_on(tab) == "Type a whole number from 0 to 999 for Cats allowed."
+  expect weights(other, names: names_on(tab)) == before
+}
+
+test "a weight that another tab locks meanwhile stays, and the form shows that" {
+  set_time_limit(120s)
+  (tab, other) = two_tabs()
+  other.click("Lock Commute")
+  expect tab.is_disabled("Commute") and tab.value("Commute") == "25" and is_warned(tab)
+  tab.click("Apply")
+  expect weights(other) == [30, 25, 23, 15, 7] and other.is_disabled("Commute slider")
+}
+
+test "the form is never carried over to another decision" {
+  set_time_limit(120s)
+  (tab, other) = two_tabs()
+  choose(other, "Example: job offers")
+  expect is_open(tab)
+  choose(other, "Which apartment should we take?")
+  choose(other, "Delete this decision")
+  other.click("Delete")
+  expect not is_open(tab) and weights(tab, names: job_criteria) == [35, 25, 20, 15, 5]
 }
