@@ -9,7 +9,7 @@ import ./steady
 pub fn note_id(option: Size, criterion: Size) -> HtmlName { "note-{option}-{criterion}" }
 
 fn try_out(note: Note) {
-  steady.hold(".options")
+  steady.hold(".options", starts_trial: true)
   session.try_out(Trial { option: note.option, criterion: note.criterion, amount: note.amount })
 }
 

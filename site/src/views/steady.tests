@@ -86,11 +86,12 @@ test "the sliders of a new decision stay put under its table" {
   }
 }
 
-test "an entry stays put when its note is pressed" {
+test "an entry stays put when its note is pressed, if it's clear of the trial's bar" {
   set_time_limit(4m)
   tab = open_wordy()
   tab.resize(each(390, 1280), 800)
   tab.hover("Ruled out if no")
+  tab.scroll_by("Ruled out if no", 0.0, tab.bounding_box("Ruled out if no").y - 600.0)
   y = tab.bounding_box("Cats allowed for Elm: Yes").y
   tab.click("Ruled out if no")
   expect_at(tab, "Cats allowed for Elm: Yes", y)

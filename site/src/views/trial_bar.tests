@@ -1,6 +1,7 @@
 import random
 import test_tabs { BrowserTab, css, open_tab }
 import ../examples
+import ../links
 import ../shelves
 import ../helpers { choose, enter, notes_on, ranking_on, verdict_on, weights }
 
@@ -199,6 +200,75 @@ test "the bar stays in view, and putting back by pointer doesn't scroll the page
   expect 500.0 < bar.y and bar.y + bar.height < 700.0
   tab.click("Put back")
   expect (tab.bounding_box("Lock Rent").y - lock.y).abs() < 1.0
+}
+
+// Leaves the note's lower edge this far above the foot of the window.
+fn scroll_to_foot(tab: BrowserTab, note: Str, window_height: Int, gap: F64 = 0.0) {
+  tab.hover(note)
+  box = tab.bounding_box(note)
+  tab.scroll_by(note, 0.0, box.y + box.height + gap - F64(window_height))
+  expect (tab.bounding_box(note).y + box.height + gap - F64(window_height)).abs() < 1.0
+}
+
+fn expect_entry_and_bar_in_view(tab: BrowserTab, width: Int, height: Int) {
+  bar = tab.bounding_box(css(".trial-bar"))
+  for part in [".tried", ".tried > strong", ".trial-bar"] {
+    box = tab.bounding_box(css(part))
+    expect 0.0 <= box.x and box.x + box.width <= F64(width)
+    expect 0.0 <= box.y and box.y + box.height <= F64(height)
+    expect part == ".trial-bar" or not box.overlaps(bar)
+  }
+}
+
+test "a note at the foot of the window leaves its entry and the whole bar in view" {
+  set_time_limit(4m)
+  tab = open_tab("/")
+  width = each(1280, 390)
+  tab.resize(width, 800)
+  scroll_to_foot(tab, "Wins at $2,160", 800, gap: each(0.0, 45.0))
+  if each(true, false) {
+    tab.click("Wins at $2,160")
+  } else {
+    tab.press_in(rent, "tab")
+    tab.press("enter")
+  }
+
+  expect bar_on(tab) == trying_rent
+  expect_entry_and_bar_in_view(tab, width, 800)
+}
+
+test "so does one in the last row, whose long name makes the bar tall" {
+  set_time_limit(120s)
+  var decision = examples.apartments()
+  decision.rename_option(4, "The converted lighthouse on the far cape")
+  tab = open_tab("/#{links.write(decision)}")
+  tab.reload()  // The link's toast would be in the way.
+  tab.resize(320, 568)
+  scroll_to_foot(tab, "Wins if yes", 568)
+  tab.click("Wins if yes")
+  expect_entry_and_bar_in_view(tab, 320, 568)
+}
+
+test "an entry that's beside the bar stays where it is" {
+  set_time_limit(120s)
+  tab = open_tab("/")
+  tab.resize(1280, 800)
+  scroll_to_foot(tab, "Wins if yes", 800)
+  before = tab.bounding_box("Cats allowed for Sky Tower: Yes")
+  tab.click("Wins if yes")
+  expect (tab.bounding_box("Cats allowed for Sky Tower: Yes").y - before.y).abs() < 0.1
+  expect not tab.bounding_box(css(".tried")).overlaps(tab.bounding_box(css(".trial-bar")))
+}
+
+test "a double click on a note doesn't press the stars that are scrolled under the pointer" {
+  set_time_limit(120s)
+  tab = open_tab("/")
+  tab.resize(1280, 800)
+  scroll_to_foot(tab, "Wins at 5 stars", 800, gap: 25.0)
+  tab.point_at("Wins at 5 stars", 75.0, 7.0)
+  tab.double_click("Wins at 5 stars")
+  expect studio_stars(tab) == 5 and tab.is_checked("Daylight for Sky Tower: 5 stars")
+  expect_entry_and_bar_in_view(tab, 1280, 800)
 }
 
 test "whatever is pressed in two tabs, no tried amount is saved or shown in the other" {
