@@ -187,18 +187,51 @@ pub fn Weights.can_follow(self, numbers: [Importance]) -> Bool {
 // Shares what isn't locked in proportion to the numbers. That of a locked weight has no say.
 pub fn Weights.in_proportion_to(self, numbers: [Importance]) -> Weights {
   require @can_follow(numbers)
+  claim keeps_locks(@all, result.all)
+  claim if result.all == @all { result == self }
 
-  counted: List<Importance> =
-    List.filled_by(@all.size, i => if @all[i].is_locked { 0 } else { numbers[i] })
-  shares = proportions.share_out(@unlocked_total(), counted)
+  // A 0 gets no weight, and the larger of two numbers never gets the smaller.
+  claim every i, weight in result.all { weight.is_locked or numbers[i] > 0 or weight.percent == 0 }
+  claim every i, one in result.all {
+    every j, other in result.all {
+      one.is_locked or other.is_locked or numbers[i] <= numbers[j] or one.percent >= other.percent
+    }
+  }
+
+  // Each is less than a point from its exact share.
+  spec whole = @unlocked_numbers(numbers).sum()
+  claim every i, weight in result.all {
+    weight.is_locked
+      or @unlocked_total() == 0
+      or (numbers[i] * @unlocked_total() - weight.percent * whole).abs() < whole
+  }
+
+  shares = proportions.share_out(@unlocked_total(), @unlocked_numbers(numbers))
   var all = copy @all
   for i, share in shares {
+    invariant all.size == @all.size and every j, was in @all {
+      all[j] == if j < i and not was.is_locked { Weight { percent: shares[j] } } else { was }
+    }
+
+    invariant all.sum(weight => weight.percent)
+      == 100 - @all[..i].sum(unlocked_part) + shares[..i].sum()
+
     if not all[i].is_locked { all[i].percent = share }
   }
 
   // Forgetting the last slide would repaint its track, and leave Undo a step with nothing to show.
   if all == @all { return self }
   Weights { all }
+}
+
+fn Weights.unlocked_numbers(self, numbers: [Importance]) -> List<Importance> {
+  require numbers.size == @all.size
+  claim result.size == @all.size
+  claim every i, weight in @all {
+    result[i] == if weight.is_locked { 0 } else { numbers[i] }
+  }
+
+  List.filled_by(@all.size, i => if @all[i].is_locked { 0 } else { numbers[i] })
 }
 
 pub fn Weights.with_lock(self, at: Size, is_locked: Bool) -> Weights {

@@ -14,16 +14,38 @@ pub type Problem = bad_number(at: Size) | all_zero
 
 // A locked weight has no text, since it wouldn't be on the person's scale if it came unlocked.
 pub fn Form.new(decision: Decision) -> Form {
+  claim result.decision == decision
+  claim every at, weight in decision.weights.all {
+    weight.is_locked or result.texts[at] == "{weight.percent}"
+  }
+
   texts = decision.weights.all.map(weight => if weight.is_locked { "" } else { "{weight.percent}" })
   Form { decision, texts }
 }
 
 pub fn Form.enter(edit self, name: Str, text: Str) {
+  claim @decision == old @decision
+  claim every at, criterion in @decision.criteria {
+    @texts[at] == if criterion.name == name { text } else { old @texts[at] }
+  }
+
   if @decision.find_criterion(name) is some(at) { @texts[at] = text }
 }
 
 // The form for the decision as it is now. A criterion that it doesn't know gets an empty box.
 pub fn Form.following(self, now: Decision) -> Form {
+  claim result.decision == now
+
+  // A box is empty, or has what was typed under that very name.
+  claim every at, criterion in now.criteria {
+    result.texts[at] == "" or any from, was in @decision.criteria {
+      was.name == criterion.name and result.texts[at] == @texts[from]
+    }
+  }
+
+  // Nothing that was typed is lost while the criteria stay as they are.
+  claim if now.criteria == @decision.criteria { result.texts == @texts }
+
   texts = List.filled_by(now.criteria.size, at => match origin(@decision, now, at) {
     some(from) => copy @texts[from]
     none => ""
@@ -64,6 +86,18 @@ fn read_number(text: Str) -> Importance? { Importance.of(try text.trim().bytes.p
 
 // A locked weight's box isn't read, and counts as 0.
 pub fn Form.numbers(self) -> List<Importance> {
+  spec weights = @decision.weights
+  claim if succeeds { weights.can_follow(result) }
+  claim if succeeds {
+    every at, weight in weights.all { weight.is_locked or read_number(@texts[at]) == result[at] }
+  }
+
+  // It's refused only for a box that can't be read, or if every unlocked one has 0.
+  claim if fails {
+    (any at, weight in weights.all { not weight.is_locked and read_number(@texts[at]) is none })
+      or every at, weight in weights.all { weight.is_locked or read_number(@texts[at]) == some(0) }
+  }
+
   var numbers = List<Importance>()
   for at, weight in @decision.weights.all {
     number = if weight.is_locked { some(Importance(0)) } else { read_number(@texts[at]) }
