@@ -81,9 +81,16 @@ claims are in [outcomes.stet](site/src/outcomes.stet), [notes.stet](site/src/not
 - **An option that's worse than another on everything never outranks it.** Nor does one that's merely
   no better. It can't be in the running, or win anywhere on a track, unless the other is too.
 - **The weights are whole numbers that total 100.**
-- **A locked weight never moves,** whichever edit is made. An unlocked one goes just where it's
-  asked, as far as the locks allow, and asking for where it already is changes no weight. Undo isn't
-  an edit: it brings back an earlier decision whole.
+- **A locked weight never moves,** whichever edit is made. An unlocked one that's moved goes just where
+  it's asked, as far as the locks allow, and asking for where it already is changes no weight. Undo
+  isn't an edit: it brings back an earlier decision whole.
+- **Of two numbers for unlocked weights, the larger never gets the smaller weight, and a 0 gets 0.**
+  Each weight is less than a point from its exact share of what the locks leave. Which ones are rounded
+  up is tested against a plain model.
+- **A box in the weights' form is empty, or has what it had under that very name,** however the decision
+  changes. Each unlocked weight's number is read from its own box, and the form refuses only if one of
+  those can't be read, or all are 0. That a name which passes to another criterion leaves its number
+  behind is only tested, and so is that the page draws each box beside its name.
 - Each edit of an option, an entry, a criterion or a lock changes that one, and leaves the question
   and the other names, entries and locks alone. A new criterion is unlocked.
 - No two criteria have the same name, and a name finds its own criterion.
@@ -119,8 +126,8 @@ claims are in [outcomes.stet](site/src/outcomes.stet), [notes.stet](site/src/not
 The proofs stop at those values. These are only tested:
 
 - The short definitions that the claims share with the code, such as `meets_must_haves`,
-  `is_no_worse`, `can_move`, `is_same_name`, `needs_color`, `has_entries`, `Reach.has` and
-  `is_closer_than`. Read those as part of the claims.
+  `is_no_worse`, `can_move`, `is_same_name`, `needs_color`, `has_entries`, `Reach.has`,
+  `is_closer_than` and the weights' form's `read_number`. Read those as part of the claims.
 - That rounding doesn't change who wins. The points, places, tracks and tipping point are compared
   with [an exact model](site/src/exact_model.tests), on decisions of every size and every kind of
   entry. Their amounts are evenly spaced, so scores there are either equal or well past a tie's margin.
@@ -128,7 +135,8 @@ The proofs stop at those values. These are only tested:
 - That the other weights make room in proportion, when one is moved, added or removed. The claims
   would allow any way of sharing among the unlocked ones.
 - All that's drawn and worded: the sliders, the faint track of a locked one, the ranking, the chart
-  and the wording of the notes and the summary. So is that a slider or field stays put while it's used.
+  and the wording of the notes and the summary. So is that a slider or field stays put while it's used,
+  and that a trial's bar leaves its entry in view.
 - **That a tried amount is never saved, shared or seen by another tab until it's kept,** and what
   ends a trial. The compiler only checks that starting one stores nothing.
 - That each control makes the right edit, and reading numbers, saving, links and undo.
@@ -186,13 +194,16 @@ Serving from a folder and a browser's crash have only been tried by hand.
 - **A link that's opened first thing after a crash may have to be opened again,** since the recovered
   work replaces it.
 - **Two tabs** share their edits. If one changes a criterion whose form is open in the other, the
-  form stays open and says what Save will do.
+  form stays open and says what Save will do. If it only moves weights, the boxes of **Set all weights**
+  keep what they had, and Apply replaces that move. Criteria have no ids, so a tab that has slept
+  through several changes, and finds the same names in the same order, takes them for the same criteria.
 
 ## The code
 
 In site/src, the rules are plain functions: `weights`, `criteria` and `decisions` hold what's
 entered, and `scorecards`, `ranking`, `tracks` and `tipping` lead to `outcomes`. `reaches` and `races`
-lead to `notes`. `naming` labels the options, and `shelves` reads what's saved. `session` has the state,
+lead to `notes`. `weights_form` reads the numbers for all the weights, and `proportions` shares out the
+points. `naming` labels the options, and `shelves` reads what's saved. `session` has the state,
 including any trial, and views/ draws it. Each file's tests are beside it, and `samples` makes
 decisions for them.
 
