@@ -72,58 +72,85 @@ enough to show both.
 
 ## The rules that it keeps
 
-These are proved for every decision, including any that comes from a link or storage. Most of the
-claims are in [outcomes.stet](site/src/outcomes.stet), [notes.stet](site/src/notes.stet),
+The rules under "Proved" hold for every decision, including any that comes from a link or from
+storage. The proofs are about what the page works out. How it's drawn, which edit a control makes, and
+what happens between tabs are only tested, and [REVIEWS.md](REVIEWS.md) has cases where they go wrong.
+Most of the claims are in [outcomes.stet](site/src/outcomes.stet), [notes.stet](site/src/notes.stet),
 [weights.stet](site/src/weights.stet) and [decisions.stet](site/src/decisions.stet).
 
-- **An option that fails a must-have never wins,** now or anywhere on a track. It isn't ranked, and
-  every other option is. It has no effect on the others' scores, or on which of them wins.
-- **An option that's worse than another on everything never outranks it.** Nor does one that's merely
-  no better. It can't be in the running, or win anywhere on a track, unless the other is too.
-- **The weights are whole numbers that total 100.**
-- **A locked weight never moves,** whichever edit is made. An unlocked one that's moved goes just where
-  it's asked, as far as the locks allow, and asking for where it already is changes no weight. Undo
-  isn't an edit: it brings back an earlier decision whole.
-- **Of two numbers for unlocked weights, the larger never gets the smaller weight, and a 0 gets 0.**
-  Each weight is less than a point from its exact share of what the locks leave. Which ones are rounded
-  up is tested against a plain model.
-- **A box in the weights' form is empty, or has what it had under that very name,** however the decision
-  changes. Each unlocked weight's number is read from its own box, and the form refuses only if one of
-  those can't be read, or all are 0. That a name which passes to another criterion leaves its number
-  behind is only tested, and so is that the page draws each box beside its name.
-- Each edit of an option, an entry, a criterion or a lock changes that one, and leaves the question
-  and the other names, entries and locks alone. A new criterion is unlocked.
-- No two criteria have the same name, and a name finds its own criterion.
-- **No two options get the same label.** One gets its color just if another has its name, or is called
-  by it. That the page uses these labels everywhere is only tested.
-- A criterion counts as equal just if two or more options are in the running, and all have the same
-  entry there, which isn't blank. The weights have no say in that.
-- Each entry gets the points that its place on the scale is due, rounded down to a billionth of the
-  scale. A score is the sum of those points at the present weights.
-- The ranking lists each option once, by score, and the winners are just those in first place.
-- Each position of a track holds the winners that moving its slider there would give, and the way
-  that the slider got there makes no difference. If a slider can move, the position under its needle
-  holds the present winners. The bands spell out the track, and the marks are where it first tips.
-- The tipping point is a move that the locks allow, and does overturn the result. No smaller move of
-  one slider does, and of those as small it's the first criterion's, and then the lower. If there's
-  none, no move of one slider does.
-- Working out the points, the ranking, the tracks and the tipping point always ends, and never panics.
-- **With a note's amount for its entry, its option wins alone or stops being a winner, as the note
-  says.** No nearer amount on its steps does that, and an entry goes without a note only if no amount
-  within reach does, or there's nothing to compare. The reach is as it's given above. No note holds
-  out a win to an option that would still be ruled out. Writing the amount, and reading it back when
-  it's typed, are only tested.
-- **A ruled-out option's entries have no say in another option's notes:** not in their reach, nor in
-  who wins now or would win with any amount. They do count as something to compare.
-- Of the notes that it's chosen from, the closest call has the smallest share, and is the first of
-  its equals. That each sentence chooses from the right notes is only tested.
-- A decision that's added to the saved ones gets an id of its own. Adding, saving or deleting one
-  leaves the others alone, and all that's been set aside.
-- **Once a damaged save has been told apart into decisions, each that can be read is kept,** in its
-  order and with an id of its own. Every other is counted and set aside. Telling them apart, reading
-  one, and writing them back are only tested.
+### Proved
 
-The proofs stop at those values. These are only tested:
+Who wins:
+
+- **An option that fails a must-have never wins,** now or anywhere on a track. It's ruled out, and has no
+  effect on the others' scores, or on which of them wins. Every other option is *in the running*.
+- **An option that's worse than another on everything never outranks it.** Nor does one that's merely
+  no better. Wherever it's in the running or wins, now or on a track, the same is true of the other.
+- Each entry gets points by where it lies on its scale, rounded down to a billionth of the scale. A
+  score is the sum of those points at the present weights.
+- The ranking lists just the options in the running, each once, by score. The winners are those in
+  first place.
+
+The weights:
+
+- **The weights are whole numbers that total 100.**
+- **A locked weight never moves,** whichever edit is made. Undo isn't an edit: it brings back an earlier
+  decision whole.
+- An unlocked weight goes just where you move it, as far as the locks allow. Moving it to where it
+  already is changes no weight.
+- **In Set all weights, the larger of two numbers never gets the smaller weight, and a 0 gets 0.** That's
+  among the unlocked weights. Each is less than a point from its exact share of what the locks leave.
+- Each unlocked weight's number is read from its own box. The form refuses only if one of those can't
+  be read, or all are 0.
+- **A number stays with the name that it was typed under,** or is cleared, however the decision changes.
+  None is cleared while the criteria stay as they are. It isn't proved to stay with the same *criterion*,
+  since another tab may give that name to a different one. Clearing the box then is only tested, and a
+  sleeping tab can miss it (see "Two tabs" below).
+
+The tracks and the tipping point:
+
+- Each position on a track has the winners that you'd get by moving its slider there, even if you drag
+  it back and forth on the way. If a slider can move, the position under its needle has the present winners.
+- A track's colored bands match those winners, and its marks are where the result first tips on each side.
+- The summary's change of weight is one that the locks allow, and does overturn the result. No smaller
+  move of one slider does. Among equally small moves, it takes the first criterion, and then the lower
+  weight. If it finds none, no move of one slider overturns the result.
+- A slider says that all are equal just when two or more options are in the running, and all have the
+  same entry there, which isn't blank.
+- Working out the points, the ranking, the tracks and the tipping point always ends, and never panics.
+
+The notes:
+
+- **With a note's amount for its entry, its option wins alone or stops being a winner, as the note
+  says.** No nearer amount within reach does that. The reach is as it's given above.
+- No note promises a win to an option that would still be ruled out.
+- An entry has a note whenever some amount within reach would do, unless there's nothing to compare or
+  it's **a blank of the sole winner's.** That never gets a note, though filling it in can stretch the
+  scale and make the winner lose.
+- **A ruled-out option's entries have no say in another option's notes,** apart from counting as
+  something to compare.
+- A closest call is the note that needs the smallest change for its entry's size, and the first of any
+  equals. That each sentence chooses among the right notes is only tested.
+
+Edits and names:
+
+- Editing an option, an entry, a criterion or a lock leaves the question and the other names, entries
+  and locks alone. But changing a criterion between a number, a rating and a yes or no clears its own
+  entries. A new criterion is unlocked.
+- No two criteria have the same name, so a name always picks out just one.
+- **No two options get the same label.** An option's color is added to its name just when that name is
+  also another option's name or label. Labels that differ only by a doubled space can still look alike.
+
+Saved decisions:
+
+- A new decision gets an id of its own. Adding, saving or deleting one leaves the others alone, along
+  with any damaged ones that were set aside. That's proved of one save at a time: **if two tabs save at
+  the same instant, one save can be lost,** as when several links are opened at once.
+- **Once a damaged save has been split into decisions, each that can be read is kept,** in its order and
+  with an id of its own. The rest are counted and set aside. Splitting the save, reading a decision and
+  writing it back are only tested.
+
+### Only tested
 
 - The short definitions that the claims share with the code, such as `meets_must_haves`,
   `is_no_worse`, `can_move`, `is_same_name`, `needs_color`, `has_entries`, `Reach.has`,
@@ -134,13 +161,16 @@ The proofs stop at those values. These are only tested:
   A second test has uneven amounts, and scores within a few margins of each other.
 - That the other weights make room in proportion, when one is moved, added or removed. The claims
   would allow any way of sharing among the unlocked ones.
-- All that's drawn and worded: the sliders, the faint track of a locked one, the ranking, the chart
-  and the wording of the notes and the summary. So is that a slider or field stays put while it's used,
-  and that a trial's bar leaves its entry in view.
+- Which weights are rounded up in Set all weights, which is compared with a plain model.
+- All that's drawn and worded: the sliders, the faint track of a locked one, the ranking, the chart,
+  the options' labels, the name beside each box, and the wording of the notes and the summary. So is
+  that a slider or field stays put while it's used, and that a trial's bar leaves its entry in view.
 - **That a tried amount is never saved, shared or seen by another tab until it's kept,** and what
   ends a trial. The compiler only checks that starting one stores nothing.
-- That each control makes the right edit, and reading numbers, saving, links and undo.
+- That each control makes the right edit, and reading and writing numbers, saving, links and undo.
 - That nothing else panics, including the search for notes.
+
+### Checked as it runs
 
 Each edit checks at run time that its option or criterion exists, and that an entry suits its
 criterion. A link or a saved decision is checked as it's read, and refused if its weights don't total
