@@ -73,3 +73,70 @@ README.md names the first four of these gaps. I tried each, and it could hurt so
   "Maple Street wins by 5.5 points", and then "Lower the weight of Rent from 30 to 22, and Maple Street wins."
 - **New decision in two tabs opens the same one,** if the first is still untouched. What's typed in either
   then shows in both, and each can overwrite the other.
+
+## 2027-01-08, a second look, of 84e3dbf
+
+The code is the same as in the review above, so its bugs stand. This one looked elsewhere, on the release
+build in headless Chromium. I didn't check the arithmetic again.
+
+I tried Ctrl+Z from each kind of control, double clicks on the other forms and on the table, reloading and
+Back with two tabs, closing a tab just after an edit, and typing while other tabs open. Then the keys at a
+lock's limit, odd units, Japanese input, Hebrew names, and the largest amounts through a save and a link.
+Then a folder, plain HTTP, a slow load, blocked storage, 300 saved decisions of the largest size, dark and
+forced colors, and printing. Last, the trial's bar and the weights' form in short and narrow windows.
+Only what's below went wrong.
+
+### Bugs, worst first
+
+Each starts from the apartments example in a fresh browser of 1280 by 800, unless it says otherwise.
+
+6. **With the cursor in a text box, Ctrl+Z can change something else, or do nothing.**
+   - Input: select Rent's weight and type 45. Press Add an option, and then Ctrl+Z. Or replace Maple
+     Street's rent with 2500, press Enter, and then Ctrl+Z.
+   - Right: README.md says that Ctrl+Z undoes. So the new option goes, and the weights stay 45, 19, 20, 16
+     and 0. In the second case, the rent goes back to $1,900, as it does with the Undo button.
+   - Seen: the new option stays, and Rent's weight becomes 4. The weights are 4, 34, 34, 28 and 0, the winner
+     changes from Maple Street to Harbor Loft, and that's saved. If the earlier edit was to rename an option
+     "Elm Road", it becomes "Elm Roa". In the second case, the rent stays $2,500, however often it's pressed.
+
+7. **A reload can swap the decision for another, so that the latest work seems lost.**
+   - Input: press Share, check the link in a new tab, and close that tab. Back in the first, set all the
+     weights to 4, 3, 2, 1 and 0, and reload.
+   - Right: 40, 30, 20, 10 and 0. The ticket says that the new weights outlast a reload, and this is the
+     decision that the tab had open, and the one that was edited last.
+   - Seen: 30, 25, 25, 20 and 0, under the same question, with no message. It's the link's copy, so further
+     edits go there. The work is still saved, as the second of two lines that read alike in My decisions.
+     It also happens if the other tab just opens the job offers, though then the swap is plain to see.
+
+8. **The ranking says that no entry could make the winner lose, just above one that would.**
+   This is the sentence of bug 4, but the winner has no blank.
+   - Input: press New decision. Give Option A a cost of 100, and give both options 3 stars. Or, with no
+     blanks at all, have two ratings at 50 each, with 3 stars and 1 for A, and 1 and 1 for B.
+   - Right: no such assurance, or one that says that it's only about the winner's own entries. With a cost
+     of 99, Option B wins by 50.0 points. With 4 stars for the second rating, B wins by 12.5.
+   - Seen: under Option A, "No one entry within reach would make it lose." Under Option B, "Would win if
+     Cost were $99", and the summary says so too. The second case is alike.
+
+9. **Bug 2 is in the other forms too, and at 1280 by 800.**
+   - Input: press Share, and double-click Close. Or edit Commute, and double-click Remove. Or in a window of
+     390 by 844, edit Commute, and double-click Save or Cancel. The clicks were 150 ms apart.
+   - Right: as with one click. Remove gives 40, 33, 27 and 0, and the others change no weight.
+   - Seen: Close gives 2, 2, 95, 1 and 0, and Remove gives 14, 12, 10 and 64. Garden House then wins, and
+     that's saved. Save gives 7, 6, 6, 81 and 0, and Cancel gives 20, 17, 17, 46 and 0.
+
+### For the owner to decide
+
+README.md names the first two of these gaps. I tried each, and it could hurt someone.
+
+- **A hopeless option can pick the winner.** Add one at $2,600, 120 min, 500 sq ft, 1 star and yes. It scores
+  0.0, and the winner changes from Maple Street to Garden House. Nothing on the page says that it's the cause.
+- **Share in a trial sends another result than the one on the screen.** Press "Wins if yes", and then Share.
+  The sender sees Sky Tower win, and the friend sees Maple Street. The form doesn't mention the trial, and
+  says "The link holds every name and number."
+- **Some units are guessed at.** README.md says that euros in a column of `$`, and `120k` in one of `$k`, are
+  refused. But `€1,900` in a column of `USD` becomes 1,900 USD, and `120k` in one of `kEUR` or `$000` becomes
+  120,000 of them.
+- **A weight's own box drops `40%` or `12.5` without a word.** It goes back to 30, and leaves Undo a step that
+  changes no weight. Escape in an entry also leaves an empty step, and what could have been redone is gone.
+- **Printing cuts the table off.** With seven criteria on upright Letter paper, the seventh column is missing.
+  With the example's five, the last column's points read 10 in place of 100.
