@@ -1,7 +1,15 @@
 // Ways for the page tests to read the page back, and to fill it in.
-import test_tabs { BrowserTab, css }
+import test_tabs { BrowserTab, css, open_blank_tab }
 
 pub const apartment_criteria: List<Text> = ["Rent", "Commute", "Space", "Daylight", "Cats allowed"]
+
+pub fn open_phone() -> BrowserTab {
+  tab = open_blank_tab()
+  tab.add_touch_screen()
+  tab.resize(390, 844)
+  tab.visit("/")
+  tab
+}
 
 pub fn weights(tab: BrowserTab, names: [Text] = apartment_criteria) -> List<Int> {
   names.map(name => tab.value("{name} weight").to_int() else panic("a weight isn't a number"))

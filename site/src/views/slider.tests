@@ -1,4 +1,5 @@
-import test_tabs { css, open_tab }
+import test_tabs { BrowserTab, css, open_tab }
+import ../helpers { open_phone, verdict_on, weights }
 
 with test_tabs
 
@@ -69,4 +70,43 @@ test "the needle is over its weight, and the marks are at the edges of its color
   expect ((needle.x + needle.width / 2.0 - track.x) / step).floor() == 30.0
   expect ((lower.x + lower.width - track.x) / step).round() == 23.0
   expect ((upper.x - track.x) / step).round() == 46.0
+}
+
+// Puts a finger this far along a slider, takes it through these offsets from there, and lifts it.
+// Returns whether the page scrolled.
+fn touch(tab: BrowserTab, slider: Str, share: F64, path: [(F64, F64)] = []) -> Bool {
+  x = tab.bounding_box(slider).width * share
+  tab.finger_down(slider, x, 17.0)
+  top = tab.bounding_box(slider).y
+  for (right, down) in path {
+    tab.finger_move(slider, x + right, 17.0 + down + top - tab.bounding_box(slider).y)
+  }
+
+  tab.finger_up()
+  (tab.bounding_box(slider).y - top).abs() > 1.0
+}
+
+test "a swipe up from a track only scrolls, and a tap or a sideways drag sets the weight" {
+  set_time_limit(120s)
+  tab = open_phone()
+  (needle, spot, up) = (0.315, 0.75, [(0.0, -200.0)])
+  for share in [spot, needle] {
+    expect touch(tab, "Rent slider", share, up)
+    expect weights(tab) == [30, 25, 25, 20, 0] and tab.is_disabled("Undo")
+  }
+
+  expect not touch(tab, "Rent slider", spot)
+  expect weights(tab) == [77, 8, 8, 7, 0] and verdict_on(tab)[0].starts_with("Corner Studio wins")
+  tab.click("Undo")
+  expect touch(tab, "Rent slider", spot, up)
+  expect weights(tab) == [30, 25, 25, 20, 0] and tab.value("Rent slider") == "30"
+  tab.click("Redo")
+  expect weights(tab) == [77, 8, 8, 7, 0]
+
+  tab.click("Undo")
+  across = tab.bounding_box("Rent slider").width * (spot - needle)
+  expect not touch(tab, "Rent slider", needle, [(across, 0.0)])
+  expect weights(tab) == [77, 8, 8, 7, 0]
+  tab.click("Undo")
+  expect weights(tab) == [30, 25, 25, 20, 0] and tab.is_disabled("Undo")
 }
