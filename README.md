@@ -26,6 +26,12 @@ Decisions are saved in the browser, and outlast a crash. **Share** makes a link 
 each time that it's opened, even by you.
 Ctrl+Z undoes, until you reload, open another decision, or change this one in another tab.
 
+## Fingers, clicks and keys
+
+- **A swipe that scrolls the page changes nothing,** wherever it starts. A finger on a track sets its
+  weight only if it sets off more sideways than up or down, or lifts without having moved. A touch that
+  stops a gliding page isn't a tap.
+
 ## Setting all the weights
 
 **Set all weights** opens a form with a box for each criterion, which starts at its present weight.
@@ -167,6 +173,8 @@ Saved decisions:
   that a slider or field stays put while it's used, and that a trial's bar leaves its entry in view.
 - **That a tried amount is never saved, shared or seen by another tab until it's kept,** and what
   ends a trial. The compiler only checks that starting one stores nothing.
+- **That scrolling changes nothing,** on swipes of several shapes from each kind of control. Stopping a
+  gliding page has only been tried by hand.
 - That each control makes the right edit, and reading and writing numbers, saving, links and undo.
 - That nothing else panics, including the search for notes.
 

@@ -1,5 +1,6 @@
 // A weight's slider. The browser's own lies unseen over the painted track, and takes the pointer
 // and the keys.
+import browser
 import ../decisions { Decision }
 import ../naming
 import ../outcomes { Outcome }
@@ -7,7 +8,9 @@ import ../scorecards
 import ../session
 import ../tipping
 import ../tracks { Band, Track }
+import ../weights { Percent }
 import ../wording
+import ./steady
 
 // Each position from 0 to 100 has an equal part of the track.
 fn across(positions: Int) -> F64 { F64(positions) * 100.0 / 101.0 }
@@ -40,17 +43,17 @@ pub view Slider(decision: Decision, outcome: Outcome, at: Size) {
         <Stretch decision={decision} labels={@labels} band={band} needle={@percent}/>
       }
     </div>
-    <input
-      type="range"
-      min="0"
-      max="100"
+    <Handle
+      percent={@percent}
       aria-label="{decision.criteria[at].name} slider"
       aria-valuetext="{@percent}: {wording.who_wins(decision, outcome.winners)}"
       aria-describedby={@note_id}
       disabled={not @can_move}
-      value={@percent}
-      on.pointerdown={session.end_gesture()}
-      on.input={session.move_weight(at, value, gesture: :sliding(at))}
+      on.grab={session.end_gesture()}
+      on.slide={
+        steady.hold(".weights")
+        session.move_weight(at, value, gesture: :sliding(at))
+      }
     />
     <div class="needle" style.left="{across(@percent)}%"></div>
     for position in tipping.tips_on_each_side(outcome.tracks[at], @percent, outcome.winners) {
@@ -66,6 +69,61 @@ pub view Slider(decision: Decision, outcome: Outcome, at: Size) {
       </p>
     }
   </div>
+}
+
+// A finger rests where it came down, until its first move shows what it's for.
+type Finger = resting(x: F64, y: F64) | sliding | scrolling
+
+// The browser's slider jumps to a finger as soon as that comes down, even if it goes on to scroll
+// the page. This one waits until the finger has gone sideways, or has lifted without moving.
+view Handle(percent: Percent, on.grab, on.slide: Percent, ...input) {
+  var finger: Finger? = none
+  var held_back: Percent? = none
+
+  // A touch that can't be canceled came down on a page that was still gliding, to stop it.
+  fn hear_touch(touch: TouchEvent) {
+    @held_back = none
+    @finger = match touch.touches {
+      [only] if touch.cancelable => :resting(only.client_x, only.client_y)
+      else => :scrolling
+    }
+  }
+
+  // The browser sends the first of these just when it decides whether to scroll.
+  fn hear_move(touch: TouchEvent) {
+    (some(:resting(x, y)), [now, ..]) = (@finger, touch.touches) else return
+    is_sideways = (now.client_x - x).abs() > (now.client_y - y).abs()
+    @finger = if is_sideways { :sliding } else { :scrolling }
+    if is_sideways { slide_to_finger() }
+  }
+
+  fn hear_lift(touch: TouchEvent) {
+    if @finger.take() is some(:resting(_, _)) and touch.touches.is_empty() { slide_to_finger() }
+  }
+
+  fn slide_to_finger() {
+    on.grab()
+    if @held_back is some(position) { on.slide(position) }
+  }
+
+  fn listen(element: HTMLElement) {
+    element.on_touchstart(touch => hear_touch(touch), passive: false)
+    element.on_touchmove(touch => hear_move(touch), passive: true)
+    element.on_touchend(touch => hear_lift(touch))
+    element.on_touchcancel(_ => @finger = none)
+  }
+
+  <input
+    type="range"
+    min="0"
+    max="100"
+    value={percent}
+    on.mount={listen(element)}
+    on.mousedown={on.grab()}
+    on.pointercancel={if @finger is not none { @finger = :scrolling }}
+    on.input={if @finger is none | some(:sliding) { on.slide(value) } else { @held_back = value }}
+    ...
+  />
 }
 
 // A band's name goes on whichever side of the needle has more room. These are percents of the band.

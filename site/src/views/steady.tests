@@ -36,6 +36,11 @@ test "a slider stays under the finger, however the summary above it grows and sh
   }
 
   expect heights.min() != heights.max()
+  tab.finger_up()
+  tab.finger_down(slider, box.width * 0.1, 10.0)
+  tab.finger_up()
+  expect_at(tab, slider, box.y)
+  expect tab.value(slider) is "6" | "7"  // The grip takes more of a narrower track.
 }
 
 test "an entry stays put while it changes the notes and the ranking, in a window of any size" {

@@ -11,7 +11,7 @@ import ./steady
 import ./weights_dialog { SetAllWeights }
 
 pub view WeightsPanel(decision: Decision, outcome: Outcome) {
-  <section class="panel weights" on.input={steady.hold(".weights")}>
+  <section class="panel weights">
     <header>
       <hgroup>
         <h2>"How much does each thing matter?"</h2>
@@ -89,6 +89,7 @@ view WeightField(decision: Decision, at: Size) {
     if @typed is none { @before_typing = @percent }
     @typed = text
     target = (text.trim().to_int() else @before_typing).clamp(0, 100)
+    steady.hold(".weights")
     session.move_weight(at, target, gesture: :sliding(at))
     @after_typing = session.decision.weights.all[at].percent
   }
