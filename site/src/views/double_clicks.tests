@@ -1,5 +1,7 @@
 import test_tabs { BrowserTab, css, open_tab, wait }
+import ../examples
 import ../helpers { apartment_criteria, open_phone, weights }
+import ../links
 
 with test_tabs
 
@@ -68,4 +70,81 @@ test "pressing Apply twice sets the weights once, by mouse or finger" {
     tab.click("Undo")
     expect weights(tab) == [30, 25, 25, 20, 0] and tab.is_disabled("Undo")
   }
+}
+
+// Everything that lies over the page and goes at a press: the ways to it, and what closes it.
+const closings: List<(List<Text>, Text)> = [
+  (["Share"], "Close"),
+  (["Share"], "Copy the link"),
+  (["Set all weights"], "Cancel"),
+  (["Set all weights"], "Apply"),
+  (["Edit Commute"], "Cancel"),
+  (["Edit Commute"], "Save"),
+  (["Edit Commute"], "Remove"),
+  (["My decisions", "Delete this decision"], "Cancel"),
+  (["My decisions", "Delete this decision"], "Delete"),
+  (["My decisions"], "Example: job offers"),
+  (["Wins at $2,160"], "Put back"),
+  (["Wins at $2,160"], "Keep"),
+]
+
+// Scrolls the last slider to this height. Its needle is far to the left, so a press will move it.
+fn bring_track_to(tab: BrowserTab, y: F64) {
+  track = tab.bounding_box(css(".weight:last-of-type .track"))
+  whole = tab.bounding_box(css("html"))
+  tab.point_at(css("html"), 4.0, 200.0 - whole.y)
+  tab.scroll_by(css("html"), 0.0, track.y + track.height / 2.0 - y)
+}
+
+test "whatever a press closes, a second one at that spot changes nothing, and a later one works" {
+  set_time_limit(10m)
+  pointer = each(Pointer.all)
+  tab = open_phone()
+  for (way, closer) in closings {
+    tab.visit("/#{links.write(examples.apartments())}")
+    tab.reload()  // The link's toast would be in the way.
+    for control in way { tab.click(control) }
+    wait(1s)
+    (x, y) = middle_of(tab, closer)
+    press_at(tab, pointer, x, y)
+    bring_track_to(tab, y)
+    saved = tab.stored(:unsent, "decisions")
+
+    wait(300ms)
+    slip = if pointer == :finger { 25.0 } else { 3.0 }
+    press_at(tab, pointer, x - slip, y)
+    expect tab.stored(:unsent, "decisions") == saved
+    wait(700ms)
+    press_at(tab, pointer, x - slip, y)
+    expect tab.stored(:unsent, "decisions") != saved
+  }
+}
+
+test "a double click outside a form closes it and no more, and a quick press elsewhere counts" {
+  set_time_limit(120s)
+  tab = open_tab("/")
+  track = tab.bounding_box("Rent slider")
+  (x, y) = (track.x + 30.0, track.y + 17.0)
+  tab.click("Share")
+  wait(1s)
+  for _ in 0..2 { press_at(tab, :mouse, x, y) }
+  expect not tab.is_visible("Close") and weights(tab) == [30, 25, 25, 20, 0]
+  press_at(tab, :mouse, x + 40.0, y)
+  expect weights(tab)[0] < 20
+}
+
+test "a second press may start in time and end late, and the keys work meanwhile" {
+  set_time_limit(120s)
+  tab = open_tab("/")
+  tab.click("Share")
+  (x, y) = middle_of(tab, "Close")
+  tab.click("Close")
+  wait(700ms)
+  tab.point_at(css("html"), x, y)
+  tab.pointer_down()
+  wait(1s)
+  tab.pointer_up()
+  expect weights(tab) == [30, 25, 25, 20, 0] and tab.is_focused("Share")
+  tab.press("enter")
+  expect tab.is_visible("Close")
 }
