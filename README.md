@@ -31,6 +31,10 @@ Ctrl+Z undoes, until you reload, open another decision, or change this one in an
 - **A swipe that scrolls the page changes nothing,** wherever it starts. A finger on a track sets its
   weight only if it sets off more sideways than up or down, or lifts without having moved. A touch that
   stops a gliding page isn't a tap.
+- **A double click or tap that closes a form does just what one click does.** For three quarters of a
+  second after a click in a form, another at the same spot can't reach the page behind it. The same spot
+  means within 16 pixels each way, or 48 for a finger. That goes for questions, the menu, messages and a
+  trial's bar too.
 
 ## Setting all the weights
 
@@ -175,6 +179,8 @@ Saved decisions:
   ends a trial. The compiler only checks that starting one stores nothing.
 - **That scrolling changes nothing,** on swipes of several shapes from each kind of control. Stopping a
   gliding page has only been tried by hand.
+- **That the second half of a double click changes nothing,** for each way to close a form, a question,
+  the menu or a trial's bar.
 - That each control makes the right edit, and reading and writing numbers, saving, links and undo.
 - That nothing else panics, including the search for notes.
 

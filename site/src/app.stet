@@ -5,6 +5,7 @@ import widgets/toasts
 import widgets/tooltips
 import ./session
 import ./views/board { Board }
+import ./views/double_clicks
 import ./views/explanation { Explanation }
 import ./views/steady
 import ./views/top_bar { TopBar }
@@ -49,6 +50,7 @@ view Page() {
     class.trying={session.trial is not none}
     style.margin-top="{steady.top_margin}px"
     style.margin-bottom="{steady.bottom_margin}px"
+    on.mount={double_clicks.guard()}
     on.keydown={hear_key(event)}
     on.focusout={session.end_gesture()}
   >

@@ -10,6 +10,7 @@ import ../tipping
 import ../tracks { Band, Track }
 import ../weights { Percent }
 import ../wording
+import ./double_clicks
 import ./steady
 
 // Each position from 0 to 100 has an equal part of the track.
@@ -72,7 +73,7 @@ pub view Slider(decision: Decision, outcome: Outcome, at: Size) {
 }
 
 // A finger rests where it came down, until its first move shows what it's for.
-type Finger = resting(x: F64, y: F64) | sliding | scrolling
+type Finger = resting(x: F64, y: F64) | sliding | ignored
 
 // The browser's slider jumps to a finger as soon as that comes down, even if it goes on to scroll
 // the page. This one waits until the finger has gone sideways, or has lifted without moving.
@@ -84,8 +85,8 @@ view Handle(percent: Percent, on.grab, on.slide: Percent, ...input) {
   fn hear_touch(touch: TouchEvent) {
     @held_back = none
     @finger = match touch.touches {
-      [only] if touch.cancelable => :resting(only.client_x, only.client_y)
-      else => :scrolling
+      [only] if touch.cancelable and not double_clicks.is_stray(touch) => :resting(only.client_x, only.client_y)
+      else => :ignored
     }
   }
 
@@ -93,7 +94,7 @@ view Handle(percent: Percent, on.grab, on.slide: Percent, ...input) {
   fn hear_move(touch: TouchEvent) {
     (some(:resting(x, y)), [now, ..]) = (@finger, touch.touches) else return
     is_sideways = (now.client_x - x).abs() > (now.client_y - y).abs()
-    @finger = if is_sideways { :sliding } else { :scrolling }
+    @finger = if is_sideways { :sliding } else { :ignored }
     if is_sideways { slide_to_finger() }
   }
 
@@ -120,7 +121,7 @@ view Handle(percent: Percent, on.grab, on.slide: Percent, ...input) {
     value={percent}
     on.mount={listen(element)}
     on.mousedown={on.grab()}
-    on.pointercancel={if @finger is not none { @finger = :scrolling }}
+    on.pointercancel={if @finger is not none { @finger = :ignored }}
     on.input={if @finger is none | some(:sliding) { on.slide(value) } else { @held_back = value }}
     ...
   />
