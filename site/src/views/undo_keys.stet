@@ -1,0 +1,1 @@
+// Ctrl+Z and Ctrl+Shift+Z.
