@@ -24,7 +24,7 @@ server.
 
 Decisions are saved in the browser, and outlast a crash. **Share** makes a link that gives a new copy
 each time that it's opened, even by you.
-Ctrl+Z undoes, until you reload, open another decision, or change this one in another tab.
+Undo works until you reload, open another decision, or change this one in another tab.
 
 ## Fingers, clicks and keys
 
@@ -35,6 +35,9 @@ Ctrl+Z undoes, until you reload, open another decision, or change this one in an
   second after a click in a form, another at the same spot can't reach the page behind it. The same spot
   means within 16 pixels each way, or 48 for a finger. That goes for questions, the menu, messages and a
   trial's bar too.
+- **Ctrl+Z does just what the Undo button does, and Ctrl+Shift+Z what Redo does,** wherever the cursor
+  is. But if the cursor's box holds text that can't be read, Ctrl+Z only drops that text. An empty weight
+  counts as such. While a form is open, the keys only reach the typing in the form's own box.
 
 ## Setting all the weights
 
@@ -181,6 +184,7 @@ Saved decisions:
   gliding page has only been tried by hand.
 - **That the second half of a double click changes nothing,** for each way to close a form, a question,
   the menu or a trial's bar.
+- That the undo keys do what the buttons do, which is compared on random edits.
 - That each control makes the right edit, and reading and writing numbers, saving, links and undo.
 - That nothing else panics, including the search for notes.
 

@@ -1,6 +1,5 @@
 import site
 import widgets/dialog
-import widgets/shortcuts
 import widgets/toasts
 import widgets/tooltips
 import ./session
@@ -9,28 +8,10 @@ import ./views/double_clicks
 import ./views/explanation { Explanation }
 import ./views/steady
 import ./views/top_bar { TopBar }
-import ./views/trial_bar { TrialBar, hand_back_focus }
+import ./views/trial_bar { TrialBar }
+import ./views/undo_keys
 
 const config = site.Config { base: "./" }
-
-type Shortcut = undo | redo
-
-const commands: List<shortcuts.Command<Shortcut>> = [
-  shortcuts.Command { id: Shortcut.undo, label: "Undo", keys: "mod+z" },
-  shortcuts.Command { id: Shortcut.redo, label: "Redo", keys: "mod+shift+z" },
-]
-
-var listener = shortcuts.Listener()
-
-fn hear_key(key: KeyEvent) {
-  shortcut = @listener.press(key, commands) else return
-  hand_back_focus()
-  steady.hold(".panel:focus-within")
-  match shortcut {
-    :undo => session.step_back()
-    :redo => session.step_forward()
-  }
-}
 
 fn unread_warning(is_unreadable: Bool, refused_count: Size) -> Text? {
   if is_unreadable {
@@ -50,8 +31,11 @@ view Page() {
     class.trying={session.trial is not none}
     style.margin-top="{steady.top_margin}px"
     style.margin-bottom="{steady.bottom_margin}px"
-    on.mount={double_clicks.guard()}
-    on.keydown={hear_key(event)}
+    on.mount={
+      double_clicks.guard()
+      undo_keys.guard()
+    }
+    on.keydown={undo_keys.hear(event)}
     on.focusout={session.end_gesture()}
   >
     <title>"{session.decision.title()} · Tipping Point"</title>

@@ -99,10 +99,10 @@ pub fn keep() {
 }
 
 pub fn step_back() {
+  end_gesture()
   if @trial is not none { return put_back() }
   var restored = copy @decision
   if @history.undo(edit restored) { save(restored) }
-  end_gesture()
 }
 
 pub fn step_forward() {

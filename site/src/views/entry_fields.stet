@@ -3,6 +3,7 @@ import icons { Icon }
 import page
 import ../amounts { Amount }
 import ../criteria { Criterion, no, yes }
+import ./undo_keys
 
 // `entry` is what's shown. It's the same as `real`, except while an amount is being tried here.
 pub view EntryField(
@@ -77,6 +78,13 @@ view NumberField(unit: Str, entry: Amount?, real: Amount?, label: Str, on.enter:
     if @draft is some(draft) and draft.is_readable() { @draft = none }
   }
 
+  // Only text that can't be read is still a draft once it's finished.
+  fn finish_before_undo(key: KeyEvent) {
+    step = undo_keys.step_for(key) else return
+    finish()
+    if step == :undo and @draft.take() is not none { undo_keys.use_up(key) }
+  }
+
   <input
     aria-label={label}
     aria-invalid={@is_finished and @draft is not none}
@@ -86,6 +94,7 @@ view NumberField(unit: Str, entry: Amount?, real: Amount?, label: Str, on.enter:
     value={@draft?.text else @written else ""}
     on.input={hear_text(value)}
     on.blur={finish()}
+    on.keydown={finish_before_undo(event)}
     on.keydown.enter={finish()}
     on.keydown.escape={if @draft.take() is some(dropped) { on.enter(dropped.before) }}
   />

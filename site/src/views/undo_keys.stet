@@ -1,1 +1,45 @@
-// Ctrl+Z and Ctrl+Shift+Z.
+// Ctrl+Z and Ctrl+Shift+Z, which stand for the Undo and Redo buttons even in a text box.
+import browser
+import page
+import widgets/shortcuts
+import ../session
+import ./steady
+import ./trial_bar
+
+pub type Step = undo | redo
+
+pub fn step_for(key: KeyEvent) -> Step? {
+  match try shortcuts.keys_of(key) {
+    "mod+z" => :undo
+    "mod+shift+z" => :redo
+    else => none
+  }
+}
+
+// A box calls this when it has used the key itself, to drop text that it couldn't read.
+pub fn use_up(key: KeyEvent) {
+  key.prevent_default()
+  key.stop_propagation()
+}
+
+pub fn hear(key: KeyEvent) {
+  step = step_for(key) else return
+  key.prevent_default()
+  is_enabled = if step == :undo { session.can_undo } else { session.can_redo }
+  if not is_enabled or page.exists("dialog[open]") { return }
+  trial_bar.hand_back_focus()
+  steady.hold(".panel:focus-within")
+  match step {
+    :undo => session.step_back()
+    :redo => session.step_forward()
+  }
+}
+
+// A form's keys and the browser's menus still reach the browser's own undo. That goes to whichever
+// box was typed in last, so this keeps it to the one that has the cursor.
+pub fn guard() {
+  document.on_beforeinput(change => {
+    is_elsewhere = change.target_element != document.active_element
+    if change.input_type.starts_with("history") and is_elsewhere { change.prevent_default() }
+  })
+}

@@ -8,6 +8,7 @@ import ../wording
 import ./criterion_dialog { AddCriterion, open_criterion }
 import ./slider { Slider }
 import ./steady
+import ./undo_keys
 import ./weights_dialog { SetAllWeights }
 
 pub view WeightsPanel(decision: Decision, outcome: Outcome) {
@@ -94,6 +95,12 @@ view WeightField(decision: Decision, at: Size) {
     @after_typing = session.decision.weights.all[at].percent
   }
 
+  fn finish_before_undo(key: KeyEvent) {
+    step = undo_keys.step_for(key) else return
+    text = @typed.take() else return
+    if step == :undo and text.trim().to_int() is none { undo_keys.use_up(key) }
+  }
+
   <input
     inputmode="numeric"
     autocomplete="off"
@@ -102,6 +109,7 @@ view WeightField(decision: Decision, at: Size) {
     value={@typed else "{@percent}"}
     on.input={hear_text(value)}
     on.blur={@typed = none}
+    on.keydown={finish_before_undo(event)}
     on.keydown.enter={@typed = none}
   />
 }
