@@ -1,7 +1,7 @@
 import json
 import random
 import test_tabs { BrowserTab, TabStorageArea, css, open_tab, role }
-import ./helpers { choose, enter, ranking_on, verdict_on, weights }
+import ./helpers { apartment_criteria, choose, enter, ranking_on, verdict_on, weights }
 import ./links
 
 with test_tabs
@@ -317,4 +317,26 @@ test "two tabs both warn of a damaged decision, and each stays with the one that
 
   tab.reload()
   expect warning_on(tab) == "" and is_in_the_browser(tab, `"question":404`)
+}
+
+test "a reload keeps this tab's decision, after its link has been checked in another" {
+  set_time_limit(120s)
+  tab = open_tab("/")
+  tab.click("Share")
+  link = "/#{tab.value("Link").cut('#').1 else panic("a link has a fragment")}"
+  tab.click("Close")
+  open_tab(link).close()
+  tab.click("Set all weights")
+  for at, name in apartment_criteria { tab.type(name, "{4 - at}") }
+  tab.click("Apply")
+  tab.reload()
+  expect weights(tab) == [40, 30, 20, 10, 0]
+
+  other = open_tab("/")
+  choose(other, "Example: job offers")
+  for _ in 0..2 {
+    for either in [tab, other] { either.reload() }
+    expect weights(tab) == [40, 30, 20, 10, 0]
+    expect other.value("Your question") == "Which job offer should I accept?"
+  }
 }
