@@ -340,3 +340,72 @@ test "a reload keeps this tab's decision, after its link has been checked in ano
     expect other.value("Your question") == "Which job offer should I accept?"
   }
 }
+
+// Opens a new tab, in a browser that has already saved this text.
+fn open_with(text: Str, area: TabStorageArea = :unsent) -> BrowserTab {
+  first = open_tab("/")
+  first.store(area, "decisions", text)
+  first.close()
+  open_tab("/")
+}
+
+fn question_on(tab: BrowserTab) -> Text { tab.value("Your question") }
+
+test "whatever three tabs open or delete, a reload changes none, and a new tab has the latest" {
+  set_time_limit(10m)
+  var dice = random.new(u32(each(0..2)))
+  var tabs = [open_with(json.encode(numbered_shelf(9))), open_tab("/"), open_tab("/")]
+  var latest = question_on(tabs[0])
+  for turn in 0..12 {
+    at = dice.below(3)
+    tab = tabs[at]
+    move = dice.below(4)
+    match move {
+      0 => {
+        listed = listed_on(tab)
+        choose(tab, listed[dice.below(listed.size)])
+      }
+      1 => {
+        var shared = examples.blank()
+        shared.set_question("Link {turn}")
+        tab.visit("/#{links.write(shared)}")
+      }
+      2 => {
+        choose(tab, "Delete this decision")
+        tab.click("Delete")
+      }
+      else => {
+        tab.close()
+        tabs[at] = open_tab("/")
+      }
+    }
+
+    if move < 3 { latest = question_on(tab) }
+    expect question_on(tabs[at]) == latest
+    reloaded = tabs[dice.below(3)]
+    before = question_on(reloaded)
+    reloaded.reload()
+    expect question_on(reloaded) == before
+  }
+}
+
+test "a hidden tab keeps the decision that took the place of its deleted one" {
+  set_time_limit(120s)
+  (tab, other) = (open_with(json.encode(numbered_shelf(3))), open_tab("/"))
+  tab.hide()
+  choose(other, "Delete this decision")
+  other.click("Delete")
+  choose(other, "Number 1")
+  tab.reload()
+  expect question_on(tab) == "Number 2"
+}
+
+test "a reload opens the latest decision if the tab's own was deleted while it slept" {
+  var kept = numbered_shelf(3)
+  tab = open_with(json.encode(kept))
+  kept.delete(0)
+  kept.last_opened = 1
+  tab.store(:unsent, "decisions", json.encode(kept), is_heard: false)
+  tab.reload()
+  expect question_on(tab) == "Number 1"
+}
