@@ -24,6 +24,8 @@ server.
 
 Decisions are saved in the browser, and outlast a crash. **Share** makes a link that gives a new copy
 each time that it's opened, even by you.
+A reload shows the decision that its tab had open. A new tab starts with the one last opened in any tab,
+and so does a reload if the tab's own has been deleted.
 Undo works until you reload, open another decision, or change this one in another tab.
 
 ## Fingers, clicks and keys
@@ -159,6 +161,8 @@ Saved decisions:
 - A new decision gets an id of its own. Adding, saving or deleting one leaves the others alone, along
   with any damaged ones that were set aside. That's proved of one save at a time: **if two tabs save at
   the same instant, one save can be lost,** as when several links are opened at once.
+- **A tab starts with the decision that it remembers, whenever that's still saved,** and otherwise with
+  the one last opened, if that is. That it remembers the right one through a reload is only tested.
 - **Once a damaged save has been split into decisions, each that can be read is kept,** in its order and
   with an id of its own. The rest are counted and set aside. Splitting the save, reading a decision and
   writing it back are only tested.
@@ -241,6 +245,9 @@ Serving from a folder and a browser's crash have only been tried by hand.
 - **What's set aside can't be restored from the page.**
 - **A link that's opened first thing after a crash may have to be opened again,** since the recovered
   work replaces it.
+- **If another tab deletes this tab's decision,** this one shows the newest at once. That's then its own,
+  so a reload keeps it. Only a tab that missed the deletion reloads to the one last opened. A tab that the
+  browser has duplicated starts with its original's decision.
 - **Two tabs** share their edits. If one changes a criterion whose form is open in the other, the
   form stays open and says what Save will do. If it only moves weights, the boxes of **Set all weights**
   keep what they had, and Apply replaces that move. Criteria have no ids, so a tab that has slept

@@ -1,4 +1,5 @@
 // The decision that's open, and the one way to change it.
+import page { Storage }
 import storage
 import extra/undo
 import ./amounts { Amount }
@@ -37,8 +38,17 @@ live shelf = storage.slot(
   on.outside_change: hear_other_tab(),
 )
 
+const open_id_key = "open-decision"
+
 // Each tab has its own, so two decisions can be open side by side.
-var chosen_id = @shelf.value.find(@shelf.value.last_opened).id
+var chosen_id = @shelf.value.first_to_show(Storage.get(:tab, open_id_key)?.to_int())
+
+// If the browser won't store this, a reload starts as a new tab does.
+task remember_for_reload {
+  restart on @open_id
+
+  _ = Storage.set(:tab, open_id_key, "{@open_id}")
+}
 
 // A save sets the unreadable text aside, and opening a link saves before anyone can read a warning.
 var was_unreadable = @shelf.is_unreadable or (@shelf.found is none and @earlier.is_unreadable)

@@ -164,9 +164,7 @@ test "decisions that an earlier release saved are all carried over, and only onc
   bikes.set_question("Which bike?")
   var kept = Shelf(bikes)
   kept.last_opened = kept.add(examples.job_offers())
-  tab = open_tab("/")
-  tab.store(:local, "decisions", json.encode(kept))
-  tab.reload()
+  tab = open_with(json.encode(kept), area: :local)
   tab.type("Salary slider", "5")
   tab.reload()
   expect tab.value("Salary weight") == "5"
@@ -259,9 +257,7 @@ test "whichever decisions are damaged, and however, the rest work and no text is
     text = text.replace(sound, damaged[at])
   }
 
-  tab = open_tab("/")
-  tab.store(if seed % 2 == 0 { :unsent } else { :local }, "decisions", text)
-  tab.reload()
+  tab = open_with(text, area: if seed % 2 == 0 { :unsent } else { :local })
   opened = spared.first_where(it => it.id == kept.last_opened) else spared[0]
   expect tab.value("Your question") == opened.decision.question
   expect listed_on(tab) == spared.map(it => it.decision.question)

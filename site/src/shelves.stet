@@ -96,6 +96,19 @@ pub fn Shelf.new(first: Decision) -> Shelf {
 // Gives the newest one instead if this one couldn't be read, or another tab has deleted it.
 pub fn Shelf.find(self, id: Int) -> Saved { @saved.first_where(it => it.id == id) else @saved[0] }
 
+// The id of the decision that a tab starts with. `own` is the one that it had before a reload.
+pub fn Shelf.first_to_show(self, own: Int?) -> Int {
+  claim any it in @saved { it.id == result }
+
+  // A tab's decision is never swapped for another while it's still saved.
+  claim every it in @saved { if own == some(it.id) { result == it.id } }
+  claim every it in @saved {
+    if it.id == @last_opened and every other in @saved { own != some(other.id) } { result == it.id }
+  }
+
+  (@saved.first_where(it => own == some(it.id)) else @find(@last_opened)).id
+}
+
 // Returns its id.
 pub fn Shelf.add(edit self, decision: Decision) -> Int {
   claim @saved == [Saved { id: result, decision }] + old @saved
