@@ -1,8 +1,10 @@
-import test_tabs { css, open_tab, role, wait }
+import test_tabs { BrowserTab, css, open_tab, role, wait }
+import ../amounts { Amount }
 import ../criteria { Criterion, no, yes }
 import ../examples
-import ../helpers { ranking_on }
+import ../helpers { enter, ranking_on, verdict_on }
 import ../links
+import ../weights { Percent }
 
 with test_tabs
 
@@ -48,4 +50,48 @@ test "the keyboard can find out what each criterion adds to a score" {
     "Rent: 16.5 of 30, Commute: 15.0 of 25, Space: 14.0 of 25, Daylight: 15.0 of 20, "
       + "Cats allowed: 0.0 of 0",
   ]
+}
+
+fn under(tab: BrowserTab, color: Str) -> Text {
+  tab.texts(css(".ranked.option-{color} .closest")).join("")
+}
+
+fn open_table(columns: [(Percent, Criterion)], rows: [(Text, List<Amount?>)]) -> BrowserTab {
+  open_tab("/#{links.write(examples.from_table("", columns, rows))}")
+}
+
+fn rating(name: Str) -> Criterion { Criterion { name, measure: :rating } }
+
+test "the ranking only speaks for an option's own entries, and not for a blank with no reach" {
+  set_time_limit(120s)
+  tab = open_tab("/")
+  tab.click("New decision")
+  tab.click("Gut feeling for Option A: 5 stars")
+  tab.click("Gut feeling for Option B: 3 stars")
+  expect under(tab, "orange") == "It has a blank, and filling that in might make it win."
+  tab.click("Gut feeling for Option A: 3 stars")
+  enter(tab, "Cost for Option A", "100")
+  expect under(tab, "blue") == "No one entry of its own, within reach, would make it lose."
+  expect under(tab, "orange") == "Would win if Cost were $99."
+
+  other =
+    open_table([(50, rating("Looks")), (50, rating("Comfort"))], [("A", [5, 5]), ("B", [4, 5])])
+  expect under(other, "blue") == "Would lose if Looks were 3 stars."
+  expect under(other, "orange") == "No one entry of its own, within reach, would make it win."
+}
+
+test "the ranking warns that filling in the winner's blank salary might make it lose" {
+  set_time_limit(120s)
+  salary = Criterion { name: "Salary", measure: :more_is_better, unit: "$" }
+  tab = open_table(
+    [(40, salary), (20, rating("Team")), (20, rating("Growth")), (20, rating("Hours"))],
+    [("A", [none, 5, 5, 5]), ("B", [100_000, 3, 3, 3]), ("C", [110_000, 1, 1, 1])],
+  )
+
+  expect verdict_on(tab)[0] == "A wins by 20.0 points"
+  expect under(tab, "blue") == "It has a blank, and filling that in might make it lose."
+  expect under(tab, "orange") == "Would win if Salary were $110,000."
+  enter(tab, "Salary for A", "60000")
+  expect verdict_on(tab)[0] == "B wins by 2.0 points"
+  expect under(tab, "blue") == "Would win if Salary were $70,001."
 }
