@@ -39,7 +39,7 @@ pub fn step(decision: Decision, option: Size, at: Size) -> Int {
   10.pow(3 - (decimals.max() else 0))
 }
 
-fn worst_to_best(decision: Decision, option: Size, at: Size) -> List<Amount> {
+pub fn worst_to_best(decision: Decision, option: Size, at: Size) -> List<Amount> {
   measure = decision.criteria[at].measure
   if measure == :rating { return [1, 2, 3, 4, 5] }
   if measure == :yes_or_no { return [0, 1] }
