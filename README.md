@@ -78,6 +78,14 @@ The notes have three limits:
 - **Only for its own option's sake.** An entry can stretch a scale, and so decide between two other
   options. No note looks for that.
 
+For an option that has no note, the ranking says one of these:
+
+- For a sole winner with a blank under a number: "It has a blank, and filling that in might make it lose."
+- For any other sole winner: "No one entry of its own, within reach, would make it lose."
+- For another option in the running, with a blank that has no reach: "It has a blank, and filling that in
+  might make it win."
+- For any other option: "No one entry of its own, within reach, would make it win."
+
 Pressing a note starts a trial, in which the whole page shows the decision as if that entry were so.
 The tried amount is never saved, shared or seen by another tab until you press **Keep**. **Put back**
 and Undo end the trial without a trace. Changes to weights and locks are real, and it goes on. Any

@@ -227,6 +227,21 @@ proof fn fate_lasts(race: Race, fate: Fate) {
   }
 }
 
+// Whether the option has a blank that gets no note, though filling it in might bring this fate.
+// A winner's number can stretch its scale, and another's blank may have no amounts to try.
+pub fn has_untried_blank(decision: Decision, option: Size, fate: Fate) -> Bool {
+  require option < decision.options.size
+
+  own = decision.options[option]
+  any at in 0..decision.criteria.size {
+    own.entries[at] is none and if fate == :loses {
+      decision.criteria[at].measure.is_number()
+    } else {
+      meets_must_haves(decision.criteria, own) and reaches.of_entry(decision, option, at) is none
+    }
+  }
+}
+
 // Whether its change is the smaller share of its size. An entry of size zero can only be a blank,
 // which has no change.
 fn Note.is_closer_than(self, other: Note) -> Bool {

@@ -2,7 +2,7 @@
 import ./decisions { Decision, Option }
 import ./notes { Note }
 import ./outcomes { Outcome }
-import ./races
+import ./races { Fate }
 import ./scorecards { covers }
 import ./tipping { Tip }
 import ./wording
@@ -69,9 +69,16 @@ pub fn own_closest_call(
   option: Size,
 ) -> Text? {
   if not decision.has_entries() { return none }
-  verb = if outcome.winners == [option] { "lose" } else { "win" }
-  note = notes.closest(all_notes.filter(it => it.option == option))
-    else return "No one entry within reach would make it {verb}."
+  fate: Fate = if outcome.winners == [option] { :loses } else { :wins_alone }
+  verb = if fate == :loses { "lose" } else { "win" }
+  note = notes.closest(all_notes.filter(it => it.option == option)) else {
+    if notes.has_untried_blank(decision, option, fate) {
+      return "It has a blank, and filling that in might make it {verb}."
+    }
+
+    return "No one entry of its own, within reach, would make it {verb}."
+  }
+
   criterion = decision.criteria[note.criterion]
   "Would {verb} if {criterion.name} were {wording.entry(criterion, note.amount)}."
 }

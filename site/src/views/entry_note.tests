@@ -41,7 +41,7 @@ test "an option that fails two must-haves has no notes, and no say in the others
   }
 
   expect all_notes(tab) == example_notes[..4] + [["", "", "", "", ""]]
-  expect calls_in_ranking(tab)[4] == "No one entry within reach would make it win."
+  expect calls_in_ranking(tab)[4] == "No one entry of its own, within reach, would make it win."
   tab.click("Cats allowed for Sky Tower: Yes")
   expect closest_call_on(tab) == "If Rent for Sky Tower were $2,600, Sky Tower would win."
   expect notes_on(tab, "yellow") == ["Wins at $2,600", "", "", "", ""]

@@ -70,5 +70,6 @@ test "the closest call may leave a tie, or no winner, or there may be none" {
   tab.click("Edit Area")
   tab.click("It's a must-have")
   tab.click("Save")
-  expect tab.texts(css(".closest")) == ["No one entry within reach would make it lose."]
+  expect tab.texts(css(".closest"))
+    == ["No one entry of its own, within reach, would make it lose."]
 }
