@@ -101,7 +101,10 @@ pub fn Shelf.first_to_show(self, own: Int?) -> Int {
   claim any it in @saved { it.id == result }
 
   // A tab's decision is never swapped for another while it's still saved.
-  claim every it in @saved { if own == some(it.id) { result == it.id } }
+  claim every it in @saved {
+    if own == some(it.id) { result == it.id }
+  }
+
   claim every it in @saved {
     if it.id == @last_opened and every other in @saved { own != some(other.id) } { result == it.id }
   }

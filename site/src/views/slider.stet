@@ -85,7 +85,8 @@ view Handle(percent: Percent, on.grab, on.slide: Percent, ...input) {
   fn hear_touch(touch: TouchEvent) {
     @held_back = none
     @finger = match touch.touches {
-      [only] if touch.cancelable and not double_clicks.is_stray(touch) => :resting(only.client_x, only.client_y)
+      [only] if touch.cancelable and not double_clicks.is_stray(touch) =>
+        :resting(only.client_x, only.client_y)
       else => :ignored
     }
   }
