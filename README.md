@@ -150,6 +150,10 @@ The notes:
 - An entry has a note whenever some amount within reach would do, unless there's nothing to compare or
   it's **a blank of the sole winner's.** That never gets a note, though filling it in can stretch the
   scale and make the winner lose.
+- **If an option has no note, and no blank that the ranking warns of, none of its own entries would do
+  it.** No amount within reach, better or worse, makes a sole winner lose or another option win alone, and
+  nor does any amount in a blank that has no reach. That the ranking says "No one entry of its own" only
+  then is tested, and so is that it warns of no other blanks.
 - **A ruled-out option's entries have no say in another option's notes,** apart from counting as
   something to compare.
 - A closest call is the note that needs the smallest change for its entry's size, and the first of any

@@ -1,5 +1,7 @@
 # Reviews
 
+Bugs 1, 2, 4 and 6 to 9 have since been fixed. The other findings stand.
+
 ## 2027-01-08, of d16c30f
 
 All of this was in headless Chromium, with mouse, key and touch events. The phones were emulated.

@@ -234,11 +234,12 @@ pub fn has_untried_blank(decision: Decision, option: Size, fate: Fate) -> Bool {
 
   own = decision.options[option]
   any at in 0..decision.criteria.size {
-    own.entries[at] is none and if fate == :loses {
-      decision.criteria[at].measure.is_number()
-    } else {
-      meets_must_haves(decision.criteria, own) and reaches.of_entry(decision, option, at) is none
-    }
+    own.entries[at] is none
+      and if fate == :loses {
+        decision.criteria[at].measure.is_number()
+      } else {
+        meets_must_haves(decision.criteria, own) and reaches.of_entry(decision, option, at) is none
+      }
   }
 }
 
@@ -375,4 +376,116 @@ proof fn rising_lists_agree(one: [Size], other: [Size]) {
   claim one == other
 
   same_members_sorted(one, other, (a, b) => a < b)
+}
+
+// This is what the ranking means by "No one entry of its own". It holds for better and worse
+// amounts alike, and for any amount at all in a blank that has no reach.
+pub proof fn no_note_means_no_tipping_point(
+  decision: Decision,
+  option: Size,
+  at: Size,
+  amount: Amount,
+) {
+  require option < decision.options.size and at < decision.criteria.size and decision.has_entries()
+  require decision.criteria[at].measure.allows(amount)
+  require if reaches.of_entry(decision, option, at) is some(reach) { reach.has(amount) }
+  require every note in work_out(decision) { note.option != option }
+  require not has_untried_blank(decision, option, goal(winners_of(decision), option))
+
+  spec present = present_amount(decision, option, at)
+  claim if fill_in(decision) returns cards
+      and races.of_entry(decision, cards, option, at) returns _
+      and winners_if(decision, option, at, present) returns _ {
+    falls_short(decision, option, at, amount, goal(winners_of(decision), option))
+  } by {
+    fate = goal(winners_of(decision), option)
+    prove has_no_tipping_point(decision, option, at, fate)
+
+    // The search has covered the amounts on one side of the entry, and the rest lead the other way.
+    if decision.options[option].entries[at] is not none or fate == :loses {
+      retyping_as_it_is(decision, option, at)
+      better_never_fares_worse(decision, fill_in(decision), option, at, present, amount)
+      better_never_fares_worse(decision, fill_in(decision), option, at, amount, present)
+      prove is_as_far(decision.criteria[at].measure, fate, present, amount)
+        or (reaches.of_entry(decision, option, at) is some(reach)
+          and is_tried(
+            decision.criteria[at].measure,
+            reach,
+            decision.options[option].entries[at],
+            fate,
+            amount,
+          ))
+      prove fate_among(winners_if(decision, option, at, present), option) != fate
+      prove falls_short(decision, option, at, amount, fate)
+    } else if reaches.of_entry(decision, option, at) is none {
+      // It's ruled out by another entry, since a must-have would have given this one a reach.
+      prove decision.criteria[at].must_have is none
+      prove not meets_must_haves(decision.criteria, decision.options[option])
+      prove not meets_must_haves(
+        decision.criteria,
+        decision.with_entry(option, at, amount).options[option],
+      )
+      prove falls_short(decision, option, at, amount, fate)
+    } else {
+      prove falls_short(decision, option, at, amount, fate)
+    }
+  }
+}
+
+// A blank gets the same points as one star or a no.
+fn present_amount(decision: Decision, option: Size, at: Size) -> Amount {
+  require option < decision.options.size and at < decision.criteria.size
+
+  least = if decision.criteria[at].measure == :rating { criteria.stars(1) } else { criteria.no }
+  decision.options[option].entries[at] else least
+}
+
+proof fn better_never_fares_worse(
+  decision: Decision,
+  cards: [Scorecard],
+  option: Size,
+  at: Size,
+  better: Amount,
+  worse: Amount,
+) {
+  require option < decision.options.size and at < decision.criteria.size
+  require are_true_cards(cards, decision)
+
+  spec measure = decision.criteria[at].measure
+
+  require measure.allows(better) and measure.allows(worse)
+
+  claim if measure.is_no_worse(better, worse)
+      and races.of_entry(decision, cards, option, at) returns _
+      and winners_if(decision, option, at, worse) returns before
+      and winners_if(decision, option, at, better) returns after {
+    Int(fate_among(before, option)) <= Int(fate_among(after, option))
+  } by {
+    if races.of_entry(decision, cards, option, at) is some(race) {
+      races.better_never_fares_worse(race, better, worse)
+    }
+  }
+}
+
+proof fn retyping_as_it_is(decision: Decision, option: Size, at: Size) {
+  require option < decision.options.size and at < decision.criteria.size
+  require decision.options[option].entries[at] is not none
+    or (not decision.criteria[at].measure.is_number() and decision.criteria[at].must_have is none)
+
+  spec amount = present_amount(decision, option, at)
+  claim winners_if(decision, option, at, amount) == winners_of(decision)
+
+  retyped = decision.with_entry(option, at, amount)
+  (before, after) = (fill_in(decision), fill_in(retyped))
+  prove every row in 0..before.size { before[row].is_eligible == after[row].is_eligible }
+  prove every column in 0..decision.criteria.size {
+    scorecards.scales(decision)[column] == scorecards.scales(retyped)[column]
+  } by {
+    if decision.criteria[column].measure.is_number() {
+      scorecards.scale_follows_its_column(decision, retyped, column)
+    }
+  }
+
+  prove every row in 0..before.size { before[row] == after[row] }
+  prove before == after
 }
