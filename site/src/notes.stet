@@ -400,33 +400,18 @@ pub proof fn no_note_means_no_tipping_point(
   } by {
     fate = goal(winners_of(decision), option)
     prove has_no_tipping_point(decision, option, at, fate)
-
-    // The search has covered the amounts on one side of the entry, and the rest lead the other way.
     if decision.options[option].entries[at] is not none or fate == :loses {
+      // The search has covered one side of the entry, and the other side leads the other way.
       retyping_as_it_is(decision, option, at)
       better_never_fares_worse(decision, fill_in(decision), option, at, present, amount)
       better_never_fares_worse(decision, fill_in(decision), option, at, amount, present)
-      prove is_as_far(decision.criteria[at].measure, fate, present, amount)
-        or (reaches.of_entry(decision, option, at) is some(reach)
-          and is_tried(
-            decision.criteria[at].measure,
-            reach,
-            decision.options[option].entries[at],
-            fate,
-            amount,
-          ))
       prove fate_among(winners_if(decision, option, at, present), option) != fate
       prove falls_short(decision, option, at, amount, fate)
     } else if reaches.of_entry(decision, option, at) is none {
       // It's ruled out by another entry, since a must-have would have given this one a reach.
       prove decision.criteria[at].must_have is none
-      prove not meets_must_haves(decision.criteria, decision.options[option])
-      prove not meets_must_haves(
-        decision.criteria,
-        decision.with_entry(option, at, amount).options[option],
-      )
-      prove falls_short(decision, option, at, amount, fate)
-    } else {
+      retyped = decision.with_entry(option, at, amount)
+      prove not meets_must_haves(decision.criteria, retyped.options[option])
       prove falls_short(decision, option, at, amount, fate)
     }
   }
