@@ -3,7 +3,7 @@ import ./amounts { Amount }
 import ./criteria { Criterion }
 import ./decisions { Decision }
 import ./examples
-import ./helpers { notes_on, ranking_on }
+import ./helpers { choose, notes_on, ranking_on }
 import ./links
 
 with test_tabs
@@ -51,6 +51,20 @@ test "the largest decision fits a phone, a tablet and a laptop" {
     tab.resize(width, 800)
     expect not tab.overflows_horizontally(css("html"))
   }
+}
+
+test "the largest decision takes a tap, Ctrl+Z in a box, a double click and a reload" {
+  set_time_limit(120s)
+  tab = open_tab("/#{links.write(largest_decision())}")
+  before = ranking_on(tab)
+  tab.tap("Rent slider")
+  expect tab.value("Rent weight") == "50"
+  tab.press_in("Rent for Maple Street", "ctrl+z")
+  tab.click("Share")
+  tab.double_click("Close")
+  choose(open_tab("/"), "Example: job offers")
+  tab.reload()
+  expect ranking_on(tab) == before
 }
 
 test "random clicking and typing never breaks the page" {
