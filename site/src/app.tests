@@ -3,7 +3,7 @@ import ./amounts { Amount }
 import ./criteria { Criterion }
 import ./decisions { Decision }
 import ./examples
-import ./helpers { choose, notes_on, ranking_on }
+import ./helpers { choose, closest_call_on, enter, notes_on, ranking_on, verdict_on }
 import ./links
 
 with test_tabs
@@ -11,6 +11,31 @@ with test_tabs
 test "the page opens on an example" {
   tab = open_tab("/")
   expect tab.title() == "Which apartment should we take? · Tipping Point"
+}
+
+// README.md walks through this decision.
+test "three bikes are ranked, with the weight and the entries that would tip them" {
+  set_time_limit(120s)
+  tab = open_tab("/")
+  tab.click("New decision")
+  tab.click("Add an option")
+  for option, (name, cost, stars) in [
+    ("Racer", "900", "5 stars"),
+    ("Tourer", "600", "4 stars"),
+    ("Folder", "400", "1 star"),
+  ] {
+    tab.type("Name of option {option + 1}", name)
+    enter(tab, "Cost for {name}", cost)
+    tab.click("Gut feeling for {name}: {stars}")
+  }
+
+  expect ranking_on(tab) == ["1 Tourer 67.5", "2 Racer 50.0", "2 Folder 50.0"]
+  expect verdict_on(tab)
+    == ["Tourer wins by 17.5 points", "Raise the weight of Cost from 50 to 66, and Folder wins."]
+  expect closest_call_on(tab) == "If Cost for Tourer were $776, Racer and Folder would tie."
+  expect tab.texts(css(".ranked.option-blue .closest")) == ["Would win if Cost were $599."]
+  tab.click("Try it")
+  expect verdict_on(tab)[0] == "Folder wins by 0.9 points"
 }
 
 // It has as many options and criteria as there can be, with long names.

@@ -171,3 +171,28 @@ test "a lone Scale to stays there, after a reload and through a link" {
     expect either.value("Scale from") == "" and either.value("Scale to") == "1,200"
   }
 }
+
+test "the last criterion has all the weight, and can't be removed" {
+  tab = open_tab("/")
+  tab.click("New decision")
+  tab.click("Edit Cost")
+  tab.click("Remove")
+  expect tab.value("Gut feeling weight") == "100"
+  tab.click("Edit Gut feeling")
+  expect tab.is_visible("The last one can't be removed.") and not tab.is_visible("Remove")
+}
+
+test "with sixteen criteria and eight options, the page says that there's no room for more" {
+  set_time_limit(120s)
+  tab = open_tab("/")
+  for _ in 0..3 { tab.click("Add an option") }
+  for number in 1..=11 {
+    tab.click(add_criterion)
+    enter(tab, "Name", "{number}")
+  }
+
+  expect tab.is_disabled(add_criterion)
+  expect tab.is_disabled(css(".options button", text: "Add a criterion"))
+  expect tab.is_visible("A hundred points won't stretch to more than 16 criteria.")
+  expect tab.is_visible("Eight options is as many as the colors can tell apart.")
+}

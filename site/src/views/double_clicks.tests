@@ -1,6 +1,6 @@
 import test_tabs { BrowserTab, css, open_tab, wait }
 import ../examples
-import ../helpers { apartment_criteria, open_phone, weights }
+import ../helpers { apartment_criteria, open_phone, verdict_on, weights }
 import ../links
 
 with test_tabs
@@ -88,9 +88,9 @@ const closings: List<(List<Text>, Text)> = [
   (["Wins at $2,160"], "Keep"),
 ]
 
-// Scrolls the last slider to this height. Its needle is far to the left, so a press will move it.
-fn bring_track_to(tab: BrowserTab, y: F64) {
-  track = tab.bounding_box(css(".weight:last-of-type .track"))
+// Scrolls a slider to this height.
+fn bring_track_to(tab: BrowserTab, y: F64, weight: Str) {
+  track = tab.bounding_box(css(".weight:{weight} .track"))
   whole = tab.bounding_box(css("html"))
   tab.point_at(css("html"), 4.0, 200.0 - whole.y)
   tab.scroll_by(css("html"), 0.0, track.y + track.height / 2.0 - y)
@@ -107,7 +107,7 @@ test "whatever a press closes, a second one at that spot changes nothing, and a 
     wait(1s)
     (x, y) = middle_of(tab, closer)
     press_at(tab, pointer, x, y)
-    bring_track_to(tab, y)
+    bring_track_to(tab, y, "last-of-type")  // Its needle is far to the left, so a press moves it.
     saved = tab.stored(:unsent, "decisions")
 
     wait(300ms)
@@ -147,4 +147,37 @@ test "a second press may start in time and end late, and the keys work meanwhile
   expect weights(tab) == [30, 25, 25, 20, 0] and tab.is_focused("Share")
   tab.press("enter")
   expect tab.is_visible("Close")
+}
+
+test "a double click on a note doesn't press the Keep that appears under it" {
+  set_time_limit(120s)
+  tab = open_tab("/")
+  note = "Wins at 811 sq ft"
+  tab.hover(note)
+  tab.scroll_by(note, 0.0, tab.bounding_box(note).y - 746.0)
+  box = tab.bounding_box(note)
+  expect (box.y - 746.0).abs() < 1.0
+  (right, down) = (box.width - 4.0, 7.0)
+  tab.point_at(note, right, down)
+  tab.double_click(note)
+  expect tab.is_visible("Keep") and tab.stored(:unsent, "decisions") is none
+
+  wait(1s)
+  press_at(tab, :mouse, box.x + right, box.y + down)
+  expect not tab.is_visible("Keep") and tab.value("Space for Harbor Loft") == "811 sq ft"
+  expect verdict_on(tab)[0] == "Harbor Loft wins by 0.1 points"
+}
+
+test "a double click on a toast's Dismiss moves no slider behind it" {
+  set_time_limit(120s)
+  tab = open_tab("/#{links.write(examples.apartments())}")
+  tab.resize(390, 844)
+  (x, y) = middle_of(tab, "Dismiss")
+  bring_track_to(tab, y, "nth-of-type(4)")
+  tab.double_click("Dismiss")
+  expect not tab.is_visible("Dismiss")
+  expect weights(tab) == [30, 25, 25, 20, 0] and tab.is_disabled("Undo")
+  wait(1s)
+  press_at(tab, :mouse, x, y)
+  expect weights(tab)[3] == 98
 }

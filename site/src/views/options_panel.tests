@@ -1,4 +1,4 @@
-import test_tabs { css, open_tab }
+import test_tabs { BrowserTab, css, open_tab }
 import ../helpers { enter, ranking_on, verdict_on }
 
 with test_tabs
@@ -124,4 +124,39 @@ test "a number with four decimals is refused for that reason" {
   expect tab.texts(css(".entry-cell small")) == ["At most three decimals. Still $1,900."]
   enter(tab, "Rent for Maple Street", "abc")
   expect tab.texts(css(".entry-cell small")) == ["Not a number. Still $1,900."]
+}
+
+fn add_shed(tab: BrowserTab) {
+  tab.click("Add an option")
+  tab.type("Name of option 6", "Shed")
+  for (name, text) in [("Rent", "$2,600"), ("Commute", "120 min"), ("Space", "500 sq ft")] {
+    enter(tab, "{name} for Shed", text)
+  }
+
+  tab.click("Daylight for Shed: 1 star")
+  tab.click("Cats allowed for Shed: Yes")
+}
+
+test "a hopeless option reorders the others, unless the scales were already wide enough for it" {
+  set_time_limit(120s)
+  four: List<Text> = [
+    "1 Garden House 70.3",
+    "2 Maple Street 68.6",
+    "3 Harbor Loft 58.9",
+    "4 Corner Studio 55.5",
+  ]
+
+  tab = open_tab("/")
+  add_shed(tab)
+  expect ranking_on(tab) == four + ["5 Shed 0.0"]
+
+  widened = open_tab("/", browser: "fresh")
+  for (name, end) in [("Rent", "2600"), ("Commute", "120")] {
+    widened.click("Edit {name}")
+    enter(widened, "Scale to", end)
+  }
+
+  expect ranking_on(widened) == four
+  add_shed(widened)
+  expect ranking_on(widened) == four + ["5 Shed 0.0"]
 }

@@ -1,4 +1,5 @@
 import test_tabs { BrowserTab, css, open_tab }
+import ../helpers { verdict_on }
 
 with test_tabs
 
@@ -30,4 +31,15 @@ test "a locked weight is still charted" {
   unlocked = orange_line(tab)
   tab.click("Lock Rent")
   expect orange_line(tab) == unlocked
+}
+
+test "the chart goes back to the first criterion when the last, which it showed, is removed" {
+  tab = open_tab("/")
+  tab.type("Criterion to chart", "Cats allowed")
+  expect tab.name_of(css("figure svg")).contains("the weight of Cats allowed goes")
+  tab.click("Edit Cats allowed")
+  tab.click("Remove")
+  expect tab.name_of(css("figure svg")).contains("the weight of Rent goes")
+  expect tab.value("Criterion to chart") == "0"
+  expect verdict_on(tab)[0] == "Sky Tower wins by 13.8 points"
 }

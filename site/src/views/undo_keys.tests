@@ -144,3 +144,32 @@ test "in any form, the keys leave the decision alone, and can still take back th
     tab.click("Put back")
   }
 }
+
+test "the keys work when the focused button has gone, and when nothing has the focus" {
+  set_time_limit(120s)
+  tab = open_tab("/")
+  tab.click("Remove Maple Street")
+  tab.press("ctrl+z")
+  expect ranking_on(tab)[0] == "1 Maple Street 60.5"
+
+  tab.click("Try it")
+  tab.point_at(css("html"), 4.0, 400.0 - tab.bounding_box(css("html")).y)
+  tab.pointer_down()
+  tab.pointer_up()
+  expect tab.count(css(":focus")) == 0
+  tab.press("ctrl+z")
+  expect weights(tab) == [30, 25, 25, 20, 0]
+  tab.press("ctrl+shift+z")
+  expect weights(tab) == [22, 28, 28, 22, 0]
+}
+
+test "during a trial, Ctrl+Z drops a weight that can't be read, and only the next one ends it" {
+  set_time_limit(120s)
+  tab = open_tab("/")
+  tab.click("Wins at $2,160")
+  tab.type("Rent weight", "lots")
+  tab.press("ctrl+z")
+  expect tab.value("Rent weight") == "30" and tab.is_visible("Keep")
+  tab.press("ctrl+z")
+  expect not tab.is_visible("Keep") and tab.value(harbor) == "$2,450"
+}
