@@ -3,8 +3,7 @@ import ./amounts { Amount }
 import ./criteria { Criterion }
 import ./decisions { Decision }
 import ./examples
-import ./helpers { choose, closest_call_on, enter, notes_on, ranking_on, verdict_on }
-import ./links
+import ./helpers { choose, closest_call_on, enter, notes_on, open_link, ranking_on, verdict_on }
 
 with test_tabs
 
@@ -70,7 +69,7 @@ fn largest_decision() -> Decision {
 
 test "the largest decision fits a phone, a tablet and a laptop" {
   set_time_limit(120s)
-  tab = open_tab("/#{links.write(largest_decision())}")
+  tab = open_link(largest_decision())
   expect ranking_on(tab).size == 7
   for width in [320, 700, 1024] {
     tab.resize(width, 800)
@@ -80,7 +79,7 @@ test "the largest decision fits a phone, a tablet and a laptop" {
 
 test "the largest decision takes a tap, Ctrl+Z in a box, a double click and a reload" {
   set_time_limit(120s)
-  tab = open_tab("/#{links.write(largest_decision())}")
+  tab = open_link(largest_decision())
   before = ranking_on(tab)
   tab.tap("Rent slider")
   expect tab.value("Rent weight") == "50"
@@ -105,7 +104,7 @@ test "every tooltip is on something that the keyboard can reach, or is a part of
 
 test "going back along a wide table never leaves the focus under the options' names" {
   set_time_limit(120s)
-  tab = open_tab("/#{links.write(largest_decision())}")
+  tab = open_link(largest_decision())
   tab.resize(each(900, 1280), 800)
   tab.focus("Distance to the grandparents, route 11 for Maple Street")
 

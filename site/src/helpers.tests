@@ -1,5 +1,7 @@
-// Ways for the page tests to read the page back, and to fill it in.
-import test_tabs { BrowserTab, css, open_blank_tab }
+// Ways for the page tests to open the page, fill it in and read it back.
+import test_tabs { BrowserTab, css, open_blank_tab, open_tab }
+import ./decisions { Decision }
+import ./links
 
 pub const apartment_criteria: List<Text> = ["Rent", "Commute", "Space", "Daylight", "Cats allowed"]
 
@@ -11,6 +13,38 @@ pub fn open_phone() -> BrowserTab {
   tab
 }
 
+pub fn link_to(decision: Decision) -> Text { "/#{links.write(decision)}" }
+
+pub fn open_link(decision: Decision) -> BrowserTab { open_tab(link_to(decision)) }
+
+// A link's toast lies over the foot of the window, until a reload takes it away.
+pub fn visit_without_toast(tab: BrowserTab, decision: Decision) {
+  tab.visit(link_to(decision))
+  tab.reload()
+}
+
+pub fn open_without_toast(decision: Decision) -> BrowserTab {
+  tab = open_blank_tab()
+  visit_without_toast(tab, decision)
+  tab
+}
+
+// A test opens an address that has no origin.
+pub fn without_origin(link: Str) -> Text {
+  "/#{link.cut('#').1 else panic("a link has a fragment")}"
+}
+
+// Presses Share, and returns the link once its form is closed again.
+pub fn share(tab: BrowserTab) -> Text {
+  tab.click("Share")
+  link = without_origin(tab.value("Link"))
+  tab.click("Close")
+  link
+}
+
+// Returns none until something has been saved.
+pub fn saved_text(tab: BrowserTab) -> Text? { tab.stored(:unsent, "decisions") }
+
 pub fn weights(tab: BrowserTab, names: [Text] = apartment_criteria) -> List<Int> {
   names.map(name => tab.value("{name} weight").to_int() else panic("a weight isn't a number"))
 }
@@ -18,6 +52,19 @@ pub fn weights(tab: BrowserTab, names: [Text] = apartment_criteria) -> List<Int>
 pub fn enter(tab: BrowserTab, field: Str, text: Str) {
   tab.type(field, text)
   tab.press("enter")
+}
+
+// The criteria that have a box in the open form of Set all weights.
+pub fn box_names_on(tab: BrowserTab) -> List<Text> { tab.texts(css(".boxes label > span")) }
+
+// Opens Set all weights and types in each box, but doesn't apply them.
+pub fn type_all_weights(tab: BrowserTab, numbers: [Int]) {
+  tab.click("Set all weights")
+  for at, name in box_names_on(tab) { tab.type(name, "{numbers[at]}") }
+}
+
+pub fn lit_stars(tab: BrowserTab, color: Str) -> Int {
+  tab.count(css(".option-{color} .stars .lit"))
 }
 
 // Each line of the ranking, as in "1 Maple Street 60.5".

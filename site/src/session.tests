@@ -1,8 +1,9 @@
 import json
 import random
 import test_tabs { BrowserTab, TabStorageArea, css, open_tab, role }
-import ./helpers { apartment_criteria, choose, enter, ranking_on, verdict_on, weights }
-import ./links
+import ./helpers {
+  choose, enter, link_to, ranking_on, saved_text, share, type_all_weights, verdict_on, weights,
+}
 
 with test_tabs
 
@@ -64,8 +65,7 @@ test "a form stays with its criterion when another tab removes an earlier one" {
 test "saved weights that don't total 100 aren't used" {
   tab = open_tab("/")
   tab.click("Lock Rent")
-  text = saved_text(tab)
-  tab.store(:unsent, "decisions", text.replace(`"percent":30`, `"percent":31`))
+  rewrite_save(tab, `"percent":30`, `"percent":31`)
   tab.reload()
   expect weights(tab) == [30, 25, 25, 20, 0]
   expect tab.has_text(css("main > .alert"), "couldn't be read")
@@ -74,8 +74,8 @@ test "saved weights that don't total 100 aren't used" {
 test "criteria that an earlier release saved under one name can each be edited" {
   tab = open_tab("/")
   tab.click("Lock Rent")
-  text = saved_text(tab)
-  tab.store(:unsent, "decisions", text.replace(`"stet_version":2,`, "").replace("Space", "Rent"))
+  rewrite_save(tab, `"stet_version":2,`, "")
+  rewrite_save(tab, "Space", "Rent")
   tab.reload()
   tab.click("Edit Rent again")
   expect tab.value("Unit") == "sq ft"
@@ -147,7 +147,7 @@ test "the warning about unreadable decisions outlasts the first save" {
   tab = open_tab("/")
   tab.store(each(test_tabs.TabStorageArea.local, :unsent), "decisions", "damaged")
   tab.close()
-  later = open_tab(each("/#{links.write(examples.job_offers())}", "/"))
+  later = open_tab(each(link_to(examples.job_offers()), "/"))
   later.click("Try it")
   expect later.texts(css("main > .alert")).any(text => text.contains("couldn't be read"))
 }
@@ -156,7 +156,7 @@ test "the warning about unreadable decisions outlasts the first save" {
 test "an edit is saved where a crash can't take it" {
   tab = open_tab("/")
   tab.type("Your question", "Which bike?")
-  expect (tab.stored(:unsent, "decisions") else "").contains("Which bike?")
+  expect (saved_text(tab) else "").contains("Which bike?")
 }
 
 test "decisions that an earlier release saved are all carried over, and only once" {
@@ -184,8 +184,10 @@ fn listed_on(tab: BrowserTab) -> List<Text> {
 
 fn warning_on(tab: BrowserTab) -> Text { tab.texts(css("main > .alert")).join(" ") }
 
-fn saved_text(tab: BrowserTab) -> Text {
-  tab.stored(:unsent, "decisions") else panic("nothing was saved")
+// Replaces some of the saved text, as damage or an earlier release would.
+fn rewrite_save(tab: BrowserTab, was: Str, now: Str) {
+  text = saved_text(tab) else panic("nothing was saved")
+  tab.store(:unsent, "decisions", text.replace(was, now))
 }
 
 // The slot's ".replaced" doesn't count, since a later save may overwrite it.
@@ -202,7 +204,7 @@ test "damaged apartments don't take the bikes with them" {
   tab.click("New decision")
   tab.type("Your question", "Which bike?")
   choose(tab, "Which apartment should we take?")
-  tab.store(:unsent, "decisions", saved_text(tab).replace(`"percent":30`, `"percent":31`))
+  rewrite_save(tab, `"percent":30`, `"percent":31`)
   tab.reload()
   expect tab.value("Your question") == "Which bike?" and listed_on(tab) == ["Which bike?"]
   expect warning_on(tab) == "1 saved decision couldn't be read, so it isn't listed."
@@ -318,12 +320,8 @@ test "two tabs both warn of a damaged decision, and each stays with the one that
 test "a reload keeps this tab's decision, after its link has been checked in another" {
   set_time_limit(120s)
   tab = open_tab("/")
-  tab.click("Share")
-  link = "/#{tab.value("Link").cut('#').1 else panic("a link has a fragment")}"
-  tab.click("Close")
-  open_tab(link).close()
-  tab.click("Set all weights")
-  for at, name in apartment_criteria { tab.type(name, "{4 - at}") }
+  open_tab(share(tab)).close()
+  type_all_weights(tab, [4, 3, 2, 1, 0])
   tab.click("Apply")
   tab.reload()
   expect weights(tab) == [40, 30, 20, 10, 0]
@@ -364,7 +362,7 @@ test "whatever three tabs open or delete, a reload changes none, and a new tab h
       1 => {
         var shared = examples.blank()
         shared.set_question("Link {turn}")
-        tab.visit("/#{links.write(shared)}")
+        tab.visit(link_to(shared))
       }
       2 => {
         choose(tab, "Delete this decision")

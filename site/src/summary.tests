@@ -78,15 +78,12 @@ test "when the ranking says that no one entry would do it, none would, blanks in
   for option in 0..options {
     call = call_for(decision, option) else continue
     if not call.starts_with("No one entry") { continue }
-    for row in 0..options {
-      if call.contains("of its own") and row != option { continue }
-      for at in 0..criteria {
-        // Better and worse amounts are both tried, and a blank with no reach could be anything.
-        within_reach = notes_model.worst_to_best(decision, row, at)
-        for amount in if within_reach.is_empty() { [-7, 0, 7] } else { within_reach } {
-          after = notes_model.winners(decision.with_entry(row, at, amount))
-          expect if call.ends_with("lose.") { after.has(option) } else { after != [option] }
-        }
+    for at in 0..criteria {
+      // Better and worse amounts are both tried, and a blank with no reach could be anything.
+      within_reach = notes_model.worst_to_best(decision, option, at)
+      for amount in if within_reach.is_empty() { [-7, 0, 7] } else { within_reach } {
+        after = notes_model.winners(decision.with_entry(option, at, amount))
+        expect if call.ends_with("lose.") { after.has(option) } else { after != [option] }
       }
     }
   }

@@ -2,8 +2,7 @@ import random
 import test_tabs { css, open_tab }
 import ../exact_model
 import ../examples
-import ../helpers { enter, verdict_on }
-import ../links
+import ../helpers { enter, open_link, verdict_on }
 import ../notes
 import ../samples
 import ../wording
@@ -15,7 +14,7 @@ test "the summary, the ranking and the sliders all agree with the exact model" {
   set_time_limit(120s)
   seed = each(0..16)
   decision = samples.decision(seed + 1, 8 - seed % 4, u32(seed))
-  tab = open_tab("/#{links.write(decision)}")
+  tab = open_link(decision)
   weights = decision.weights.all
   shares = exact_model.shares(decision)
   [headline, detail] = verdict_on(tab) else panic("the summary has two parts")
@@ -70,7 +69,7 @@ test "the page's notes are right for amounts of any size, and typing one does wh
   candidates = List.filled_by(20, seed => samples.decision(2 * shape + 2, 8 - shape, u32(seed)))
   decision = candidates.first_where(it => note_on_a_number(it) is not none)
     else panic("none of these has a note on a number")
-  tab = open_tab("/#{links.write(decision)}")
+  tab = open_link(decision)
   all_notes = notes.work_out(decision)
   shown = tab.texts(css(".entry-note button"))
   expect shown == all_notes.map(note => wording.note(decision.criteria[note.criterion], note))
@@ -101,7 +100,7 @@ test "whatever the options are named, each is called one thing everywhere, and n
     decision.rename_option(at, clashing_names[dice.below(clashing_names.size)])
   }
 
-  tab = open_tab("/#{links.write(decision)}")
+  tab = open_link(decision)
 
   var called = List<Text>()
   for at, option in decision.options {

@@ -1,7 +1,8 @@
 import test_tabs { css, open_tab }
-import ../links
 import ../samples
-import ../helpers { apartment_criteria, choose, enter, ranking_on, verdict_on, weights }
+import ../helpers {
+  apartment_criteria, choose, enter, open_link, ranking_on, share, verdict_on, weights,
+}
 
 with test_tabs
 
@@ -140,7 +141,7 @@ test "a form says what another tab has done to its criterion, and Save does as i
 
 test "a form stays open if another tab has taken the last place" {
   set_time_limit(120s)
-  (tab, other) = (open_tab("/#{links.write(samples.decision(15, 0, 0))}"), open_tab("/"))
+  (tab, other) = (open_link(samples.decision(15, 0, 0)), open_tab("/"))
   tab.click(add_criterion)
   other.click(add_criterion)
   enter(other, "Name", "View")
@@ -162,10 +163,7 @@ test "a lone Scale to stays there, after a reload and through a link" {
   tab.click("Edit Space")
   enter(tab, "Scale to", "1200")
   tab.reload()
-  tab.click("Share")
-  (_, some(fragment)) = tab.value("Link").cut('#') else panic("there's no link")
-  tab.press("escape")
-  for either in [tab, open_tab("/#{fragment}", browser: "friend")] {
+  for either in [tab, open_tab(share(tab), browser: "friend")] {
     expect verdict_on(either)[0] == "Maple Street wins by 4.4 points"
     either.click("Edit Space")
     expect either.value("Scale from") == "" and either.value("Scale to") == "1,200"

@@ -1,7 +1,9 @@
 import test_tabs { BrowserTab, css, open_tab, wait }
 import ../examples
-import ../helpers { apartment_criteria, open_phone, verdict_on, weights }
-import ../links
+import ../helpers {
+  apartment_criteria, open_link, open_phone, saved_text, type_all_weights, verdict_on,
+  visit_without_toast, weights,
+}
 
 with test_tabs
 
@@ -60,8 +62,7 @@ test "pressing Apply twice sets the weights once, by mouse or finger" {
   tab = if pointer == :finger { open_phone() } else { open_tab("/") }
   if pointer == :mouse { tab.resize(800, 900) }
   for gap in [50ms, 150ms, 300ms] {
-    tab.click("Set all weights")
-    for at, name in apartment_criteria { tab.type(name, "{numbers[at]}") }
+    type_all_weights(tab, numbers)
     (x, y) = middle_of(tab, "Apply")
     press_at(tab, pointer, x, y)
     wait(gap)
@@ -101,22 +102,21 @@ test "whatever a press closes, a second one at that spot changes nothing, and a 
   pointer = each(Pointer.all)
   tab = open_phone()
   for (way, closer) in closings {
-    tab.visit("/#{links.write(examples.apartments())}")
-    tab.reload()  // The link's toast would be in the way.
+    visit_without_toast(tab, examples.apartments())
     for control in way { tab.click(control) }
     wait(1s)
     (x, y) = middle_of(tab, closer)
     press_at(tab, pointer, x, y)
     bring_track_to(tab, y, "last-of-type")  // Its needle is far to the left, so a press moves it.
-    saved = tab.stored(:unsent, "decisions")
+    saved = saved_text(tab)
 
     wait(300ms)
     slip = if pointer == :finger { 25.0 } else { 3.0 }
     press_at(tab, pointer, x - slip, y)
-    expect tab.stored(:unsent, "decisions") == saved
+    expect saved_text(tab) == saved
     wait(700ms)
     press_at(tab, pointer, x - slip, y)
-    expect tab.stored(:unsent, "decisions") != saved
+    expect saved_text(tab) != saved
   }
 }
 
@@ -160,7 +160,7 @@ test "a double click on a note doesn't press the Keep that appears under it" {
   (right, down) = (box.width - 4.0, 7.0)
   tab.point_at(note, right, down)
   tab.double_click(note)
-  expect tab.is_visible("Keep") and tab.stored(:unsent, "decisions") is none
+  expect tab.is_visible("Keep") and saved_text(tab) is none
 
   wait(1s)
   press_at(tab, :mouse, box.x + right, box.y + down)
@@ -170,7 +170,7 @@ test "a double click on a note doesn't press the Keep that appears under it" {
 
 test "a double click on a toast's Dismiss moves no slider behind it" {
   set_time_limit(120s)
-  tab = open_tab("/#{links.write(examples.apartments())}")
+  tab = open_link(examples.apartments())
   tab.resize(390, 844)
   (x, y) = middle_of(tab, "Dismiss")
   bring_track_to(tab, y, "nth-of-type(4)")

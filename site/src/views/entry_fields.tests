@@ -1,8 +1,9 @@
 import test_tabs { BrowserTab, css, open_tab }
-import ../helpers { ranking_on, verdict_on }
+import ../helpers { lit_stars, ranking_on, verdict_on }
 
 with test_tabs
 
+const maple = "blue"
 const fourth_star = "Daylight for Maple Street: 4 stars"
 const ways_to_clear: List<Text> = ["click", "tap", "delete", "backspace"]
 
@@ -14,17 +15,15 @@ fn clear(tab: BrowserTab, chosen: Str, way: Str) {
   }
 }
 
-fn lit_stars(tab: BrowserTab) -> Int { tab.count(css(".option-blue .stars .lit")) }
-
 test "stars can be cleared, and Undo brings them back" {
   tab = open_tab("/")
   clear(tab, fourth_star, each(ways_to_clear))
-  expect lit_stars(tab) == 0 and not tab.is_checked(fourth_star)
+  expect lit_stars(tab, maple) == 0 and not tab.is_checked(fourth_star)
   expect ranking_on(tab)[3] == "4 Maple Street 45.5"
   expect verdict_on(tab)[0] == "Harbor Loft wins by 3.0 points"
   expect tab.is_visible("1 entry is blank, and scores nothing.")
   tab.click("Undo")
-  expect lit_stars(tab) == 4 and tab.is_checked(fourth_star)
+  expect lit_stars(tab, maple) == 4 and tab.is_checked(fourth_star)
   expect ranking_on(tab)[0] == "1 Maple Street 60.5"
 }
 
@@ -54,11 +53,11 @@ test "Undo brings back what was cleared, whatever was chosen just before or afte
 test "the arrow keys and Space still choose stars" {
   tab = open_tab("/")
   tab.press_in(fourth_star, "left")
-  expect lit_stars(tab) == 3
+  expect lit_stars(tab, maple) == 3
   tab.press("delete")
-  expect lit_stars(tab) == 0
+  expect lit_stars(tab, maple) == 0
   tab.press("space")
-  expect lit_stars(tab) == 3
+  expect lit_stars(tab, maple) == 3
 }
 
 test "the stars that a must-have asks for can't be cleared" {

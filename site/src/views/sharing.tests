@@ -1,6 +1,6 @@
 import test_tabs { open_tab, role }
 import ../examples
-import ../helpers { choose, ranking_on, weights }
+import ../helpers { choose, ranking_on, share, weights, without_origin }
 
 with test_tabs
 
@@ -10,9 +10,9 @@ test "a link gives a friend their own copy, next to what they had" {
   tab.click("Try it")
   tab.click("Share")
   tab.click("Copy the link")
-  (_, some(fragment)) = (tab.copied() else "").cut('#') else panic("no link was copied")
+  link = without_origin(tab.copied() else panic("no link was copied"))
 
-  friend = open_tab("/#{fragment}", browser: "friend")
+  friend = open_tab(link, browser: "friend")
   expect ranking_on(friend) == ranking_on(tab) and friend.value("Salary weight") == "38"
   friend.type("Salary slider", "5")
   friend.reload()
@@ -30,10 +30,7 @@ test "a link that was cut short says so, and changes nothing" {
 test "opening your own link gives a copy, and editing that leaves the original alone" {
   original = open_tab("/")
   original.type("Your question", "Where should I live?")
-  original.click("Share")
-  (_, some(fragment)) = original.value("Link").cut('#') else panic("there's no link")
-
-  opened = open_tab("/#{fragment}")
+  opened = open_tab(share(original))
   opened.click("Remove Maple Street")
   expect ranking_on(opened)[0] == "1 Harbor Loft 55.0"
   expect ranking_on(original)[0] == "1 Maple Street 60.5"

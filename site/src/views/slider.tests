@@ -1,6 +1,6 @@
 import random
 import test_tabs { BrowserTab, css, open_tab }
-import ../helpers { apartment_criteria, open_phone, verdict_on, weights }
+import ../helpers { apartment_criteria, open_phone, saved_text, verdict_on, weights }
 
 with test_tabs
 
@@ -128,7 +128,7 @@ test "no swipe that scrolls changes what's saved, Undo or Redo, wherever it star
   var dice = random.new(1)
   tab = open_phone()
   for control in ["Try it", "Lock Commute", "Undo"] { tab.click(control) }
-  saved = tab.stored(:unsent, "decisions")
+  saved = saved_text(tab)
   others: List<Text> = [
     "Lock Space", "Space weight", "Remove Harbor Loft", "Rent for Maple Street",
     "Daylight for Harbor Loft: 2 stars", "Cats allowed for Harbor Loft: No",
@@ -139,7 +139,7 @@ test "no swipe that scrolls changes what's saved, Undo or Redo, wherever it star
       tab.hover(control)
       tab.scroll_by(control, 0.0, tab.bounding_box(control).y - 420.0)
       expect touch(tab, control, 0.4 + dice.float() / 2.0, path)
-      expect tab.stored(:unsent, "decisions") == saved
+      expect saved_text(tab) == saved
     }
   }
 

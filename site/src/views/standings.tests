@@ -2,8 +2,7 @@ import test_tabs { BrowserTab, css, open_tab, role, wait }
 import ../amounts { Amount }
 import ../criteria { Criterion, no, yes }
 import ../examples
-import ../helpers { enter, ranking_on, verdict_on }
-import ../links
+import ../helpers { enter, open_link, ranking_on, verdict_on }
 import ../weights { Percent }
 
 with test_tabs
@@ -38,7 +37,7 @@ test "options that tie show the same score" {
     [("A", [1, 2, no, no]), ("B", [0, 2, yes, no])],
   )
 
-  expect ranking_on(open_tab("/#{links.write(decision)}")).sorted() == ["1 A 23.8", "1 B 23.8"]
+  expect ranking_on(open_link(decision)).sorted() == ["1 A 23.8", "1 B 23.8"]
 }
 
 test "the keyboard can find out what each criterion adds to a score" {
@@ -57,7 +56,7 @@ fn under(tab: BrowserTab, color: Str) -> Text {
 }
 
 fn open_table(columns: [(Percent, Criterion)], rows: [(Text, List<Amount?>)]) -> BrowserTab {
-  open_tab("/#{links.write(examples.from_table("", columns, rows))}")
+  open_link(examples.from_table("", columns, rows))
 }
 
 fn rating(name: Str) -> Criterion { Criterion { name, measure: :rating } }

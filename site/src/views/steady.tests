@@ -1,7 +1,6 @@
 import test_tabs { BrowserTab, css, open_tab }
 import ../examples
-import ../helpers { enter }
-import ../links
+import ../helpers { enter, open_without_toast }
 
 with test_tabs
 
@@ -11,9 +10,7 @@ fn open_wordy() -> BrowserTab {
   decision.rename_option(0, "Elm")
   decision.rename_option(1, "The converted lighthouse on the far cape")
   decision.rename_option(2, "The house behind the botanical gardens")
-  tab = open_tab("/#{links.write(decision)}")
-  tab.reload()  // The link's toast would be in the way.
-  tab
+  open_without_toast(decision)
 }
 
 fn expect_at(tab: BrowserTab, control: Str, y: F64) {

@@ -1,14 +1,17 @@
 import random
 import test_tabs { BrowserTab, css, open_tab }
 import ../examples
-import ../links
 import ../shelves
-import ../helpers { choose, enter, notes_on, ranking_on, verdict_on, weights }
+import ../helpers {
+  choose, enter, lit_stars, notes_on, open_without_toast, ranking_on, saved_text, share, verdict_on,
+  weights,
+}
 
 with test_tabs
 
 const trying_rent = "Trying $2,160 as Rent for Harbor Loft, instead of $2,450."
 const rent = "Rent for Harbor Loft"
+const studio = "pink"
 
 fn bar_on(tab: BrowserTab) -> Text { tab.texts(css(".trial-bar p")).join("") }
 
@@ -17,8 +20,6 @@ fn with_rent_tried() -> BrowserTab {
   tab.click("Wins at $2,160")
   tab
 }
-
-fn studio_stars(tab: BrowserTab) -> Int { tab.count(css(".option-pink .stars .lit")) }
 
 test "a trial shows everywhere on the page, and a weight that's set meanwhile is real" {
   set_time_limit(120s)
@@ -30,9 +31,7 @@ test "a trial shows everywhere on the page, and a weight that's set meanwhile is
   expect tab.count(css(".entry-note button:enabled")) == 0
 
   enter(tab, "Rent weight", "22")
-  tab.click("Share")
-  link = "/#{tab.value("Link").cut('#').1 else panic("a link has a fragment")}"
-  tab.click("Close")
+  link = share(tab)
   for other in [open_tab("/"), open_tab(link, browser: "a friend's"), open_tab(link)] {
     expect other.value("Rent weight") == "22" and other.value(rent) == "$2,450"
     expect bar_on(other) == "" and bar_on(tab) == trying_rent
@@ -49,22 +48,22 @@ test "a trial shows everywhere on the page, and a weight that's set meanwhile is
 test "Undo and a reload end a trial, and Keep makes it an edit" {
   tab = open_tab("/")
   tab.click("Wins at 5 stars")
-  expect verdict_on(tab)[0] == "Corner Studio wins by 2.0 points" and studio_stars(tab) == 5
+  expect verdict_on(tab)[0] == "Corner Studio wins by 2.0 points" and lit_stars(tab, studio) == 5
   tab.press("ctrl+z")
-  expect studio_stars(tab) == 2 and bar_on(tab) == ""
+  expect lit_stars(tab, studio) == 2 and bar_on(tab) == ""
   expect tab.is_disabled("Undo") and tab.is_disabled("Redo")
   tab.click("Wins at 5 stars")
   tab.reload()
-  expect studio_stars(tab) == 2 and bar_on(tab) == ""
+  expect lit_stars(tab, studio) == 2 and bar_on(tab) == ""
   tab.click("Wins at 5 stars")
   tab.click("Keep")
-  expect studio_stars(tab) == 5 and bar_on(tab) == ""
+  expect lit_stars(tab, studio) == 5 and bar_on(tab) == ""
   tab.click("Undo")
-  expect studio_stars(tab) == 2
+  expect lit_stars(tab, studio) == 2
   tab.click("Redo")
-  expect studio_stars(tab) == 5
+  expect lit_stars(tab, studio) == 5
   tab.reload()
-  expect studio_stars(tab) == 5
+  expect lit_stars(tab, studio) == 5
 }
 
 test "typing another entry puts the trial back first" {
@@ -241,8 +240,7 @@ test "so does one in the last row, whose long name makes the bar tall" {
   set_time_limit(120s)
   var decision = examples.apartments()
   decision.rename_option(4, "The converted lighthouse on the far cape")
-  tab = open_tab("/#{links.write(decision)}")
-  tab.reload()  // The link's toast would be in the way.
+  tab = open_without_toast(decision)
   tab.resize(320, 568)
   scroll_to_foot(tab, "Wins if yes", 568)
   tab.click("Wins if yes")
@@ -267,7 +265,7 @@ test "a double click on a note doesn't press the stars that are scrolled under t
   scroll_to_foot(tab, "Wins at 5 stars", 800, gap: 25.0)
   tab.point_at("Wins at 5 stars", 75.0, 7.0)
   tab.double_click("Wins at 5 stars")
-  expect studio_stars(tab) == 5 and tab.is_checked("Daylight for Sky Tower: 5 stars")
+  expect lit_stars(tab, studio) == 5 and tab.is_checked("Daylight for Sky Tower: 5 stars")
   expect_entry_and_bar_in_view(tab, 1280, 800)
 }
 
@@ -297,7 +295,7 @@ test "whatever is pressed in two tabs, no tried amount is saved or shown in the 
       else => {}
     }
 
-    shelf = shelves.read(tab.stored(:unsent, "decisions") else "") else panic("nothing was saved")
+    shelf = shelves.read(saved_text(tab) else "") else panic("nothing was saved")
     expect shelf.saved[0].decision.options == examples.apartments().options
     expect other.count(css(".tried")) == if bar_on(other) == "" { 0 } else { 1 }
   }

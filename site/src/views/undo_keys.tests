@@ -1,6 +1,6 @@
 import random
 import test_tabs { BrowserTab, css, open_tab }
-import ../helpers { enter, ranking_on, weights }
+import ../helpers { enter, ranking_on, saved_text, weights }
 
 with test_tabs
 
@@ -74,7 +74,7 @@ test "wherever the cursor is, the keys do just what the buttons do in another br
     by_key.press(keys)
     if by_button.is_enabled(step) { by_button.click(step) } else { by_button.focus("Share") }
     expect shown_on(by_key) == shown_on(by_button)
-    expect by_key.stored(:unsent, "decisions") == by_button.stored(:unsent, "decisions")
+    expect saved_text(by_key) == saved_text(by_button)
   }
 }
 
@@ -100,10 +100,10 @@ test "in any box, Ctrl+Z drops text that can't be read, and only the next one un
     before = shown_on(tab)
     tab.type(box, text)
     if text == "2,5" { tab.press("enter") }
-    saved = tab.stored(:unsent, "decisions")
+    saved = saved_text(tab)
     tab.press("ctrl+z")
     expect shown_on(tab) == before and tab.value(harbor) == "$2,450"
-    expect tab.stored(:unsent, "decisions") == saved and tab.count(css("small.danger")) == 0
+    expect saved_text(tab) == saved and tab.count(css("small.danger")) == 0
     tab.press("ctrl+z")
     expect tab.is_enabled("Redo")
     while tab.is_enabled("Undo") { tab.click("Undo") }
@@ -125,7 +125,7 @@ test "in any form, the keys leave the decision alone, and can still take back th
     // The browser's own undo would go to the box that was typed in last, which now shows a trial.
     enter(tab, harbor, "2,450")
     tab.click("Wins at $2,160")
-    saved = tab.stored(:unsent, "decisions")
+    saved = saved_text(tab)
     for control in way { tab.click(control) }
     if box is some(name) {
       was = tab.value(name)
@@ -136,7 +136,7 @@ test "in any form, the keys leave the decision alone, and can still take back th
 
     for keys in ["ctrl+z", "ctrl+z", "ctrl+shift+z", "tab", "ctrl+z"] {
       tab.press(keys)
-      expect tab.stored(:unsent, "decisions") == saved
+      expect saved_text(tab) == saved
     }
 
     tab.press("escape")

@@ -1,8 +1,7 @@
 import test_tabs { css, open_tab }
 import ../criteria { Criterion }
 import ../examples
-import ../links
-import ../helpers { closest_call_on, ranking_on, verdict_on, weights }
+import ../helpers { closest_call_on, open_link, ranking_on, verdict_on, weights }
 
 with test_tabs
 
@@ -63,7 +62,7 @@ test "an option that would read like one of two twins gets its color too" {
 test "the closest call may leave a tie, or no winner, or there may be none" {
   area = Criterion { name: "Area", measure: :more_is_better, must_have: 4 }
   decision = examples.from_table("", [(100, area)], [("A", [9]), ("B", [8]), ("B", [8])])
-  tab = open_tab("/#{links.write(decision)}")
+  tab = open_link(decision)
   expect closest_call_on(tab) == "If Area for A were 7, B (orange) and B (green) would tie."
   for name in ["B (green)", "B"] { tab.click("Remove {name}") }
   expect closest_call_on(tab) == "If Area for A were 3, nothing would win."

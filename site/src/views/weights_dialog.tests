@@ -1,6 +1,8 @@
 import test_tabs { BrowserTab, css, open_tab }
-import ../helpers { apartment_criteria, choose, enter, verdict_on, weights }
-import ../links
+import ../helpers {
+  apartment_criteria, box_names_on, choose, enter, open_without_toast, saved_text, share,
+  type_all_weights, verdict_on, weights,
+}
 import ../samples
 
 with test_tabs
@@ -8,21 +10,14 @@ with test_tabs
 const open = "Set all weights"
 const job_criteria: List<Text> = ["Salary", "Room to grow", "Work week", "The team", "Remote"]
 
-fn names_on(tab: BrowserTab) -> List<Text> { tab.texts(css(".boxes label > span")) }
-
-fn boxes_on(tab: BrowserTab) -> List<Text> { names_on(tab).map(name => tab.value(name)) }
+fn boxes_on(tab: BrowserTab) -> List<Text> { box_names_on(tab).map(name => tab.value(name)) }
 
 fn complaint_on(tab: BrowserTab) -> Text { tab.texts(css("dialog .danger")).join("") }
 
 fn is_open(tab: BrowserTab) -> Bool { tab.is_visible("Apply") }
 
-fn fill_in(tab: BrowserTab, numbers: [Int]) {
-  tab.click(open)
-  for at, name in names_on(tab) { tab.type(name, "{numbers[at]}") }
-}
-
 fn apply(tab: BrowserTab, numbers: [Int]) {
-  fill_in(tab, numbers)
+  type_all_weights(tab, numbers)
   tab.click("Apply")
   expect not is_open(tab)
 }
@@ -31,9 +26,9 @@ test "nothing changes before Apply, which is one step for Undo, and is saved" {
   set_time_limit(120s)
   tab = open_tab("/")
   tab.click(open)
-  expect names_on(tab) == apartment_criteria and boxes_on(tab) == ["30", "25", "25", "20", "0"]
+  expect box_names_on(tab) == apartment_criteria and boxes_on(tab) == ["30", "25", "25", "20", "0"]
   for at, number in [40, 30, 20, 10, 0] { tab.type(apartment_criteria[at], "{number}") }
-  expect weights(tab) == [30, 25, 25, 20, 0] and tab.stored(:unsent, "decisions") is none
+  expect weights(tab) == [30, 25, 25, 20, 0] and saved_text(tab) is none
   tab.click("Apply")
   expect weights(tab) == [40, 30, 20, 10, 0]
     and verdict_on(tab) == [
@@ -52,7 +47,7 @@ test "nothing changes before Apply, which is one step for Undo, and is saved" {
 test "Enter applies numbers on any scale, and the form opens again on the weights" {
   set_time_limit(120s)
   tab = open_tab("/")
-  fill_in(tab, [8, 6, 4, 2, 0])
+  type_all_weights(tab, [8, 6, 4, 2, 0])
   tab.press("enter")
   expect weights(tab) == [40, 30, 20, 10, 0] and not is_open(tab)
   tab.click(open)
@@ -123,9 +118,7 @@ test "a trial goes on through Apply, and only the weights are shared" {
   tab.click("Wins if yes")
   apply(tab, [4, 3, 2, 1, 0])
   expect tab.is_visible("Put back") and verdict_on(tab)[0] == "Sky Tower wins by 9.8 points"
-  tab.click("Share")
-  link = "/#{tab.value("Link").cut('#').1 else panic("a link has a fragment")}"
-  tab.click("Close")
+  link = share(tab)
   others = [open_tab("/"), open_tab(link, browser: "a friend's")]
   tab.click("Put back")
   for any_tab in [tab, others[0], others[1]] {
@@ -169,8 +162,7 @@ test "sixteen criteria fit a phone, with the box in use, a complaint and the but
   set_time_limit(4m)
   var decision = samples.decision(16, 8, 0)
   for at in 0..16 { decision.set_lock(at, false) }
-  tab = open_tab("/#{links.write(decision)}")
-  tab.reload()  // The link's toast would be in the way.
+  tab = open_without_toast(decision)
   (width, height) = each((320, 568), (390, 800))
   tab.resize(width, height)
   tab.click(open)
@@ -198,7 +190,7 @@ fn is_warned(tab: BrowserTab) -> Bool { tab.has_text(css("dialog"), "Another tab
 // Returns the tab with the form open, and another.
 fn two_tabs() -> (BrowserTab, BrowserTab) {
   (tab, other) = (open_tab("/"), open_tab("/"))
-  fill_in(tab, [4, 9, 3, 2, 1])
+  type_all_weights(tab, [4, 9, 3, 2, 1])
   (tab, other)
 }
 
@@ -231,11 +223,11 @@ test "a criterion that takes over another's name in another tab doesn't get its 
     if is_new { css(".weights button", text: "Add a criterion") } else { "Edit Daylight" }
   )
   enter(other, "Name", "Cats allowed")
-  before = weights(other, names: names_on(tab))
+  before = weights(other, names: box_names_on(tab))
   tab.click("Apply")
   expect boxes_on(tab) == if is_new { ["4", "9", "3", "2", ""] } else { ["4", "9", "3", ""] }
   expect complaint_on(tab) == "Type a whole number from 0 to 999 for Cats allowed."
-  expect weights(other, names: names_on(tab)) == before
+  expect weights(other, names: box_names_on(tab)) == before
 }
 
 test "a weight that another tab locks meanwhile stays, and the form shows that" {

@@ -1,8 +1,7 @@
 import test_tabs { BrowserTab, css, open_tab }
 import ../criteria { Criterion, no }
 import ../examples
-import ../helpers { apartment_criteria, enter, weights }
-import ../links
+import ../helpers { apartment_criteria, enter, open_link, weights }
 
 with test_tabs
 
@@ -61,7 +60,7 @@ test "must-haves are shown beside their weights" {
 test "a must-have that either answer meets doesn't say that it must be no" {
   var decision = examples.apartments()
   decision.replace_criterion(4, Criterion { name: "Cats", measure: :yes_or_no, must_have: no })
-  tab = open_tab("/#{links.write(decision)}")
+  tab = open_link(decision)
   expect tab.count(css(".ranked")) == 5
   expect tab.texts(css(".weight .badge"))[1] == "Must be answered"
 }
