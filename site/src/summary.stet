@@ -1,8 +1,10 @@
 // The outcome in a few sentences.
+import ./assurances
+import ./closest_calls
 import ./decisions { Decision, Option }
 import ./notes { Note }
 import ./outcomes { Outcome }
-import ./races { Fate }
+import ./races
 import ./scorecards { covers }
 import ./tipping { Tip }
 import ./wording
@@ -53,7 +55,7 @@ fn describe_tip(decision: Decision, tip: Tip) -> Text {
 
 // Names the entry that's closest of all to its tipping point.
 pub fn closest_call(decision: Decision, all_notes: [Note]) -> Text? {
-  note = try notes.closest(all_notes)
+  note = try closest_calls.closest(all_notes)
   criterion = decision.criteria[note.criterion]
   winners = races.winners_if(decision, note.option, note.criterion, note.amount)
   subject = "{criterion.name} for {wording.names(decision, [note.option])}"
@@ -69,10 +71,10 @@ pub fn own_closest_call(
   option: Size,
 ) -> Text? {
   if not decision.has_entries() { return none }
-  fate: Fate = if outcome.winners == [option] { :loses } else { :wins_alone }
+  fate = notes.fate_to_look_for(outcome.winners, option)
   verb = if fate == :loses { "lose" } else { "win" }
-  note = notes.closest(all_notes.filter(it => it.option == option)) else {
-    if notes.has_untried_blank(decision, option, fate) {
+  note = closest_calls.closest(all_notes.filter(it => it.option == option)) else {
+    if assurances.has_untried_blank(decision, option, fate) {
       return "It has a blank, and filling that in might make it {verb}."
     }
 
