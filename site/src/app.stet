@@ -2,7 +2,10 @@ import site
 import widgets/dialog
 import widgets/toasts
 import widgets/tooltips
-import ./session
+import ./state/history
+import ./state/session
+import ./state/this_tab
+import ./state/trials
 import ./views/board { Board }
 import ./views/double_clicks
 import ./views/explanation { Explanation }
@@ -13,22 +16,10 @@ import ./views/undo_keys
 
 const config = site.Config { base: "./" }
 
-fn unread_warning(is_unreadable: Bool, refused_count: Size) -> Text? {
-  if is_unreadable {
-    return "Your saved decisions couldn't be read, so they aren't listed."
-  }
-
-  match refused_count {
-    0 => none
-    1 => "1 saved decision couldn't be read, so it isn't listed."
-    count => "{count} saved decisions couldn't be read, so they aren't listed."
-  }
-}
-
 view Page() {
   <div
     class="page"
-    class.trying={session.trial is not none}
+    class.trying={trials.current is not none}
     style.margin-top="{steady.top_margin}px"
     style.margin-bottom="{steady.bottom_margin}px"
     on.mount={
@@ -36,16 +27,16 @@ view Page() {
       undo_keys.guard()
     }
     on.keydown={undo_keys.hear(event)}
-    on.focusout={session.end_gesture()}
+    on.focusout={history.end_gesture()}
   >
-    <title>"{session.decision.title()} · Tipping Point"</title>
+    <title>"{this_tab.decision.title()} · Tipping Point"</title>
     <TopBar/>
     <main>
-      if unread_warning(session.is_unreadable, session.refused_count) is some(warning) {
+      if this_tab.warning is some(warning) {
         <p class="alert warning">{warning}</p>
       }
-      <Question question={session.decision.question}/>
-      <Board key={session.open_id} decision={session.shown}/>
+      <Question question={this_tab.decision.question}/>
+      <Board key={this_tab.open_id} decision={session.shown}/>
       <TrialBar/>
     </main>
     <Explanation/>

@@ -4,7 +4,8 @@ import widgets/dialog
 import ../criteria { Criterion, Measure }
 import ../criterion_form { Form, Problem }
 import ../decisions { Decision, max_criteria }
-import ../session
+import ../state/session
+import ../state/this_tab
 import ./entry_fields { Stars }
 
 table describe(measure: Measure) -> (Str, Str) {
@@ -20,8 +21,8 @@ type Subject = new_criterion | existing(Criterion)
 var subject: Subject? = none
 
 pub fn open_criterion(name: Str) {
-  at = session.decision.find_criterion(name) else panic("its button was drawn")
-  @subject = :existing(session.decision.criteria[at])
+  at = this_tab.decision.find_criterion(name) else panic("its button was drawn")
+  @subject = :existing(this_tab.decision.criteria[at])
 }
 
 pub view AddCriterion(decision: Decision) {

@@ -2,7 +2,8 @@
 import page
 import ../criteria { Criterion }
 import ../notes { Note }
-import ../session { Trial }
+import ../state/session
+import ../state/trials { Trial }
 import ../wording
 import ./steady
 
@@ -25,7 +26,7 @@ pub view EntryNote(id: HtmlName, criterion: Criterion, note: Note?, label: Str) 
         id={id}
         class="plain"
         aria-description="Try this as {label}"
-        disabled={session.trial is not none}
+        disabled={trials.current is not none}
         on.focus={show_to_keyboard()}
         on.click={try_out(found)}
       >

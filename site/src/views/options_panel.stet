@@ -9,7 +9,10 @@ import ../naming
 import ../notes { Note }
 import ../outcomes { Outcome }
 import ../scorecards { Scorecard }
-import ../session
+import ../state/history { Gesture }
+import ../state/session
+import ../state/this_tab
+import ../state/trials
 import ./criterion_dialog { AddCriterion, open_criterion }
 import ./entry_fields { EntryField }
 import ./entry_note { EntryNote, note_id }
@@ -33,7 +36,7 @@ fn rows_for(options: [Option]) -> List<Row> {
 }
 
 fn add_option() {
-  color = session.decision.free_color() else return
+  color = this_tab.decision.free_color() else return
   session.change(it => it.add_option(""))
   Window.focus("name-{color.name}")
 }
@@ -134,9 +137,10 @@ view EntryCell(
 ) {
   live option = decision.options[row]
   live criterion = decision.criteria[column]
-  live is_tried = session.trial is some(tried) and tried.option == row and tried.criterion == column
+  live is_tried =
+    trials.current is some(tried) and tried.option == row and tried.criterion == column
   live real = if @is_tried {
-    session.decision.options[row].entries[column]
+    this_tab.decision.options[row].entries[column]
   } else {
     @option.entries[column]
   }
@@ -144,7 +148,7 @@ view EntryCell(
   // Clearing stars or an answer is a step of its own, so that Undo brings back what was cleared.
   fn enter(entry: Amount?) {
     is_own_step = entry is none and not @criterion.measure.is_number()
-    gesture: session.Gesture? = if is_own_step { none } else { :entering(row, column) }
+    gesture: Gesture? = if is_own_step { none } else { :entering(row, column) }
     steady.hold(".options")
     session.change(it => it.set_entry(row, column, entry), gesture: gesture)
   }

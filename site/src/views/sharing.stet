@@ -5,7 +5,7 @@ import router
 import widgets/dialog
 import widgets/toasts
 import ../links
-import ../session
+import ../state/this_tab
 
 // The page may be served from any folder.
 fn page_address() -> Text { window.origin + router.url.cut('#').0 }
@@ -15,7 +15,7 @@ task open_shared_decision {
 
   if not links.is_shared_decision(router.fragment()) { return }
   if links.read(router.fragment()) is some(decision) {
-    session.start(decision)
+    this_tab.open_new(decision)
     toasts.show("This is your own copy of a shared decision.")
   } else {
     toasts.show(
@@ -32,7 +32,7 @@ task open_shared_decision {
 pub view ShareButton() {
   var link: Text? = none
 
-  fn make_link() { @link = "{page_address()}#{links.write(session.decision)}" }
+  fn make_link() { @link = "{page_address()}#{links.write(this_tab.decision)}" }
 
   <button class="ghost" aria-label="Share" on.click={make_link()}>
     <Icon name={icons.link}/><span class="wide-only">"Share"</span>

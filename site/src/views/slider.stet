@@ -5,7 +5,8 @@ import ../decisions { Decision }
 import ../naming
 import ../outcomes { Outcome }
 import ../scorecards
-import ../session
+import ../state/history
+import ../state/session
 import ../tipping
 import ../tracks { Band, Track }
 import ../weights { Percent }
@@ -50,7 +51,7 @@ pub view Slider(decision: Decision, outcome: Outcome, at: Size) {
       aria-valuetext="{@percent}: {wording.who_wins(decision, outcome.winners)}"
       aria-describedby={@note_id}
       disabled={not @can_move}
-      on.grab={session.end_gesture()}
+      on.grab={history.end_gesture()}
       on.slide={
         steady.hold(".weights")
         session.move_weight(at, value, gesture: :sliding(at))

@@ -1,13 +1,13 @@
 // Keeps the panel that's in use where it is on the screen, while the sentences around it change
 // length. The page scrolls to make up the difference, and gains a margin if it can't go that far.
 import page { Rect }
-import ../session
+import ../state/this_tab
 
 pub var top_margin = 0.0
 pub var bottom_margin = 0.0
 
 task start_flush {
-  restart on session.open_id
+  restart on this_tab.open_id
 
   (@top_margin, @bottom_margin) = (0.0, 0.0)
 }

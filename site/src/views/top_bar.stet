@@ -2,7 +2,8 @@ import icons { Icon }
 import widgets/dialog
 import widgets/menus
 import ../examples
-import ../session
+import ../state/session
+import ../state/this_tab
 import ./sharing { ShareButton }
 
 pub view TopBar() {
@@ -45,16 +46,16 @@ view DecisionsMenu() {
     view label() {
       <Icon name={icons.folder_open}/><span class="wide-only">"My decisions"</span>
     }
-    for saved in session.saved {
-      <menus.RadioItem checked={saved.id == session.open_id} on.click={session.open(saved.id)}>
+    for saved in this_tab.saved {
+      <menus.RadioItem checked={saved.id == this_tab.open_id} on.click={this_tab.open(saved.id)}>
         {saved.decision.title()}
       </menus.RadioItem>
     }
     <hr/>
-    <menus.MenuItem on.click={session.open_example(examples.job_offers())}>
+    <menus.MenuItem on.click={this_tab.open_untouched(examples.job_offers())}>
       "Example: job offers"
     </menus.MenuItem>
-    <menus.MenuItem on.click={session.open_example(examples.apartments())}>
+    <menus.MenuItem on.click={this_tab.open_untouched(examples.apartments())}>
       "Example: apartments"
     </menus.MenuItem>
     <hr/>
@@ -65,20 +66,20 @@ view DecisionsMenu() {
 }
 
 fn start_blank() {
-  session.open_example(examples.blank())
+  this_tab.open_untouched(examples.blank())
   Window.focus("question")
 }
 
 action delete_open_decision() {
   skip if running
 
-  (id, title) = (session.open_id, session.decision.title())
+  (id, title) = (this_tab.open_id, this_tab.decision.title())
   if await dialog.confirm(
     "Delete “{title}”?",
     detail: "This can't be undone.",
     accept: "Delete",
     is_destructive: true,
   ) {
-    session.delete(id)
+    this_tab.delete(id)
   }
 }

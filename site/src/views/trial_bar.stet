@@ -1,12 +1,14 @@
 // The bar that stays in view during a trial.
 import page
-import ../session
+import ../state/session
+import ../state/this_tab
+import ../state/trials
 import ../wording
 import ./entry_note { note_id }
 
 // Takes the keyboard back to the tried entry. For a pointer, that would only scroll the page.
 pub fn hand_back_focus() {
-  tried = session.trial else return
+  tried = trials.current else return
   if page.exists(".trial-bar:focus-visible, .trial-bar :focus-visible") {
     Window.focus(note_id(tried.option, tried.criterion))
   }
@@ -14,16 +16,16 @@ pub fn hand_back_focus() {
 
 fn end(is_kept: Bool) {
   hand_back_focus()
-  if is_kept { session.keep() } else { session.put_back() }
+  if is_kept { session.keep() } else { trials.put_back() }
 }
 
 // It takes the focus from the note that was pressed, which can't be pressed any more.
 pub view TrialBar() {
-  tried = session.trial else return
+  tried = trials.current else return
 
   <section class="trial-bar" aria-labelledby="trial-text" tabindex="-1" autofocus>
     <p id="trial-text">
-      {wording.trial(session.decision, tried.option, tried.criterion, tried.amount)}
+      {wording.trial(this_tab.decision, tried.option, tried.criterion, tried.amount)}
     </p>
     <div class="row">
       // The bar may appear under the pointer, in the middle of a double click on a note.

@@ -2,7 +2,7 @@
 import browser
 import page
 import widgets/shortcuts
-import ../session
+import ../state/session
 import ./steady
 import ./trial_bar
 

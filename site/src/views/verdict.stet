@@ -2,7 +2,7 @@ import icons { Icon }
 import ../decisions { Decision }
 import ../notes { Note }
 import ../outcomes { Outcome }
-import ../session
+import ../state/session
 import ../summary
 
 pub view Verdict(decision: Decision, outcome: Outcome, notes: [Note]) {

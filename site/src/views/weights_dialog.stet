@@ -2,7 +2,8 @@
 import browser
 import icons { Icon }
 import widgets/dialog
-import ../session
+import ../state/session
+import ../state/this_tab
 import ../weights_form { Form, Problem }
 import ./steady
 
@@ -21,7 +22,7 @@ fn select_text(focus: browser.Event?) {
 }
 
 view Editor(on.close) {
-  var typed = Form(session.decision)
+  var typed = Form(this_tab.decision)
   var is_refused = false
 
   // This doesn't follow other tabs, so that they can't move the focus to another box.
@@ -29,12 +30,12 @@ view Editor(on.close) {
     .find_where(weight => not weight.is_locked)
     .map(at => @typed.decision.criteria[at].name)
 
-  live form = @typed.following(session.decision)
+  live form = @typed.following(this_tab.decision)
   live weights = @form.decision.weights
   live problem = if @is_refused { @form.problem() } else { none }
 
   task follow_other_tabs {
-    restart on session.decision
+    restart on this_tab.decision
 
     @typed = @form
   }

@@ -3,7 +3,8 @@ import ../criteria { Scale }
 import ../decisions { Decision, max_criteria }
 import ../outcomes { Outcome }
 import ../scorecards
-import ../session
+import ../state/session
+import ../state/this_tab
 import ../wording
 import ./criterion_dialog { AddCriterion, open_criterion }
 import ./slider { Slider }
@@ -92,7 +93,7 @@ view WeightField(decision: Decision, at: Size) {
     target = (text.trim().to_int() else @before_typing).clamp(0, 100)
     steady.hold(".weights")
     session.move_weight(at, target, gesture: :sliding(at))
-    @after_typing = session.decision.weights.all[at].percent
+    @after_typing = this_tab.decision.weights.all[at].percent
   }
 
   fn finish_before_undo(key: KeyEvent) {

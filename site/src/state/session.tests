@@ -1,9 +1,11 @@
 import json
 import random
 import test_tabs { BrowserTab, TabStorageArea, css, open_tab, role }
-import ./helpers {
+import ../examples
+import ../helpers {
   choose, enter, link_to, ranking_on, saved_text, share, type_all_weights, verdict_on, weights,
 }
+import ../shelves { Shelf }
 
 with test_tabs
 
