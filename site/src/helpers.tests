@@ -1,5 +1,5 @@
 // Ways for the page tests to open the page, fill it in and read it back.
-import test_tabs { BrowserTab, css, open_blank_tab, open_tab }
+import test_tabs { BrowserTab, TabStorageArea, css, open_blank_tab, open_tab, role }
 import ./decisions { Decision }
 import ./links
 
@@ -27,6 +27,14 @@ pub fn open_without_toast(decision: Decision) -> BrowserTab {
   tab = open_blank_tab()
   visit_without_toast(tab, decision)
   tab
+}
+
+// Opens a new tab, in a browser that has already saved this text.
+pub fn open_with(text: Str, area: TabStorageArea = :unsent) -> BrowserTab {
+  first = open_tab("/")
+  first.store(area, "decisions", text)
+  first.close()
+  open_tab("/")
 }
 
 // A test opens an address that has no origin.
@@ -87,3 +95,13 @@ pub fn choose(tab: BrowserTab, menu_item: Str) {
   tab.click("My decisions")
   tab.click(menu_item)
 }
+
+// The titles in My decisions.
+pub fn listed_on(tab: BrowserTab) -> List<Text> {
+  tab.click("My decisions")
+  titles = tab.texts(role(:menuitemradio))
+  tab.press("escape")
+  titles
+}
+
+pub fn question_on(tab: BrowserTab) -> Text { tab.value("Your question") }

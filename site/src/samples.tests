@@ -5,6 +5,7 @@ import ./amounts { Amount }
 import ./criteria { Criterion, Measure, no, stars, yes }
 import ./decisions { Decision }
 import ./examples
+import ./shelves { Shelf }
 import ./weights { Percent }
 
 pub type CriterionCount = Int where 1 <= it <= 16
@@ -67,3 +68,16 @@ fn amounts_for(measure: Measure, is_coarse: Bool, edit dice: random.Rng) -> List
 }
 
 fn pick(choices: [Amount], edit dice: random.Rng) -> Amount { choices[dice.below(choices.size)] }
+
+// Its decisions are numbered from the oldest, and each one's number is its id.
+pub fn numbered_shelf(count: Int) -> Shelf {
+  numbered = List.filled_by(count, id => {
+    var one = examples.blank()
+    one.set_question("Number {id}")
+    one
+  })
+
+  var made = Shelf(numbered[0])
+  for one in numbered[1..] { _ = made.add(one) }
+  made
+}

@@ -100,6 +100,16 @@ test "criteria can be added and changed from the table too" {
   expect tab.texts(css(".column-name")) == ["Price", "Gut feeling", "Looks"]
 }
 
+test "a form stays with its criterion when another tab removes an earlier one" {
+  (first, second) = (open_tab("/"), open_tab("/"))
+  first.click("Edit Space")
+  first.type("Name", "Room")
+  second.click("Edit Rent")
+  second.click("Remove")
+  first.click("Save")
+  expect first.texts(css(".weight h3")) == ["Commute", "Room", "Daylight", "Cats allowed"]
+}
+
 test "a form keeps what was typed when another tab renames its criterion" {
   (tab, other) = (open_tab("/"), open_tab("/"))
   tab.click("Edit Rent")
