@@ -2,6 +2,8 @@
 import extra/undo
 import ../decisions { Decision }
 
+pub type Step = undo | redo
+
 // Something that makes many small changes, which Undo takes back as one.
 pub type Gesture =
   | sliding(criterion: Size)
@@ -12,9 +14,6 @@ pub type Gesture =
 var steps = undo.History<Decision>.new()
 var last_gesture: Gesture? = none
 
-internal live can_undo = @steps.can_undo()
-internal live can_redo = @steps.can_redo()
-
 // A change starts a new step, unless it goes on with the last one's gesture.
 internal fn record(before: Decision, gesture: Gesture?) {
   if gesture is none or gesture != @last_gesture { @steps.record(before) }
@@ -23,10 +22,14 @@ internal fn record(before: Decision, gesture: Gesture?) {
 
 pub fn end_gesture() { @last_gesture = none }
 
-// These return false, and leave the decision alone, if there's no such step.
-internal fn go_back(edit decision: Decision) -> Bool { @steps.undo(edit decision) }
+internal fn has(step: Step) -> Bool {
+  if step == :undo { @steps.can_undo() } else { @steps.can_redo() }
+}
 
-internal fn go_forward(edit decision: Decision) -> Bool { @steps.redo(edit decision) }
+// Returns false, and leaves the decision alone, if there's no such step.
+internal fn go(step: Step, edit decision: Decision) -> Bool {
+  if step == :undo { @steps.undo(edit decision) } else { @steps.redo(edit decision) }
+}
 
 internal fn clear() {
   @steps.clear()

@@ -4,7 +4,7 @@ import page { Storage }
 import ../decisions { Decision }
 import ../proportions { Importance }
 import ../weights { Percent }
-import ./history { Gesture }
+import ./history { Gesture, Step }
 import ./this_tab
 import ./trials { Trial }
 
@@ -52,19 +52,16 @@ pub fn keep() {
   change(it => it.set_entry(tried.option, tried.criterion, tried.amount))
 }
 
-pub live can_undo = trials.current is not none or history.can_undo
-pub live can_redo = history.can_redo
+// During a trial, Undo ends it and does no more.
+fn only_ends_trial(step: Step) -> Bool { step == :undo and trials.current is not none }
 
-pub fn step_back() {
+// The buttons and the keys both go by these two.
+pub fn can_take(step: Step) -> Bool { only_ends_trial(step) or history.has(step) }
+
+pub fn take_step(step: Step) {
   history.end_gesture()
-  if trials.current is not none { return trials.put_back() }
-  var restored = copy this_tab.decision
-  if history.go_back(edit restored) { this_tab.save(restored) }
-}
-
-pub fn step_forward() {
+  if only_ends_trial(step) { return trials.put_back() }
   trials.put_back()
   var restored = copy this_tab.decision
-  if history.go_forward(edit restored) { this_tab.save(restored) }
-  history.end_gesture()
+  if history.go(step, edit restored) { this_tab.save(restored) }
 }

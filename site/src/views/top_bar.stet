@@ -2,6 +2,7 @@ import icons { Icon }
 import widgets/dialog
 import widgets/menus
 import ../examples
+import ../state/history { Step }
 import ../state/session
 import ../state/this_tab
 import ./sharing { ShareButton }
@@ -11,7 +12,8 @@ pub view TopBar() {
     <p class="name">
       <img src="icon.svg" alt="" width="26" height="26"/><span>"Tipping Point"</span>
     </p>
-    <UndoButtons/>
+    <StepButton step={:undo} label="Undo"><Icon name={icons.undo_2}/></StepButton>
+    <StepButton step={:redo} label="Redo"><Icon name={icons.redo_2}/></StepButton>
     <ShareButton/>
     <DecisionsMenu/>
     <button class="primary" aria-label="New decision" on.click={start_blank()}>
@@ -20,24 +22,15 @@ pub view TopBar() {
   </header>
 }
 
-view UndoButtons() {
+view StepButton(step: Step, label: Str, children: view()) {
   <button
     class="ghost icon"
-    aria-label="Undo"
-    data-tip="Undo"
-    disabled={not session.can_undo}
-    on.click={session.step_back()}
+    aria-label={label}
+    data-tip={label}
+    disabled={not session.can_take(step)}
+    on.click={session.take_step(step)}
   >
-    <Icon name={icons.undo_2}/>
-  </button>
-  <button
-    class="ghost icon"
-    aria-label="Redo"
-    data-tip="Redo"
-    disabled={not session.can_redo}
-    on.click={session.step_forward()}
-  >
-    <Icon name={icons.redo_2}/>
+    children()
   </button>
 }
 

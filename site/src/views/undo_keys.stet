@@ -2,11 +2,10 @@
 import browser
 import page
 import widgets/shortcuts
+import ../state/history { Step }
 import ../state/session
 import ./steady
 import ./trial_bar
-
-pub type Step = undo | redo
 
 pub fn step_for(key: KeyEvent) -> Step? {
   match try shortcuts.keys_of(key) {
@@ -22,17 +21,15 @@ pub fn use_up(key: KeyEvent) {
   key.stop_propagation()
 }
 
+// Unlike the buttons, the keys can be pressed in a form, and from deep in the page. So they leave
+// an open form alone, and look after the focus and the scrolling.
 pub fn hear(key: KeyEvent) {
   step = step_for(key) else return
   key.prevent_default()
-  is_enabled = if step == :undo { session.can_undo } else { session.can_redo }
-  if not is_enabled or page.exists("dialog[open]") { return }
+  if not session.can_take(step) or page.exists("dialog[open]") { return }
   trial_bar.hand_back_focus()
   steady.hold(".panel:focus-within")
-  match step {
-    :undo => session.step_back()
-    :redo => session.step_forward()
-  }
+  session.take_step(step)
 }
 
 // A form's keys and the browser's menus still reach the browser's own undo. That goes to whichever
