@@ -6,7 +6,7 @@ pub type Step = undo | redo
 
 // Something that makes many small changes, which Undo takes back as one.
 pub type Gesture =
-  | sliding(criterion: Size)
+  | weighing(criterion: Size)  // With its slider, or by typing in its box.
   | naming(option: Size)
   | entering(option: Size, criterion: Size)
   | asking

@@ -1,3 +1,4 @@
+/* The class on a DraftBox brings this to its input. */
 input { width: 100%; min-width: 0; font-variant-numeric: tabular-nums; text-overflow: ellipsis }
 .segmented [aria-pressed="true"] { background: var(--option); color: var(--on-option) }
 

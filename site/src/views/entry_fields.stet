@@ -3,7 +3,7 @@ import icons { Icon }
 import page
 import ../amounts { Amount }
 import ../criteria { Criterion, no, yes }
-import ./undo_keys
+import ./drafts { Draft, DraftBox }
 
 // `entry` is what's shown. It's the same as `real`, except while an amount is being tried here.
 pub view EntryField(
@@ -34,72 +34,52 @@ pub view EntryField(
   }
 }
 
-// What's in a number's field while it's being edited, and the real entry from before that began.
-data Draft { text: Text, unit: Text, before: Amount? }
-
-fn Draft.is_readable(self) -> Bool {
-  @text.is_blank() or amounts.parse(@text, unit: @unit) is not none
-}
-
-fn Draft.entry(self) -> Amount? {
-  if @is_readable() { amounts.parse(@text, unit: @unit) } else { @before }
-}
-
-fn Draft.complaint(self) -> Str {
-  if amounts.has_too_many_decimals(@text, @unit) {
+fn complaint_about(text: Str, unit: Str) -> Text? {
+  if text.is_blank() or amounts.parse(text, unit: unit) is not none { return none }
+  if amounts.has_too_many_decimals(text, unit) {
     "At most three decimals."
   } else {
     "Not a number."
   }
 }
 
-// Each key takes effect at once. If that waited for the focus to leave, the results above would
-// change size in the middle of the next click, and make it miss. Text that can't be read stays to
-// be corrected, and meanwhile the entry is what it was before.
+// Text that can't be read stays to be corrected. drafts.stet compares this with a weight's box.
 view NumberField(unit: Str, entry: Amount?, real: Amount?, label: Str, on.enter: Amount?) {
-  var draft: Draft? = none
+  var draft: Draft<Amount?>? = none
+  var complaint: Text? = none
   var is_finished = false
+  live is_refused = @is_finished and @draft is not none
   live written = entry.map(amount => amounts.write(amount, unit: unit))
 
-  task give_way_to_undo {
-    restart on entry
-
-    if @draft is some(draft) and draft.entry() != entry { @draft = none }
-  }
-
   fn hear_text(text: Str) {
-    typed = Draft { text, unit, before: if @draft is some(draft) { draft.before } else { real } }
-    (@draft, @is_finished) = (typed, false)
-    on.enter(typed.entry())
+    (@complaint, @is_finished) = (complaint_about(text, unit), false)
+    is_readable = @complaint is none
+    before = if @draft is some(draft) { draft.before } else { real }
+    after = if is_readable { amounts.parse(text, unit: unit) } else { before }
+    @draft = Draft { text, is_readable, before, after }
+    on.enter(after)
   }
 
   fn finish() {
     @is_finished = true
-    if @draft is some(draft) and draft.is_readable() { @draft = none }
+    if @draft is some(draft) and draft.is_readable { @draft = none }
   }
 
-  // Only text that can't be read is still a draft once it's finished.
-  fn finish_before_undo(key: KeyEvent) {
-    step = undo_keys.step_for(key) else return
-    finish()
-    if step == :undo and @draft.take() is not none { undo_keys.use_up(key) }
-  }
-
-  <input
+  <DraftBox
+    class="amount-box"
     aria-label={label}
-    aria-invalid={@is_finished and @draft is not none}
-    autocomplete="off"
+    aria-invalid={@is_refused}
     size="8"
     placeholder={unit}
-    value={@draft?.text else @written else ""}
-    on.input={hear_text(value)}
-    on.blur={finish()}
-    on.keydown={finish_before_undo(event)}
-    on.keydown.enter={finish()}
+    draft={edit @draft}
+    current={entry}
+    written={@written else ""}
+    on.type={hear_text(value)}
+    on.finish={finish()}
     on.keydown.escape={if @draft.take() is some(dropped) { on.enter(dropped.before) }}
   />
-  if @is_finished and @draft is some(draft) {
-    <small class="danger" role="alert">"{draft.complaint()} Still {@written else "blank"}."</small>
+  if @is_refused and @complaint is some(complaint) {
+    <small class="danger" role="alert">"{complaint} Still {@written else "blank"}."</small>
   }
 }
 

@@ -54,7 +54,7 @@ pub view Slider(decision: Decision, outcome: Outcome, at: Size) {
       on.grab={history.end_gesture()}
       on.slide={
         steady.hold(".weights")
-        session.move_weight(at, value, gesture: :sliding(at))
+        session.move_weight(at, value, gesture: :weighing(at))
       }
     />
     <div class="needle" style.left="{across(@percent)}%"></div>

@@ -15,12 +15,6 @@ pub fn step_for(key: KeyEvent) -> Step? {
   }
 }
 
-// A box calls this when it has used the key itself, to drop text that it couldn't read.
-pub fn use_up(key: KeyEvent) {
-  key.prevent_default()
-  key.stop_propagation()
-}
-
 // Unlike the buttons, the keys can be pressed in a form, and from deep in the page. So they leave
 // an open form alone, and look after the focus and the scrolling.
 pub fn hear(key: KeyEvent) {

@@ -5,6 +5,7 @@
 h3 { margin: 0; font: 600 1rem/1.4 var(--font-sans); overflow-wrap: anywhere }
 .span { color: var(--muted-foreground); font-size: 0.8125rem }
 
+/* The class on a DraftBox brings this to its input. */
 input {
   flex: none;
   width: 3rem;

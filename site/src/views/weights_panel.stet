@@ -5,11 +5,12 @@ import ../outcomes { Outcome }
 import ../scorecards
 import ../state/session
 import ../state/this_tab
+import ../weights { Percent }
 import ../wording
 import ./criterion_dialog { AddCriterion, open_criterion }
+import ./drafts { Draft, DraftBox }
 import ./slider { Slider }
 import ./steady
-import ./undo_keys
 import ./weights_dialog { SetAllWeights }
 
 pub view WeightsPanel(decision: Decision, outcome: Outcome) {
@@ -73,44 +74,29 @@ view Heading(decision: Decision, at: Size, scale: Scale?) {
   </div>
 }
 
-// As in the table, each key takes effect at once. Anything but a whole number puts the weight back.
+// Anything but a whole number puts the weight back. drafts.stet compares this with an entry's box.
 view WeightField(decision: Decision, at: Size) {
+  var draft: Draft<Percent>? = none
   live percent = decision.weights.all[at].percent
-  var typed: Text? = none
-  var before_typing = 0
-  var after_typing = 0
-
-  // A finger on a slider, or another tab, can move the weight while this has the focus.
-  task give_way_to_other_moves {
-    restart on @percent
-
-    if @percent != @after_typing { @typed = none }
-  }
 
   fn hear_text(text: Str) {
-    if @typed is none { @before_typing = @percent }
-    @typed = text
-    target = (text.trim().to_int() else @before_typing).clamp(0, 100)
+    number = text.trim().to_int()
+    before = @draft?.before else @percent
     steady.hold(".weights")
-    session.move_weight(at, target, gesture: :sliding(at))
-    @after_typing = this_tab.decision.weights.all[at].percent
+    session.move_weight(at, (number else before).clamp(0, 100), gesture: :weighing(at))
+    after = this_tab.decision.weights.all[at].percent
+    @draft = Draft { text, is_readable: number is not none, before, after }
   }
 
-  fn finish_before_undo(key: KeyEvent) {
-    step = undo_keys.step_for(key) else return
-    text = @typed.take() else return
-    if step == :undo and text.trim().to_int() is none { undo_keys.use_up(key) }
-  }
-
-  <input
+  <DraftBox
+    class="weight-box"
     inputmode="numeric"
-    autocomplete="off"
     aria-label="{decision.criteria[at].name} weight"
     disabled={not decision.weights.can_move(at)}
-    value={@typed else "{@percent}"}
-    on.input={hear_text(value)}
-    on.blur={@typed = none}
-    on.keydown={finish_before_undo(event)}
-    on.keydown.enter={@typed = none}
+    draft={edit @draft}
+    current={@percent}
+    written="{@percent}"
+    on.type={hear_text(value)}
+    on.finish={@draft = none}
   />
 }
