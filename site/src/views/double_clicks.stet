@@ -1,4 +1,10 @@
-// Keeps the second half of a double click from landing on the page behind a form that it closed.
+// Keeps the second half of a double click off whatever the first half has put under the pointer.
+// That can happen in two ways:
+//
+// - The first half closes an overlay, and uncovers the page. `guard` drops such a second half for
+//   every control. A slider also hears of a finger before any click, so it asks `is_stray` itself.
+// - The first half presses a note, and the trial's bar appears over it. Only Keep would do harm, so
+//   that asks `is_second_half`.
 import browser
 
 // Forms, questions, menus, toasts and a trial's bar all lie over the page, and can go at a press.
@@ -23,6 +29,9 @@ fn Click.is_repeated_by(self, press: browser.PointerEvent) -> Bool {
 pub fn is_stray(event: Event) -> Bool {
   @first_half is some(first) and not first.overlay.contains(event.target_element)
 }
+
+// This goes by the browser's own count, since a first half outside an overlay isn't remembered.
+pub fn is_second_half(click_count: Int) -> Bool { click_count >= 2 }
 
 // A click that's made by a key has no count.
 fn drop_if_stray(event: MouseEvent) -> Bool {

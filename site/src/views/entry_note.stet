@@ -1,5 +1,5 @@
 // The note under an entry, which gives its tipping point and starts a trial of it.
-import page
+import page { Rect }
 import ../criteria { Criterion }
 import ../notes { Note }
 import ../state/session
@@ -9,8 +9,26 @@ import ./steady
 
 pub fn note_id(option: Size, criterion: Size) -> HtmlName { "note-{option}-{criterion}" }
 
+// A tried entry's outline and mark stand out this far from it, with a little to spare.
+const tried_margin = 12.0
+
+// How far the page must scroll, beyond `drift`, for a trial's bar to leave the tried entry in view.
+fn clearance(drift: F64) -> F64 {
+  (some(entry), some(bar)) = (page.rect(".tried"), page.rect(".trial-bar")) else return 0.0
+  marked = Rect { ..entry, y: entry.y - drift, height: entry.height + tried_margin }
+  if marked.overlaps(bar) { marked.y + marked.height - bar.y } else { 0.0 }
+}
+
+// Holds the table steady, as an edit does, unless the bar would then cover the tried entry.
+action hold_clear_of_bar() {
+  overlap if running
+
+  drift = await steady.drift_of(".options") else return
+  steady.make_up_for(drift + clearance(drift))
+}
+
 fn try_out(note: Note) {
-  steady.hold(".options", starts_trial: true)
+  hold_clear_of_bar()
   session.try_out(Trial { option: note.option, criterion: note.criterion, amount: note.amount })
 }
 

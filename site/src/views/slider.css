@@ -51,7 +51,8 @@
   .stripe span { display: none }
 }
 
-/* It overhangs by half a grip, so that the grip's center is over the position that it stands for. */
+/* The class on the Handle brings these rules to its input. It overhangs by half a grip, so that the
+   grip's center is over the position that it stands for. */
 input {
   position: absolute;
   top: 0;

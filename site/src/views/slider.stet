@@ -1,6 +1,4 @@
-// A weight's slider. The browser's own lies unseen over the painted track, and takes the pointer
-// and the keys.
-import browser
+// A weight's slider. Its handle lies unseen over the painted track, and takes the pointer and keys.
 import ../decisions { Decision }
 import ../naming
 import ../outcomes { Outcome }
@@ -9,9 +7,8 @@ import ../state/history
 import ../state/session
 import ../tipping
 import ../tracks { Band, Track }
-import ../weights { Percent }
 import ../wording
-import ./double_clicks
+import ./handle { Handle }
 import ./steady
 
 // Each position from 0 to 100 has an equal part of the track.
@@ -46,6 +43,7 @@ pub view Slider(decision: Decision, outcome: Outcome, at: Size) {
       }
     </div>
     <Handle
+      class="handle"
       percent={@percent}
       aria-label="{decision.criteria[at].name} slider"
       aria-valuetext="{@percent}: {wording.who_wins(decision, outcome.winners)}"
@@ -71,62 +69,6 @@ pub view Slider(decision: Decision, outcome: Outcome, at: Size) {
       </p>
     }
   </div>
-}
-
-// A finger rests where it came down, until its first move shows what it's for.
-type Finger = resting(x: F64, y: F64) | sliding | ignored
-
-// The browser's slider jumps to a finger as soon as that comes down, even if it goes on to scroll
-// the page. This one waits until the finger has gone sideways, or has lifted without moving.
-view Handle(percent: Percent, on.grab, on.slide: Percent, ...input) {
-  var finger: Finger? = none
-  var held_back: Percent? = none
-
-  // A touch that can't be canceled came down on a page that was still gliding, to stop it.
-  fn hear_touch(touch: TouchEvent) {
-    @held_back = none
-    @finger = match touch.touches {
-      [only] if touch.cancelable and not double_clicks.is_stray(touch) =>
-        :resting(only.client_x, only.client_y)
-      else => :ignored
-    }
-  }
-
-  // The browser sends the first of these just when it decides whether to scroll.
-  fn hear_move(touch: TouchEvent) {
-    (some(:resting(x, y)), [now, ..]) = (@finger, touch.touches) else return
-    is_sideways = (now.client_x - x).abs() > (now.client_y - y).abs()
-    @finger = if is_sideways { :sliding } else { :ignored }
-    if is_sideways { slide_to_finger() }
-  }
-
-  fn hear_lift(touch: TouchEvent) {
-    if @finger.take() is some(:resting(_, _)) and touch.touches.is_empty() { slide_to_finger() }
-  }
-
-  fn slide_to_finger() {
-    on.grab()
-    if @held_back is some(position) { on.slide(position) }
-  }
-
-  fn listen(element: HTMLElement) {
-    element.on_touchstart(touch => hear_touch(touch), passive: false)
-    element.on_touchmove(touch => hear_move(touch), passive: true)
-    element.on_touchend(touch => hear_lift(touch))
-    element.on_touchcancel(_ => @finger = none)
-  }
-
-  <input
-    type="range"
-    min="0"
-    max="100"
-    value={percent}
-    on.mount={listen(element)}
-    on.mousedown={on.grab()}
-    on.pointercancel={if @finger is not none { @finger = :ignored }}
-    on.input={if @finger is none | some(:sliding) { on.slide(value) } else { @held_back = value }}
-    ...
-  />
 }
 
 // A band's name goes on whichever side of the needle has more room. These are percents of the band.

@@ -1,6 +1,6 @@
 // Keeps the panel that's in use where it is on the screen, while the sentences around it change
 // length. The page scrolls to make up the difference, and gains a margin if it can't go that far.
-import page { Rect }
+import page
 import ../state/this_tab
 
 pub var top_margin = 0.0
@@ -12,32 +12,30 @@ task start_flush {
   (@top_margin, @bottom_margin) = (0.0, 0.0)
 }
 
-// A tried entry's outline and mark stand out this far from it, with a little to spare.
-const tried_margin = 12.0
-
-// How far the page must scroll, beyond `drift`, for a trial's bar to leave the tried entry in view.
-fn clearance(drift: F64) -> F64 {
-  (some(entry), some(bar)) = (page.rect(".tried"), page.rect(".trial-bar")) else return 0.0
-  marked = Rect { ..entry, y: entry.y - drift, height: entry.height + tried_margin }
-  if marked.overlaps(bar) { marked.y + marked.height - bar.y } else { 0.0 }
-}
-
 // Call this in the handler that makes the change.
-pub action hold(panel: Text, starts_trial: Bool = false) {
+pub action hold(panel: Text) {
   overlap if running
 
-  window_height = F64(Window.size().1)
-  before = page.rect(panel) else return
-  if before.y > window_height or before.y + before.height < 0.0 { return }
-  await next_draw()
-  var drift = (page.rect(panel) else return).y - before.y
-  if starts_trial { drift += clearance(drift) }
-  if drift == 0.0 { return }
+  if await drift_of(panel) is some(drift) { make_up_for(drift) }
+}
 
+// Waits for the next draw, and returns how far down that moved the panel, if it was in view.
+pub fn drift_of(panel: Str) -> F64? {
+  before = try page.rect(panel)
+  if before.y > window_height() or before.y + before.height < 0.0 { return none }
+  await next_draw()
+  (try page.rect(panel)).y - before.y
+}
+
+// Moves all that's on the screen up by this much.
+pub fn make_up_for(drift: F64) {
+  if drift == 0.0 { return }
   whole = page.rect(".page") else panic("the page is drawn")
   needed = drift - whole.y
   scroll = max(needed.ceil(), 0.0)
   @top_margin = scroll - needed
-  @bottom_margin = max(window_height - (whole.y + whole.height - drift), 0.0).ceil()
+  @bottom_margin = max(window_height() - (whole.y + whole.height - drift), 0.0).ceil()
   Window.scroll("html", 0, scroll.to_int() else panic("a box is finite"))
 }
+
+fn window_height() -> F64 { F64(Window.size().1) }

@@ -4,6 +4,7 @@ import ../state/session
 import ../state/this_tab
 import ../state/trials
 import ../wording
+import ./double_clicks
 import ./entry_note { note_id }
 
 // Takes the keyboard back to the tried entry. For a pointer, that would only scroll the page.
@@ -28,8 +29,10 @@ pub view TrialBar() {
       {wording.trial(this_tab.decision, tried.option, tried.criterion, tried.amount)}
     </p>
     <div class="row">
-      // The bar may appear under the pointer, in the middle of a double click on a note.
-      <button class="primary" on.click={if event.click_count < 2 { end(is_kept: true) }}>
+      <button
+        class="primary"
+        on.click={if not double_clicks.is_second_half(event.click_count) { end(is_kept: true) }}
+      >
         "Keep"
       </button>
       <button on.click={end(is_kept: false)}>"Put back"</button>
