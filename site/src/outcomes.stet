@@ -19,8 +19,7 @@ pub fn work_out(decision: Decision) -> Outcome {
   spec options = decision.options
 
   // Each option's points come from what was entered for it.
-  claim result.cards.size == options.size
-  claim every i, option in options { scorecards.is_true_card(result.cards[i], decision, option) }
+  claim scorecards.are_true_cards(result.cards, decision)
 
   // An option that fails a must-have never wins, now or anywhere on a slider.
   claim every winner in result.winners { meets_must_haves(criteria, options[winner]) }

@@ -125,11 +125,8 @@ proof fn cover_scores_no_less(better: Scorecard, worse: Scorecard, weights: [Wei
 // The options in first place, in the order that they were listed.
 pub fn winners(cards: [Scorecard], weights: [Weight]) -> List<Size> {
   require every card in cards { card.points.size == weights.size }
+  claim are_winners(result, cards, weights)
   claim is_fair_result(cards, result)
-  claim every i in 1..result.size { result[i - 1] < result[i] }
-  claim every option, card in cards {
-    result.has(option) == (card.is_eligible and is_unbeaten(card, cards, weights))
-  }
 
   standings = rank(cards, weights)
   first = standings.filter(standing => standing.place == 1)

@@ -2,7 +2,7 @@
 import ./amounts { Amount }
 import ./criteria { no, stars, yes }
 import ./decisions { Decision }
-import ./scorecards { counted, meets_must_haves }
+import ./scorecards { counted, eligible_options, meets_must_haves }
 
 // In thousandths, so 1000 goes in whole numbers.
 pub type Step = Int where it is 1 | 10 | 100 | 1000
@@ -71,8 +71,8 @@ fn known_amounts(decision: Decision, option: Size, at: Size) -> List<Amount> {
   claim every amount: Amount { result.has(amount) == is_known(decision, option, at, amount) }
 
   criterion = decision.criteria[at]
-  running = decision.options.filter(other => meets_must_haves(decision.criteria, other))
-  var known = criterion.stretch_to + running.filter_map(other => other.entries[at])
+  var known =
+    criterion.stretch_to + eligible_options(decision).filter_map(other => other.entries[at])
   if criterion.must_have is some(limit) { known.push(limit) }
   if decision.options[option].entries[at] is some(own) { known.push(own) }
   known

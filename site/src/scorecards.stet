@@ -35,12 +35,20 @@ pub fn scales(decision: Decision) -> List<Scale?> {
 
   claim never panics
 
-  eligible = decision.options.filter(option => meets_must_haves(decision.criteria, option))
+  eligible = eligible_options(decision)
   List.filled_by(decision.criteria.size, i => {
     decision.criteria[i].scale(eligible.filter_map(option => option.entries[i]))
   })
 }
 
+// The options that are in the running.
+pub fn eligible_options(decision: Decision) -> List<Option> {
+  claim result == in_the_running(decision)
+
+  decision.options.filter(option => meets_must_haves(decision.criteria, option))
+}
+
+// The claims go by this and not by the code above, so that one slip can't change both.
 pub spec fn in_the_running(decision: Decision) -> [Option] {
   decision.options.filter(option => meets_must_haves(decision.criteria, option))
 }
@@ -57,7 +65,7 @@ pub fn are_all_equal(decision: Decision, at: Size) -> Bool {
         and every other in running { other.entries[at] == one.entries[at] }
     })
 
-  eligible = decision.options.filter(option => meets_must_haves(decision.criteria, option))
+  eligible = eligible_options(decision)
   [first, _, ..] = eligible else return false
   amount = first.entries[at] else return false
   eligible.all(option => option.entries[at] == amount)
@@ -83,13 +91,7 @@ pub spec fn are_true_cards(cards: [Scorecard], decision: Decision) -> Bool {
 
 pub fn fill_in(decision: Decision) -> List<Scorecard> {
   spec options = decision.options
-  claim result.size == options.size
-  claim every i in 0..options.size {
-    result[i].points.size == decision.criteria.size
-      and result[i].is_eligible == meets_must_haves(decision.criteria, options[i])
-  }
-
-  claim every i, option in options { is_true_card(result[i], decision, option) }
+  claim are_true_cards(result, decision)
   claim every a in 0..options.size {
     every b in 0..options.size {
       if covers(decision.criteria, options[a], options[b]) { result[a].covers(result[b]) }
