@@ -52,15 +52,15 @@ fn largest_decision() -> Decision {
     decision.add_criterion(Criterion { name, measure: :less_is_better, unit: "kilometers" })
   }
 
-  for row in 0..8 {
-    for column in (if row < 5 { 5 } else { 0 })..16 {
-      entry = if column < 5 {
-        decision.options[(row + column) % 4].entries[column]
+  for option in 0..8 {
+    for at in (if option < 5 { 5 } else { 0 })..16 {
+      entry = if at < 5 {
+        decision.options[(option + at) % 4].entries[at]
       } else {
-        some(Amount.units((row * 37 + column * 11) * (row + column) % 97 * 1500))
+        some(Amount.units((option * 37 + at * 11) * (option + at) % 97 * 1500))
       }
 
-      decision.set_entry(row, column, entry)
+      decision.set_entry(option, at, entry)
     }
   }
 

@@ -110,14 +110,14 @@ proof fn retyping_as_it_is_changes_no_card(decision: Decision, option: Size, at:
   claim fill_in(retyped) == fill_in(decision)
 
   (before, after) = (fill_in(decision), fill_in(retyped))
-  prove every row in 0..before.size { before[row].is_eligible == after[row].is_eligible }
-  prove every column in 0..decision.criteria.size {
-    scorecards.scales(decision)[column] == scorecards.scales(retyped)[column]
+  prove every i in 0..before.size { before[i].is_eligible == after[i].is_eligible }
+  prove every j in 0..decision.criteria.size {
+    scorecards.scales(decision)[j] == scorecards.scales(retyped)[j]
   } by {
-    if decision.criteria[column].measure.is_number() {
-      scorecards.scale_follows_its_column(decision, retyped, column)
+    if decision.criteria[j].measure.is_number() {
+      scorecards.scale_follows_its_column(decision, retyped, j)
     }
   }
 
-  prove every row in 0..before.size { before[row] == after[row] }
+  prove every i in 0..before.size { before[i] == after[i] }
 }

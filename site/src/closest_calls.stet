@@ -11,16 +11,16 @@ fn is_closer_than(note: Note, other: Note) -> Bool {
 pub fn closest(notes: [Note]) -> Note? {
   claim match result {
     none => notes.is_empty()
-    some(found) => any at, note in notes { note == found and is_first_closest(notes, at) }
+    some(found) => any i, note in notes { note == found and is_first_closest(notes, i) }
   }
 
   if notes.is_empty() { return none }
   var best: Size = 0
-  for at, note in notes {
+  for i, note in notes {
     invariant best < notes.size
-      and (at == 0 and best == 0 or best < at and is_first_closest(notes[..at], best))
+      and (i == 0 and best == 0 or best < i and is_first_closest(notes[..i], best))
 
-    if is_closer_than(note, notes[best]) { best = at }
+    if is_closer_than(note, notes[best]) { best = i }
   }
 
   notes[best]
@@ -29,11 +29,7 @@ pub fn closest(notes: [Note]) -> Note? {
 spec fn is_first_closest(notes: [Note], best: Size) -> Bool {
   require best < notes.size
 
-  every at, note in notes {
-    if at < best {
-      is_closer_than(notes[best], note)
-    } else {
-      not is_closer_than(note, notes[best])
-    }
+  every i, note in notes {
+    if i < best { is_closer_than(notes[best], note) } else { not is_closer_than(note, notes[best]) }
   }
 }

@@ -1,5 +1,5 @@
 fn with_share(option: Size, change: i128, size: i128) -> Note {
-  Note { option, criterion: 0, amount: 0, fate: :wins_alone, change, size }
+  Note { option, at: 0, amount: 0, fate: :wins_alone, change, size }
 }
 
 expect closest([]) is none

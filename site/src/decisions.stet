@@ -1,4 +1,7 @@
 // A decision as its owner wrote it down, and the ways in which it can be edited.
+//
+// Throughout the program, an entry's place is `option, at`: the position of its option, and then
+// that of its criterion. A claim that also goes over the other places calls those `i, j`.
 import json { Json }
 import ./amounts { Amount }
 import ./criteria { Criterion, is_same_name }
@@ -152,8 +155,8 @@ pub fn Decision.add_option(edit self, name: Str) {
 pub fn Decision.rename_option(edit self, option: Size, name: Str) {
   require option < @options.size
   claim @criteria == old @criteria and @options.size == old @options.size
-  claim every at, was in old @options {
-    @options[at] == if at == option { Option { ..was, name } } else { was }
+  claim every i, was in old @options {
+    @options[i] == if i == option { Option { ..was, name } } else { was }
   }
 
   @options[option].name = name
@@ -166,52 +169,50 @@ pub fn Decision.remove_option(edit self, option: Size) {
   _ = @options.remove(option)
 }
 
-pub fn Decision.set_entry(edit self, option: Size, criterion: Size, entry: Amount?) {
-  require option < @options.size and criterion < @criteria.size
-  require @criteria[criterion].measure.allows(entry)
+pub fn Decision.set_entry(edit self, option: Size, at: Size, entry: Amount?) {
+  require option < @options.size and at < @criteria.size
+  require @criteria[at].measure.allows(entry)
   claim @criteria == old @criteria and keeps_options(old @options, @options)
-  claim every row, was in old @options {
-    every column, entered in was.entries {
-      @options[row].entries[column]
-        == if row == option and column == criterion { entry } else { entered }
+  claim every i, was in old @options {
+    every j, entered in was.entries {
+      @options[i].entries[j] == if i == option and j == at { entry } else { entered }
     }
   }
 
-  @options[option].entries[criterion] = entry
+  @options[option].entries[at] = entry
 }
 
 // The decision as it would be if that entry were retyped.
-pub fn Decision.with_entry(self, option: Size, criterion: Size, entry: Amount?) -> Decision {
-  require option < @options.size and criterion < @criteria.size
-  require @criteria[criterion].measure.allows(entry)
+pub fn Decision.with_entry(self, option: Size, at: Size, entry: Amount?) -> Decision {
+  require option < @options.size and at < @criteria.size
+  require @criteria[at].measure.allows(entry)
   claim result.criteria == @criteria and result.weights == @weights
   claim result.options.size == @options.size
-  claim every row, was in @options {
-    every column, entered in was.entries {
-      result.options[row].entries[column]
-        == if row == option and column == criterion { entry } else { entered }
+  claim every i, was in @options {
+    every j, entered in was.entries {
+      result.options[i].entries[j] == if i == option and j == at { entry } else { entered }
     }
   }
 
   claim never panics
 
   var retyped = copy self
-  retyped.set_entry(option, criterion, entry)
+  retyped.set_entry(option, at, entry)
   retyped
 }
 
-pub fn Decision.move_weight(edit self, criterion: Size, target: Percent) {
-  require criterion < @criteria.size
+pub fn Decision.move_weight(edit self, at: Size, target: Percent) {
+  require at < @criteria.size
   claim keeps_locks(old @weights.all, @weights.all)
-  claim if old @weights.can_move(criterion) {
-    @weights.all[criterion].percent == min(target, old @weights.unlocked_total())
+  claim if old @weights.can_move(at) {
+    @weights.all[at].percent == min(target, old @weights.unlocked_total())
   }
 
   // It's the very move that the tracks are painted with.
-  claim @weights == (old @weights).moved(criterion, target)
+  claim @weights == (old @weights).moved(at, target)
   claim @criteria == old @criteria and @options == old @options
 
-  @weights = @weights.moved(criterion, target)
+  @weights = @weights.moved(at, target)
 }
 
 pub fn Decision.set_weights(edit self, numbers: [Importance]) {
@@ -223,15 +224,15 @@ pub fn Decision.set_weights(edit self, numbers: [Importance]) {
   @weights = @weights.in_proportion_to(numbers)
 }
 
-pub fn Decision.set_lock(edit self, criterion: Size, is_locked: Bool) {
-  require criterion < @criteria.size
+pub fn Decision.set_lock(edit self, at: Size, is_locked: Bool) {
+  require at < @criteria.size
   claim @criteria == old @criteria and @options == old @options
   claim every i, weight in old @weights.all { @weights.all[i].percent == weight.percent }
   claim every i, weight in old @weights.all {
-    @weights.all[i].is_locked == if i == criterion { is_locked } else { weight.is_locked }
+    @weights.all[i].is_locked == if i == at { is_locked } else { weight.is_locked }
   }
 
-  @weights = @weights.with_lock(criterion, is_locked)
+  @weights = @weights.with_lock(at, is_locked)
 }
 
 // Whether a criterion has this name, leaving out the one at `apart_from`.
@@ -249,7 +250,7 @@ pub fn Decision.add_criterion(edit self, criterion: Criterion) {
   claim if is_added { @weights == (old @weights).with_another() }
   claim keeps_options(old @options, @options)
   claim if is_added {
-    every row, was in old @options { @options[row].entries == was.entries + [none] }
+    every i, was in old @options { @options[i].entries == was.entries + [none] }
   }
 
   if @criteria.size == max_criteria or @is_name_taken(criterion.name) { return }
@@ -266,13 +267,13 @@ pub fn Decision.replace_criterion(edit self, at: Size, criterion: Criterion) {
   spec is_cleared =
     is_replaced and not criterion.measure.shares_entries_with(old @criteria[at].measure)
   claim @criteria.size == old @criteria.size and keeps_options(old @options, @options)
-  claim every column, was in old @criteria {
-    @criteria[column] == if is_replaced and column == at { criterion } else { was }
+  claim every j, was in old @criteria {
+    @criteria[j] == if is_replaced and j == at { criterion } else { was }
   }
 
-  claim every row, was in old @options {
-    every column, entered in was.entries {
-      @options[row].entries[column] == if is_cleared and column == at { none } else { entered }
+  claim every i, was in old @options {
+    every j, entered in was.entries {
+      @options[i].entries[j] == if is_cleared and j == at { none } else { entered }
     }
   }
 
@@ -292,7 +293,7 @@ pub fn Decision.remove_criterion(edit self, at: Size) {
   claim keeps_options(old @options, @options)
   claim if is_removed {
     keeps_locks((old @weights.all).without(at), @weights.all)
-      and every row, was in old @options { @options[row].entries == was.entries.without(at) }
+      and every i, was in old @options { @options[i].entries == was.entries.without(at) }
   }
 
   @weights = @weights.without(at) else return

@@ -66,7 +66,7 @@ pub fn from_table(
   var decision = Decision(question, columns.map(column => column.1), weights)
   for option, (name, entries) in rows {
     decision.add_option(name)
-    for criterion, entry in entries { decision.set_entry(option, criterion, entry) }
+    for at, entry in entries { decision.set_entry(option, at, entry) }
   }
 
   decision

@@ -18,9 +18,9 @@ pub fn labels(decision: Decision) -> List<Text> {
   }
 
   // An option gets its color just if another has its name, or is called by it.
-  claim every at, option in decision.options {
-    result[at]
-      == if needs_color(decision.options, result, at) { with_color(option) } else { plain(option) }
+  claim every i, option in decision.options {
+    result[i]
+      == if needs_color(decision.options, result, i) { with_color(option) } else { plain(option) }
   }
 
   options = decision.options
@@ -28,9 +28,9 @@ pub fn labels(decision: Decision) -> List<Text> {
 
   // Each color that's added makes a new label, which may be yet another option's name.
   while next_to_color(options, called) is some(next) {
-    invariant called.size == options.size and every at, option in options {
-      called[at] == plain(option)
-        or (called[at] == with_color(option) and needs_color(options, called, at))
+    invariant called.size == options.size and every i, option in options {
+      called[i] == plain(option)
+        or (called[i] == with_color(option) and needs_color(options, called, i))
     }
 
     called[next] = with_color(options[next])
@@ -46,19 +46,19 @@ pub fn labels(decision: Decision) -> List<Text> {
 }
 
 fn next_to_color(options: [Option], called: [Text]) -> Size? {
-  for at, option in options {
-    if needs_color(options, called, at) and called[at] != with_color(option) { return at }
+  for i, option in options {
+    if needs_color(options, called, i) and called[i] != with_color(option) { return i }
   }
 
   none
 }
 
-fn needs_color(options: [Option], called: [Text], at: Size) -> Bool {
-  require at < options.size and called.size == options.size
+fn needs_color(options: [Option], called: [Text], i: Size) -> Bool {
+  require i < options.size and called.size == options.size
 
-  own = plain(options[at])
+  own = plain(options[i])
   any other in 0..options.size {
-    other != at and (is_same_name(own, plain(options[other])) or is_same_name(own, called[other]))
+    other != i and (is_same_name(own, plain(options[other])) or is_same_name(own, called[other]))
   }
 }
 

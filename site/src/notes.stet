@@ -15,14 +15,8 @@ const largest_size = -i128(Int.min_value())
 
 // With this amount for that entry, the option would lose if it's the sole winner, and otherwise
 // would win alone. The change to the entry and its size are in thousandths.
-pub data Note {
-  option: Size,
-  criterion: Size,
-  amount: Amount,
-  fate: Fate,
-  change: i128,
-  size: i128,
-} where 0 <= change < 2 * largest_size and 0 <= size <= largest_size
+pub data Note { option: Size, at: Size, amount: Amount, fate: Fate, change: i128, size: i128 }
+  where 0 <= change < 2 * largest_size and 0 <= size <= largest_size
 
 // They're in the table's order, row by row.
 pub fn work_out(decision: Decision) -> List<Note> {
@@ -32,9 +26,7 @@ pub fn work_out(decision: Decision) -> List<Note> {
     note.fate == goal(won, note.option) and is_true_note(note, decision)
   }
 
-  claim every i in 1..result.size {
-    result[i - 1].is_before(result[i].option, result[i].criterion)
-  }
+  claim every i in 1..result.size { result[i - 1].is_before(result[i].option, result[i].at) }
 
   // No note holds out a win to an option that would still be ruled out.
   claim every note in result { note.fate == :loses or is_let_in(note, decision) }
@@ -77,18 +69,18 @@ pub spec fn goal(won: [Size], option: Size) -> Fate {
 spec fn is_let_in(note: Note, decision: Decision) -> Bool {
   note.option < decision.options.size and every at, criterion in decision.criteria {
     entry = decision.options[note.option].entries[at]
-    criterion.accepts(if at == note.criterion { note.amount } else { entry })
+    criterion.accepts(if at == note.at { note.amount } else { entry })
   }
 }
 
 spec fn Note.is_before(self, option: Int, at: Int) -> Bool {
-  @option < option or (@option == option and @criterion < at)
+  @option < option or (@option == option and @at < at)
 }
 
 spec fn is_settled(notes: [Note], decision: Decision, option: Size, at: Size, fate: Fate) -> Bool {
   require option < decision.options.size and at < decision.criteria.size
 
-  (any note in notes { note.option == option and note.criterion == at })
+  (any note in notes { note.option == option and note.at == at })
     or has_no_tipping_point(decision, option, at, fate)
 }
 
@@ -96,7 +88,7 @@ spec fn is_settled(notes: [Note], decision: Decision, option: Size, at: Size, fa
 pub spec fn is_true_note(note: Note, decision: Decision) -> Bool {
   opaque
 
-  (option, at, fate) = (note.option, note.criterion, note.fate)
+  (option, at, fate) = (note.option, note.at, note.fate)
   if option >= decision.options.size or at >= decision.criteria.size { return false }
   (measure, entry) = (decision.criteria[at].measure, decision.options[option].entries[at])
   reach = reaches.of_entry(decision, option, at) else return false
@@ -158,10 +150,8 @@ fn note_for(decision: Decision, cards: [Scorecard], option: Size, at: Size, fate
   proved require are_true_cards(cards, decision) and fate != :ties
   proved require fate == :wins_alone or cards[option].is_eligible
   claim match result {
-    some(note) => note.option == option
-      and note.criterion == at
-      and note.fate == fate
-      and is_true_note(note, decision)
+    some(note) =>
+      note.option == option and note.at == at and note.fate == fate and is_true_note(note, decision)
     none => has_no_tipping_point(decision, option, at, fate)
   }
 
@@ -175,5 +165,5 @@ fn note_for(decision: Decision, cards: [Scorecard], option: Size, at: Size, fate
   (start, end) = if goes_down { (reach.high, reach.low) } else { (reach.low, reach.high) }
   amount = try search.nearest(race, reach, entry else start, end, fate)
   change = if entry is some(own) { (i128(amount.units) - own.units).abs() } else { 0 }
-  Note { option, criterion: at, amount, fate, change, size: reach.size }
+  Note { option, at, amount, fate, change, size: reach.size }
 }

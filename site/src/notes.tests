@@ -5,25 +5,18 @@ import ./notes_model
 import ./samples { CriterionCount, OptionCount }
 
 fn amount_for(found: [Note], option: Size, at: Size) -> Amount? {
-  found.first_where(note => note.option == option and note.criterion == at)?.amount
+  found.first_where(note => note.option == option and note.at == at)?.amount
 }
 
 fn expect_as_in_the_model(decision: Decision) {
   var expected = List<Note>()
   for option in 0..decision.options.size {
     fate: Fate = if notes_model.winners(decision) == [option] { :loses } else { :wins_alone }
-    for criterion in 0..decision.criteria.size {
-      amount = notes_model.note(decision, option, criterion) else continue
-      own = decision.options[option].entries[criterion] else amount
-      size = notes_model.size(decision, option, criterion) else panic("an amount is known")
-      expected.push(Note {
-        option,
-        criterion,
-        amount,
-        fate,
-        change: (amount - own).units.abs(),
-        size,
-      })
+    for at in 0..decision.criteria.size {
+      amount = notes_model.note(decision, option, at) else continue
+      own = decision.options[option].entries[at] else amount
+      size = notes_model.size(decision, option, at) else panic("an amount is known")
+      expected.push(Note { option, at, amount, fate, change: (amount - own).units.abs(), size })
     }
   }
 
@@ -51,7 +44,7 @@ test "on amounts of any size, a note tips the result and the step before it does
 ) {
   decision = samples.decision(criteria, options, seed)
   for note in work_out(decision) {
-    (option, at) = (note.option, note.criterion)
+    (option, at) = (note.option, note.at)
     expect notes_model.tips(decision, option, at, note.amount)
     own = decision.options[option].entries[at] else continue
     step = Amount.units(notes_model.step(decision, option, at))
@@ -66,13 +59,13 @@ test "a ruled-out option's entries have no effect on another's notes" (
   seed: u32,
 ) {
   decision = samples.decision(criteria, options, seed)
-  for row, card in scorecards.fill_in(decision) {
+  for out, card in scorecards.fill_in(decision) {
     if card.is_eligible { continue }
     var emptied = copy decision
-    for at in 0..criteria { emptied.set_entry(row, at, none) }
+    for at in 0..criteria { emptied.set_entry(out, at, none) }
     if not emptied.has_entries() { continue }
-    expect work_out(emptied).filter(note => note.option != row)
-      == work_out(decision).filter(note => note.option != row)
+    expect work_out(emptied).filter(note => note.option != out)
+      == work_out(decision).filter(note => note.option != out)
   }
 }
 

@@ -14,8 +14,8 @@ fn known_units(decision: Decision, option: Size, at: Size) -> List<Int> {
   criterion = decision.criteria[at]
   var known: List<Amount?> = [decision.options[option].entries[at], criterion.must_have]
   for end in criterion.stretch_to { known.push(end) }
-  for row, card in cards {
-    if card.is_eligible { known.push(decision.options[row].entries[at]) }
+  for other, card in cards {
+    if card.is_eligible { known.push(decision.options[other].entries[at]) }
   }
 
   known.filter_map(amount => amount?.units)

@@ -83,7 +83,7 @@ pub fn work_out(decision: Decision) -> Outcome {
   // The summary never names a change that changes nothing, or one that the locks forbid.
   claim if result.tip is some(tip) {
     tip.to != tip.from
-      and decision.weights.can_move(tip.criterion)
+      and decision.weights.can_move(tip.at)
       and tip.to <= decision.weights.unlocked_total()
   }
 

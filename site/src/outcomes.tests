@@ -28,7 +28,7 @@ fn expect_as_in_the_model(decision: Decision) {
 
   expect outcome.winners == exact_model.winners(shares, weights)
   for at in 0..weights.size { expect outcome.tracks[at] == exact_model.track(decision, at) }
-  expect outcome.tip.map(tip => (tip.distance(), Int(tip.criterion), Int(tip.to)))
+  expect outcome.tip.map(tip => (tip.distance(), Int(tip.at), Int(tip.to)))
     == exact_model.upsets(decision).min()
 }
 

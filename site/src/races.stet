@@ -45,8 +45,8 @@ pub fn of_entry(decision: Decision, cards: [Scorecard], option: Size, at: Size) 
     not cards[option].is_eligible
   }
 
-  claim result is none or every column, entry in decision.options[option].entries {
-    column == at or decision.criteria[column].accepts(entry)
+  claim result is none or every other, entry in decision.options[option].entries {
+    other == at or decision.criteria[other].accepts(entry)
   }
 
   // The shortcut gives just what retyping the entry would.
@@ -63,8 +63,8 @@ pub fn of_entry(decision: Decision, cards: [Scorecard], option: Size, at: Size) 
     return race
   }
 
-  for column, entry in decision.options[option].entries {
-    if column != at and not decision.criteria[column].accepts(entry) { return none }
+  for other, entry in decision.options[option].entries {
+    if other != at and not decision.criteria[other].accepts(entry) { return none }
   }
 
   // Once it's in the running, its other entries have a say in their scales.
@@ -85,10 +85,10 @@ fn line_up(decision: Decision, cards: [Scorecard], option: Size, at: Size) -> Ra
   claim result.stands_for(decision, cards, option, at)
 
   (criterion, weights) = (decision.criteria[at], decision.weights.all)
-  rivals: List<Rival?> = List.filled_by(cards.size, row => {
-    if row == option or not cards[row].is_eligible { return none }
-    entry = decision.options[row].entries[at]
-    some(Rival { entry, rest: score_apart_from(at, cards[row], weights) })
+  rivals: List<Rival?> = List.filled_by(cards.size, other => {
+    if other == option or not cards[other].is_eligible { return none }
+    entry = decision.options[other].entries[at]
+    some(Rival { entry, rest: score_apart_from(at, cards[other], weights) })
   })
 
   Race {
@@ -184,13 +184,13 @@ spec fn Race.stands_for(
     and @percent == weights[at].percent
     and @rest == rest_of(at, cards[option], weights)
     and @rivals.size == cards.size
-    and every row, found in @rivals {
+    and every i, found in @rivals {
       match found {
-        none => row == option or not cards[row].is_eligible
-        some(rival) => row != option
-          and cards[row].is_eligible
-          and rival.entry == decision.options[row].entries[at]
-          and rival.rest == rest_of(at, cards[row], weights)
+        none => i == option or not cards[i].is_eligible
+        some(rival) => i != option
+          and cards[i].is_eligible
+          and rival.entry == decision.options[i].entries[at]
+          and rival.rest == rest_of(at, cards[i], weights)
       }
     }
 }
@@ -200,10 +200,9 @@ spec fn are_retypings(one: Decision, other: Decision, option: Size, at: Size) ->
   one.criteria == other.criteria
     and one.weights.all == other.weights.all
     and one.options.size == other.options.size
-    and every row in 0..one.options.size {
-      every column in 0..one.criteria.size {
-        (row == option and column == at)
-          or one.options[row].entries[column] == other.options[row].entries[column]
+    and every i in 0..one.options.size {
+      every j in 0..one.criteria.size {
+        (i == option and j == at) or one.options[i].entries[j] == other.options[i].entries[j]
       }
     }
 }
@@ -224,19 +223,17 @@ proof fn retyping_keeps_the_race(
   claim race.stands_for(other, after, option, at)
 
   weights = one.weights.all
-  prove every row in 0..one.options.size { before[row].is_eligible == after[row].is_eligible }
-  prove every column in 0..one.criteria.size {
-    if column != at {
-      scorecards.scales(one)[column] == scorecards.scales(other)[column]
-    }
+  prove every i in 0..one.options.size { before[i].is_eligible == after[i].is_eligible }
+  prove every j in 0..one.criteria.size {
+    if j != at { scorecards.scales(one)[j] == scorecards.scales(other)[j] }
   } by {
-    scorecards.scale_follows_its_column(one, other, column)
+    scorecards.scale_follows_its_column(one, other, j)
   }
 
-  prove every row in 0..one.options.size {
-    rest_of(at, before[row], weights) == rest_of(at, after[row], weights)
+  prove every i in 0..one.options.size {
+    rest_of(at, before[i], weights) == rest_of(at, after[i], weights)
   } by {
-    same_rest(at, before[row], after[row], weights)
+    same_rest(at, before[i], after[i], weights)
   }
 }
 
@@ -252,9 +249,7 @@ proof fn scale_agrees(race: Race, decision: Decision, option: Size, at: Size, am
   require option < decision.options.size and at < decision.criteria.size
   require race.criterion == decision.criteria[at] and race.rivals.size == decision.options.size
   require race.rivals[option] is none and counted(decision, option, at) == amount
-  require every row, rival in race.rivals {
-    row == option or rival?.entry == counted(decision, row, at)
-  }
+  require every i, rival in race.rivals { i == option or rival?.entry == counted(decision, i, at) }
 
   claim scorecards.scales(decision)[at] == race.scale_with(amount)
 
@@ -277,9 +272,9 @@ proof fn fate_agrees(
 
   weights = decision.weights.all
   scale_agrees(race, decision, option, at, amount)
-  prove every row, card in cards {
-    if row != option and card.is_eligible {
-      race.rivals[row] is some(rival)
+  prove every i, card in cards {
+    if i != option and card.is_eligible {
+      race.rivals[i] is some(rival)
         and race.lead(amount, rival)
           == weighted_sum(cards[option], weights) - weighted_sum(card, weights)
     }

@@ -186,8 +186,8 @@ pub proof fn sole_winner_beats_all(
   require are_winners(won, cards, weights) and option < cards.size and cards[option].is_eligible
 
   spec own = weighted_sum(cards[option], weights)
-  claim (won == [option]) == every row, card in cards {
-    row == option or not card.is_eligible or beats(own, weighted_sum(card, weights))
+  claim (won == [option]) == every i, card in cards {
+    i == option or not card.is_eligible or beats(own, weighted_sum(card, weights))
   }
 
   prove every winner in won {

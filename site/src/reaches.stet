@@ -112,7 +112,7 @@ pub proof fn same_known_same_reach(one: Decision, other: Decision, option: Size,
   require one.criteria == other.criteria and one.options.size == other.options.size
   require option < one.options.size and at < one.criteria.size
   require one.options[option].entries[at] == other.options[option].entries[at]
-  require every row in 0..one.options.size { counted(one, row, at) == counted(other, row, at) }
+  require every i in 0..one.options.size { counted(one, i, at) == counted(other, i, at) }
   claim if of_entry(one, option, at) returns before and of_entry(other, option, at) returns after {
     before == after
   } by {

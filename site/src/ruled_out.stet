@@ -64,9 +64,9 @@ spec fn differ_only_in_ruled_out(one: Decision, other: Decision, out: Size) -> B
     and one.options.size == other.options.size
     and not meets_must_haves(one.criteria, one.options[out])
     and not meets_must_haves(other.criteria, other.options[out])
-    and every row in 0..one.options.size {
+    and every option in 0..one.options.size {
       every at in 0..one.criteria.size {
-        row == out or one.options[row].entries[at] == other.options[row].entries[at]
+        option == out or one.options[option].entries[at] == other.options[option].entries[at]
       }
     }
 }
@@ -86,15 +86,18 @@ proof fn same_winners(
     and ranking.are_winners(wins, after, one.weights.all)
   claim won == wins
 
-  prove every row in 0..one.options.size { before[row].is_eligible == after[row].is_eligible }
+  prove every option in 0..one.options.size {
+    before[option].is_eligible == after[option].is_eligible
+  }
+
   prove every at in 0..one.criteria.size {
     scorecards.scales(one)[at] == scorecards.scales(other)[at]
   } by {
     scorecards.scale_follows_its_column(one, other, at)
   }
 
-  prove every row in 0..one.options.size { row == out or before[row] == after[row] }
-  prove every row in 0..one.options.size { won.has(row) == wins.has(row) }
+  prove every option in 0..one.options.size { option == out or before[option] == after[option] }
+  prove every option in 0..one.options.size { won.has(option) == wins.has(option) }
 
   prove (every winner in won { wins.has(winner) }) and every winner in wins { won.has(winner) }
 

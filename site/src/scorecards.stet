@@ -144,11 +144,11 @@ pub proof fn cards_ignore_the_ruled_out(
 }
 
 // An entry as far as the scales are concerned, to which it's blank if its option is ruled out.
-pub spec fn counted(decision: Decision, row: Size, at: Size) -> Amount? {
-  require row < decision.options.size and at < decision.criteria.size
+pub spec fn counted(decision: Decision, option: Size, at: Size) -> Amount? {
+  require option < decision.options.size and at < decision.criteria.size
 
-  option = decision.options[row]
-  if meets_must_haves(decision.criteria, option) { option.entries[at] } else { none }
+  own = decision.options[option]
+  if meets_must_haves(decision.criteria, own) { own.entries[at] } else { none }
 }
 
 // A scale just covers its given ends, and the entries that count in its column.
@@ -158,7 +158,7 @@ pub spec fn is_true_scale(found: Scale?, decision: Decision, at: Size) -> Bool {
   criterion = decision.criteria[at]
   if not criterion.measure.is_number() { return criterion.has_scale(found, []) }
   (every end in criterion.stretch_to { spans(found, end) })
-    and (every row in 0..decision.options.size { spans(found, counted(decision, row, at)) })
+    and (every option in 0..decision.options.size { spans(found, counted(decision, option, at)) })
     and if found is some(scale) {
       scale.measure == criterion.measure
         and is_given(decision, at, scale.low)
@@ -177,7 +177,7 @@ spec fn is_given(decision: Decision, at: Size, amount: Amount) -> Bool {
   require at < decision.criteria.size
 
   decision.criteria[at].stretch_to.has(amount)
-    or any row in 0..decision.options.size { counted(decision, row, at) == amount }
+    or any option in 0..decision.options.size { counted(decision, option, at) == amount }
 }
 
 proof fn scale_is_true(decision: Decision, at: Size) {
@@ -195,7 +195,10 @@ pub proof fn one_scale_is_true(decision: Decision, at: Size, found: Scale?) {
 pub proof fn scale_follows_its_column(one: Decision, other: Decision, at: Size) {
   require one.criteria == other.criteria and at < one.criteria.size
   require one.options.size == other.options.size
-  require every row in 0..one.options.size { counted(one, row, at) == counted(other, row, at) }
+  require every option in 0..one.options.size {
+    counted(one, option, at) == counted(other, option, at)
+  }
+
   claim scales(one)[at] == scales(other)[at]
 
   scale_is_true(one, at)

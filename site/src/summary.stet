@@ -49,15 +49,15 @@ pub fn deny(decision: Decision, change: Str) -> Text {
 
 fn describe_tip(decision: Decision, tip: Tip) -> Text {
   verb = if tip.to > tip.from { "Raise" } else { "Lower" }
-  move = "the weight of {decision.criteria[tip.criterion].name} from {tip.from} to {tip.to}"
+  move = "the weight of {decision.criteria[tip.at].name} from {tip.from} to {tip.to}"
   "{verb} {move}, and {wording.who_wins(decision, tip.winners)}."
 }
 
 // Names the entry that's closest of all to its tipping point.
 pub fn closest_call(decision: Decision, all_notes: [Note]) -> Text? {
   note = try closest_calls.closest(all_notes)
-  criterion = decision.criteria[note.criterion]
-  winners = races.winners_if(decision, note.option, note.criterion, note.amount)
+  criterion = decision.criteria[note.at]
+  winners = races.winners_if(decision, note.option, note.at, note.amount)
   subject = "{criterion.name} for {wording.names(decision, [note.option])}"
   amount = wording.entry(criterion, note.amount)
   "If {subject} were {amount}, {wording.who_would_win(decision, winners)}."
@@ -81,7 +81,7 @@ pub fn own_closest_call(
     return "No one entry of its own, within reach, would make it {verb}."
   }
 
-  criterion = decision.criteria[note.criterion]
+  criterion = decision.criteria[note.at]
   "Would {verb} if {criterion.name} were {wording.entry(criterion, note.amount)}."
 }
 

@@ -2,17 +2,17 @@
 import ./tracks { Track }
 import ./weights { Percent, Weight }
 
-// Moving this criterion's weight `from` where it is `to` there makes these options win.
-pub data Tip { criterion: Size, from: Percent, to: Percent, winners: List<Size> }
+// Moving the weight `at` this position `from` where it is `to` there makes these options win.
+pub data Tip { at: Size, from: Percent, to: Percent, winners: List<Size> }
 
 pub fn Tip.distance(self) -> Int { (@to - @from).abs() }
 
 // Whether this tip is no worse a choice than moving that criterion's weight `from` there `to`
 // there. The smaller change goes first, then the earlier criterion, and then the lower position.
-spec fn Tip.goes_before(self, criterion: Int, from: Int, to: Int) -> Bool {
+spec fn Tip.goes_before(self, at: Int, from: Int, to: Int) -> Bool {
   (own, other) = ((@to - @from).abs(), (to - from).abs())
   if own != other { return own < other }
-  if @criterion != criterion { return @criterion < criterion }
+  if @at != at { return @at < at }
   @to <= to
 }
 
@@ -25,9 +25,9 @@ pub fn overturns(winners: [Size], others: [Size]) -> Bool {
 }
 
 // The nearest tipping point on one track. Of two that are as near, it's the lower.
-pub fn nearest_tip(track: Track, criterion: Size, from: Percent, winners: [Size]) -> Tip? {
+pub fn nearest_tip(track: Track, at: Size, from: Percent, winners: [Size]) -> Tip? {
   claim if result is some(tip) {
-    tip.criterion == criterion
+    tip.at == at
       and tip.from == from
       and tip.to < track.size
       and tip.winners == track[tip.to]
@@ -35,7 +35,7 @@ pub fn nearest_tip(track: Track, criterion: Size, from: Percent, winners: [Size]
   }
 
   claim every to, others in track {
-    if overturns(winners, others) { result is some(tip) and tip.goes_before(criterion, from, to) }
+    if overturns(winners, others) { result is some(tip) and tip.goes_before(at, from, to) }
   }
 
   var nearest: Size? = none
@@ -45,7 +45,7 @@ pub fn nearest_tip(track: Track, criterion: Size, from: Percent, winners: [Size]
   }
 
   to = try nearest
-  Tip { criterion, from, to, winners: track[to] }
+  Tip { at, from, to, winners: track[to] }
 }
 
 // The positions at which the result first tips, going down from `from` and going up from it.
@@ -94,9 +94,9 @@ pub spec fn is_smallest_tip(
   winners: [Size],
 ) -> Bool {
   is_real = if found is some(tip) {
-    tip.criterion < all_tracks.size
-      and tip.from == weights[tip.criterion].percent
-      and all_tracks[tip.criterion].get(tip.to) is some(others)
+    tip.at < all_tracks.size
+      and tip.from == weights[tip.at].percent
+      and all_tracks[tip.at].get(tip.to) is some(others)
       and tip.winners == others
       and overturns(winners, others)
   } else {

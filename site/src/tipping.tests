@@ -20,7 +20,7 @@ test "breaking a tie overturns it" {
 test "the smallest tip may be on any track that can move" {
   weights = [Weight { percent: 2 }, Weight { percent: 98, is_locked: true }, Weight { percent: 0 }]
   expect smallest_tip([[[1], [0], [0]], [], [[0], [2], [2]]], weights, [0])
-    == Tip { criterion: 2, from: 0, to: 1, winners: [2] }
+    == Tip { at: 2, from: 0, to: 1, winners: [2] }
 }
 
 test "of two tips as small, it's the first criterion's, and then the lower" {
@@ -28,7 +28,7 @@ test "of two tips as small, it's the first criterion's, and then the lower" {
   upward: Track = [[0], [0], [1]]
   both_ways: Track = [[2], [0], [3]]
   expect smallest_tip([upward, both_ways, []], weights, [0])
-    == Tip { criterion: 0, from: 1, to: 2, winners: [1] }
+    == Tip { at: 0, from: 1, to: 2, winners: [1] }
   expect smallest_tip([both_ways, upward, []], weights, [0])
-    == Tip { criterion: 0, from: 1, to: 0, winners: [2] }
+    == Tip { at: 0, from: 1, to: 0, winners: [2] }
 }

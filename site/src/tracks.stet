@@ -33,7 +33,7 @@ pub spec fn is_true_track(
     }
 }
 
-// A stretch of a track that has the same winners throughout. It includes both ends.
+// A part of a track that has the same winners throughout. It includes both ends.
 pub data Band { key from: Size, to: Size, winners: List<Size> }
 
 pub fn bands(track: [List<Size>]) -> List<Band> {

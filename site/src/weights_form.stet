@@ -79,7 +79,7 @@ fn has_same_column(before: Decision, from: Size, now: Decision, at: Size) -> Boo
 
   before.criteria[from] == now.criteria[at]
     and before.options.size == now.options.size
-    and every row, option in now.options { option.entries[at] == before.options[row].entries[from] }
+    and every i, option in now.options { option.entries[at] == before.options[i].entries[from] }
 }
 
 fn read_number(text: Str) -> Importance? { Importance.of(try text.trim().bytes.parse_digits(10)) }

@@ -6,9 +6,9 @@ pub type Step = undo | redo
 
 // Something that makes many small changes, which Undo takes back as one.
 pub type Gesture =
-  | weighing(criterion: Size)  // With its slider, or by typing in its box.
+  | weighing(at: Size)  // With its slider, or by typing in its box.
   | naming(option: Size)
-  | entering(option: Size, criterion: Size)
+  | entering(option: Size, at: Size)
   | asking
 
 var steps = undo.History<Decision>.new()

@@ -10,7 +10,7 @@ import ./trials { Trial }
 
 // This is only for drawing. Edits, saves and links all go by `this_tab.decision`.
 pub live shown = match trials.current {
-  some(tried) => this_tab.decision.with_entry(tried.option, tried.criterion, tried.amount)
+  some(tried) => this_tab.decision.with_entry(tried.option, tried.at, tried.amount)
   none => this_tab.decision
 }
 
@@ -49,7 +49,7 @@ pub fn try_out(tried: Trial) {
 
 pub fn keep() {
   tried = trials.current else return
-  change(it => it.set_entry(tried.option, tried.criterion, tried.amount))
+  change(it => it.set_entry(tried.option, tried.at, tried.amount))
 }
 
 // During a trial, Undo ends it and does no more.

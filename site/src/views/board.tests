@@ -19,8 +19,8 @@ test "the summary, the ranking and the sliders all agree with the exact model" {
   shares = exact_model.shares(decision)
   [headline, detail] = verdict_on(tab) else panic("the summary has two parts")
 
-  for row, place in exact_model.places(shares, weights) {
-    option = decision.options[row]
+  for i, place in exact_model.places(shares, weights) {
+    option = decision.options[i]
     shown = tab.texts(css(".ranked.option-{option.color.name} .place"))
     expect shown.join("") == (place.map(number => "{number}") else "")
     expect headline.contains(option.name) == (place == some(1))
@@ -51,15 +51,14 @@ test "the summary, the ranking and the sliders all agree with the exact model" {
   expect detail.contains("{decision.criteria[at].name} from {weights[at].percent} to {to},")
   tab.click("Try it")
   won = exact_model.track(decision, at)[to]
-  for row, option in decision.options {
-    expect detail.contains(option.name) == won.has(row)
-    expect verdict_on(tab)[0].contains(option.name) == won.has(row)
+  for i, option in decision.options {
+    expect detail.contains(option.name) == won.has(i)
+    expect verdict_on(tab)[0].contains(option.name) == won.has(i)
   }
 }
 
 fn note_on_a_number(decision: Decision) -> Size? {
-  notes.work_out(decision)
-    .find_last_where(note => decision.criteria[note.criterion].measure.is_number())
+  notes.work_out(decision).find_last_where(note => decision.criteria[note.at].measure.is_number())
 }
 
 // The notes are compared with those of the native build, whose search is proved.
@@ -72,12 +71,12 @@ test "the page's notes are right for amounts of any size, and typing one does wh
   tab = open_link(decision)
   all_notes = notes.work_out(decision)
   shown = tab.texts(css(".entry-note button"))
-  expect shown == all_notes.map(note => wording.note(decision.criteria[note.criterion], note))
+  expect shown == all_notes.map(note => wording.note(decision.criteria[note.at], note))
 
-  at = note_on_a_number(decision) else panic("it was chosen for that")
-  name = decision.options[all_notes[at].option].name
-  (effect, amount) = shown[at].cut_text(" at ")
-  enter(tab, "Criterion {all_notes[at].criterion} for {name}", amount else panic("it has one"))
+  i = note_on_a_number(decision) else panic("it was chosen for that")
+  name = decision.options[all_notes[i].option].name
+  (effect, amount) = shown[i].cut_text(" at ")
+  enter(tab, "Criterion {all_notes[i].at} for {name}", amount else panic("it has one"))
   headline = verdict_on(tab)[0]
   expect if effect == "Wins" {
     headline.starts_with("{name} wins")
@@ -96,19 +95,19 @@ test "whatever the options are named, each is called one thing everywhere, and n
   var dice = random.new(u32(each(0..10)))
   var decision = examples.apartments()
   decision.set_entry(3, 0, 2000)  // Now the first option beats the fourth on everything.
-  for at in 0..5 {
-    decision.rename_option(at, clashing_names[dice.below(clashing_names.size)])
+  for i in 0..5 {
+    decision.rename_option(i, clashing_names[dice.below(clashing_names.size)])
   }
 
   tab = open_link(decision)
 
   var called = List<Text>()
-  for at, option in decision.options {
+  for i, option in decision.options {
     own = ".option-{option.color.name}"
     name = tab.name_of(css(".name-cell{own} button")).replace("Remove ", "")
     expect not called.any(other => other.lower_ascii() == name.lower_ascii())
-    expect tab.value("Name of option {at + 1}") == option.name
-    expect tab.attribute("Name of option {at + 1}", "placeholder") == name
+    expect tab.value("Name of option {i + 1}") == option.name
+    expect tab.attribute("Name of option {i + 1}", "placeholder") == name
     expect tab.name_of(css("td:nth-child(2) {own} input")) == "Rent for {name}"
     expect tab.texts(css(".ranked{own} .name, .stripe{own} span")).all(text => text == name)
     called.push(name)

@@ -7,7 +7,7 @@ import ../state/trials { Trial }
 import ../wording
 import ./steady
 
-pub fn note_id(option: Size, criterion: Size) -> HtmlName { "note-{option}-{criterion}" }
+pub fn note_id(option: Size, at: Size) -> HtmlName { "note-{option}-{at}" }
 
 // A tried entry's outline and mark stand out this far from it, with a little to spare.
 const tried_margin = 12.0
@@ -29,7 +29,7 @@ action hold_clear_of_bar() {
 
 fn try_out(note: Note) {
   hold_clear_of_bar()
-  session.try_out(Trial { option: note.option, criterion: note.criterion, amount: note.amount })
+  session.try_out(Trial { option: note.option, at: note.at, amount: note.amount })
 }
 
 pub view EntryNote(id: HtmlName, criterion: Criterion, note: Note?, label: Str) {

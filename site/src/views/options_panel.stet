@@ -18,7 +18,7 @@ import ./entry_fields { EntryField }
 import ./entry_note { EntryNote, note_id }
 import ./steady
 
-pub data Row { at: Size, id: Text }
+pub data Row { option: Size, id: Text }
 pub Row is fields.Fields
 
 // A criterion's column is named by its position.
@@ -32,7 +32,7 @@ fn columns_for(decision: Decision) -> List<Column> {
 }
 
 fn rows_for(options: [Option]) -> List<Row> {
-  List.filled_by(options.size, at => Row { at, id: options[at].color.name })
+  List.filled_by(options.size, option => Row { option, id: options[option].color.name })
 }
 
 fn add_option() {
@@ -70,18 +70,19 @@ pub view OptionsPanel(decision: Decision, outcome: Outcome, notes: [Note]) {
         </th>
       }
       view cell(row, field) {
-        option = decision.options.get(row.at) else return
-        if field.to_int() is some(column) {
+        option = row.option
+        own = decision.options.get(option) else return
+        if field.to_int() is some(at) {
           <EntryCell
             decision={decision}
-            card={outcome.cards[row.at]}
-            note={notes.first_where(it => it.option == row.at and it.criterion == column)}
-            label={@labels[row.at]}
-            row={row.at}
-            column={column}
+            card={outcome.cards[option]}
+            note={notes.first_where(it => it.option == option and it.at == at)}
+            label={@labels[option]}
+            option={option}
+            at={at}
           />
         } else {
-          <NameCell option={option} label={@labels[row.at]} at={row.at}/>
+          <NameCell own={own} label={@labels[option]} option={option}/>
         }
       }
     </data_table.Table>
@@ -101,26 +102,26 @@ view ColumnName(name: Str) {
   </button>
 }
 
-view NameCell(option: Option, label: Str, at: Size) {
-  <div class="name-cell option-{option.color.name}">
+view NameCell(own: Option, label: Str, option: Size) {
+  <div class="name-cell option-{own.color.name}">
     <span class="swatch"></span>
     <input
-      id="name-{option.color.name}"
-      aria-label="Name of option {at + 1}"
+      id="name-{own.color.name}"
+      aria-label="Name of option {option + 1}"
       autocomplete="off"
       maxlength="40"
       placeholder={label}
-      value={option.name}
+      value={own.name}
       on.input={
         steady.hold(".options")
-        session.change(it => it.rename_option(at, value), gesture: :naming(at))
+        session.change(it => it.rename_option(option, value), gesture: :naming(option))
       }
     />
     <button
       class="ghost icon small"
       aria-label="Remove {label}"
       data-tip="Remove this option"
-      on.click={session.change(it => it.remove_option(at))}
+      on.click={session.change(it => it.remove_option(option))}
     >
       <Icon name={icons.x}/>
     </button>
@@ -132,47 +133,46 @@ view EntryCell(
   card: Scorecard,
   note: Note?,
   label: Str,
-  row: Size,
-  column: Size,
+  option: Size,
+  at: Size,
 ) {
-  live option = decision.options[row]
-  live criterion = decision.criteria[column]
-  live is_tried =
-    trials.current is some(tried) and tried.option == row and tried.criterion == column
+  live own = decision.options[option]
+  live criterion = decision.criteria[at]
+  live is_tried = trials.current is some(tried) and tried.option == option and tried.at == at
   live real = if @is_tried {
-    this_tab.decision.options[row].entries[column]
+    this_tab.decision.options[option].entries[at]
   } else {
-    @option.entries[column]
+    @own.entries[at]
   }
 
   // Clearing stars or an answer is a step of its own, so that Undo brings back what was cleared.
   fn enter(entry: Amount?) {
     is_own_step = entry is none and not @criterion.measure.is_number()
-    gesture: Gesture? = if is_own_step { none } else { :entering(row, column) }
+    gesture: Gesture? = if is_own_step { none } else { :entering(option, at) }
     steady.hold(".options")
-    session.change(it => it.set_entry(row, column, entry), gesture: gesture)
+    session.change(it => it.set_entry(option, at, entry), gesture: gesture)
   }
 
-  <div class="entry-cell option-{@option.color.name}" class.tried={@is_tried}>
+  <div class="entry-cell option-{@own.color.name}" class.tried={@is_tried}>
     if @is_tried { <strong>"Trying"</strong> }
     <EntryField
       criterion={@criterion}
-      entry={@option.entries[column]}
+      entry={@own.entries[at]}
       real={@real}
       label="{@criterion.name} for {label}"
       on.enter={enter(value)}
     />
     <div class="standing">
       if card.is_eligible {
-        percent = (card.points[column] * 100 + full_points / 2) / full_points
+        percent = (card.points[at] * 100 + full_points / 2) / full_points
         <span class="meter"><span style.width="{percent}%"></span></span>
         <span class="points">"{percent}"</span>
-      } else if not @criterion.accepts(@option.entries[column]) {
+      } else if not @criterion.accepts(@own.entries[at]) {
         <span class="danger">"Fails the must-have"</span>
       }
     </div>
     <EntryNote
-      id={note_id(row, column)}
+      id={note_id(option, at)}
       criterion={@criterion}
       note={note}
       label="{@criterion.name} for {label}"

@@ -1,4 +1,4 @@
-.note { margin: -0.375rem 0 0.5rem; color: var(--muted-foreground); font-size: 0.8125rem }
+.remark { margin: -0.375rem 0 0.5rem; color: var(--muted-foreground); font-size: 0.8125rem }
 
 .slider {
   --height: 2.125rem;

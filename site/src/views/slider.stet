@@ -25,21 +25,21 @@ pub view Slider(decision: Decision, outcome: Outcome, at: Size) {
   live track = shown_track(decision, outcome, at)
   live labels = naming.labels(decision)
   live can_move = decision.weights.can_move(at)
-  live note_id: HtmlName? = if scorecards.are_all_equal(decision, at) {
+  live remark_id: HtmlName? = if scorecards.are_all_equal(decision, at) {
     "all-equal-{at}"
   } else {
     none
   }
 
-  if @note_id is some(id) {
-    <p class="note" id={id}>
+  if @remark_id is some(id) {
+    <p class="remark" id={id}>
       "All in the running are equal here, so this only shifts the other weights."
     </p>
   }
   <div class="slider" class.held={not @can_move}>
     <div class="track" aria-hidden="true">
       for band in tracks.bands(@track) {
-        <Stretch decision={decision} labels={@labels} band={band} needle={@percent}/>
+        <PaintedBand decision={decision} labels={@labels} band={band} needle={@percent}/>
       }
     </div>
     <Handle
@@ -47,7 +47,7 @@ pub view Slider(decision: Decision, outcome: Outcome, at: Size) {
       percent={@percent}
       aria-label="{decision.criteria[at].name} slider"
       aria-valuetext="{@percent}: {wording.who_wins(decision, outcome.winners)}"
-      aria-describedby={@note_id}
+      aria-describedby={@remark_id}
       disabled={not @can_move}
       on.grab={history.end_gesture()}
       on.slide={
@@ -61,7 +61,7 @@ pub view Slider(decision: Decision, outcome: Outcome, at: Size) {
       <p
         class="tip-mark"
         class.below={is_below}
-        class.smallest={outcome.tip is some(tip) and tip.criterion == at and tip.to == position}
+        class.smallest={outcome.tip is some(tip) and tip.at == at and tip.to == position}
         style.left="{across(if is_below { position + 1 } else { position })}%"
       >
         <span class="sr-only">"{wording.who_wins(decision, @track[position])} at "</span>
@@ -80,7 +80,7 @@ fn label_margins(band: Band, needle: Int) -> (Int, Int) {
 }
 
 // Options that tie each get a stripe.
-view Stretch(decision: Decision, labels: [Text], band: Band, needle: Int) {
+view PaintedBand(decision: Decision, labels: [Text], band: Band, needle: Int) {
   live margins = label_margins(band, needle)
 
   <div class="band" style.width="{across(band.to - band.from + 1)}%">

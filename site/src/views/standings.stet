@@ -27,12 +27,12 @@ pub view Standings(decision: Decision, outcome: Outcome, notes: [Note]) {
     }
   </ol>
   <ul aria-label="Ruled out">
-    for at, option in decision.options if not outcome.cards[at].is_eligible {
+    for i, option in decision.options if not outcome.cards[i].is_eligible {
       <li class="ruled-out">
         <span class="place"><Icon name={icons.ban}/></span>
-        <span class="name">"{@labels[at]} is ruled out"</span>
+        <span class="name">"{@labels[i]} is ruled out"</span>
         <small>{summary.objections(decision, option).join(" ")}</small>
-        if @calls[at] is some(call) { <p class="closest">{call}</p> }
+        if @calls[i] is some(call) { <p class="closest">{call}</p> }
       </li>
     }
   </ul>

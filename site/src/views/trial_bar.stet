@@ -11,7 +11,7 @@ import ./entry_note { note_id }
 pub fn hand_back_focus() {
   tried = trials.current else return
   if page.exists(".trial-bar:focus-visible, .trial-bar :focus-visible") {
-    Window.focus(note_id(tried.option, tried.criterion))
+    Window.focus(note_id(tried.option, tried.at))
   }
 }
 
@@ -25,9 +25,7 @@ pub view TrialBar() {
   tried = trials.current else return
 
   <section class="trial-bar" aria-labelledby="trial-text" tabindex="-1" autofocus>
-    <p id="trial-text">
-      {wording.trial(this_tab.decision, tried.option, tried.criterion, tried.amount)}
-    </p>
+    <p id="trial-text">{wording.trial(this_tab.decision, tried.option, tried.at, tried.amount)}</p>
     <div class="row">
       <button
         class="primary"

@@ -279,8 +279,8 @@ test "whatever is pressed in two tabs, no tried amount is saved or shown in the 
     turn = dice.below(2)
     (tab, other) = (tabs[turn], tabs[1 - turn])
     if bar_on(tab) == "" {
-      (row, column) = (dice.below(5) + 1, dice.below(5) + 2)
-      note = css("tr:nth-child({row}) td:nth-child({column}) .entry-note button")
+      (option, at) = (dice.below(5), dice.below(5))
+      note = css("tr:nth-child({option + 1}) td:nth-child({at + 2}) .entry-note button")
       if tab.count(note) == 0 { continue }
       tab.click(note)
       trials += 1

@@ -17,9 +17,7 @@ pub view Verdict(decision: Decision, outcome: Outcome, notes: [Note]) {
     if outcome.tip is some(tip) {
       <footer>
         <small>{summary.deny(decision, "smaller change to one weight overturns the result")}</small>
-        <button class="small" on.click={session.move_weight(tip.criterion, tip.to)}>
-          "Try it"
-        </button>
+        <button class="small" on.click={session.move_weight(tip.at, tip.to)}>"Try it"</button>
       </footer>
     }
     if summary.closest_call(decision, notes) is some(call) { <p class="closest">{call}</p> }

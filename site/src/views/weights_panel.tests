@@ -86,42 +86,42 @@ test "a field that's being typed in follows its weight, whatever moves it" {
   expect weights(tab) == weights(other)
 }
 
-fn noted_on(tab: BrowserTab) -> List<Text> { tab.texts(css(".weight:has(.note) h3")) }
+fn remarked_on(tab: BrowserTab) -> List<Text> { tab.texts(css(".weight:has(.remark) h3")) }
 
 test "a slider on which all in the running are equal says so, and keeps its mark" {
   tab = open_tab("/")
-  expect noted_on(tab) == ["Cats allowed"]
-  note = tab.attribute("Cats allowed slider", "aria-describedby") else panic("it has no note")
-  expect tab.texts(css("#{note}"))
+  expect remarked_on(tab) == ["Cats allowed"]
+  remark = tab.attribute("Cats allowed slider", "aria-describedby") else panic("it has no remark")
+  expect tab.texts(css("#{remark}"))
     == ["All in the running are equal here, so this only shifts the other weights."]
   expect tab.texts(css(".weight:last-of-type .tip-mark")).join("").ends_with(" wins at 98")
   tab.click("Edit Cats allowed")
   tab.click("It's a must-have")
   tab.click("Save")
-  expect noted_on(tab) == []
+  expect remarked_on(tab) == []
 }
 
-test "no slide or lock makes that note come or go" {
+test "no slide or lock makes that remark come or go" {
   tab = open_tab("/")
   for name in apartment_criteria {
     for position in ["100", "0"] {
       tab.type("{name} slider", position)
-      expect noted_on(tab) == ["Cats allowed"]
+      expect remarked_on(tab) == ["Cats allowed"]
     }
   }
 
   tab.click("Lock Cats allowed")
-  expect noted_on(tab) == ["Cats allowed"]
+  expect remarked_on(tab) == ["Cats allowed"]
 }
 
 test "blanks don't count as equal, and nor does an option that's alone" {
   tab = open_tab("/")
   tab.click("New decision")
-  expect noted_on(tab) == []
+  expect remarked_on(tab) == []
   enter(tab, "Cost for Option A", "5")
-  expect noted_on(tab) == []
+  expect remarked_on(tab) == []
   enter(tab, "Cost for Option B", "5.00")
-  expect noted_on(tab) == ["Cost"]
+  expect remarked_on(tab) == ["Cost"]
   tab.click("Remove Option B")
-  expect noted_on(tab) == []
+  expect remarked_on(tab) == []
 }
