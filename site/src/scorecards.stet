@@ -183,6 +183,16 @@ spec fn is_given(decision: Decision, at: Size, amount: Amount) -> Bool {
 proof fn scale_is_true(decision: Decision, at: Size) {
   require at < decision.criteria.size
   claim is_true_scale(scales(decision)[at], decision, at)
+
+  // The entries that the scale is made from are just those that count.
+  entered = in_the_running(decision).filter_map(option => option.entries[at])
+  prove every option in 0..decision.options.size {
+    if counted(decision, option, at) is some(amount) { entered.has(amount) }
+  }
+
+  prove every amount in entered {
+    any option in 0..decision.options.size { counted(decision, option, at) == amount }
+  }
 }
 
 pub proof fn one_scale_is_true(decision: Decision, at: Size, found: Scale?) {
