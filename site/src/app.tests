@@ -34,7 +34,12 @@ test "three bikes are ranked, with the weight and the entries that would tip the
   expect closest_call_on(tab) == "If Cost for Tourer were $776, Racer and Folder would tie."
   expect tab.texts(css(".ranked.option-blue .closest")) == ["Would win if Cost were $599."]
   tab.click("Try it")
-  expect verdict_on(tab)[0] == "Folder wins by 0.9 points"
+  expect verdict_on(tab)[0] == "Folder wins by 0.9 points" and tab.value("Cost weight") == "66"
+  tab.click("Undo")
+  tab.click("Wins at $599")
+  expect verdict_on(tab)[0] == "Racer wins by 0.3 points"
+  tab.click("Put back")
+  expect verdict_on(tab)[0] == "Tourer wins by 17.5 points"
 }
 
 // It has as many options and criteria as there can be, with long names.
