@@ -100,7 +100,7 @@ pub fn fill_in(decision: Decision) -> List<Scorecard> {
 
   all_scales = scales(decision)
   cards = decision.options.map(option => scorecard(decision.criteria, all_scales, option))
-  prove every i, option in options { is_true_card(cards[i], decision, option) }
+  prove are_true_cards(cards, decision)
   prove every a in 0..options.size {
     every b in 0..options.size {
       every i in 0..decision.criteria.size {

@@ -6,7 +6,7 @@ with test_tabs
 const entry = "Rent for Maple Street"
 const weight = "Rent weight"
 
-test "however the typing is finished, an entry keeps text that can't be read, and a weight drops it" {
+test "once it's finished, an entry keeps text that can't be read, and a weight drops it" {
   set_time_limit(120s)
   tab = open_tab("/")
   finish = each("enter", "tab", "ctrl+shift+z")
