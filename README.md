@@ -202,8 +202,8 @@ These rules are only tested.
 
 ### Saves, links and tabs
 
-The rules here are about one save at a time, by this release, and not just after a crash. These ones
-are proved.
+Two saves at the same instant, a crash and an older release can each bring an exception, which Known
+limits gives. Apart from those, these rules are proved.
 
 - A new decision gets an id of its own. Adding, saving or deleting one leaves the others alone, along
   with any damaged ones that were set aside.
